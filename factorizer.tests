@@ -1,0 +1,51 @@
+fn offer(outbound: Str, inbound: Str, cents: Cents) -> Offer { Offer { outbound, inbound, cents } }
+
+// The plain version: what a payload has to hold, worked out with no compression at all.
+fn distinct_offers(offers: [Offer]) -> List<Offer> {
+  Set.of(offers)
+    .keys()
+    .sorted_by(each_offer => (each_offer.outbound, each_offer.inbound, each_offer.cents))
+}
+
+test "the format, worked by hand" {
+  payload = encode([offer("B", "x", 300), offer("A", "y", 5), offer("A", "x", 7)])
+  expect payload == [1, 2, 1, 'A', 1, 'B', 2, 1, 'x', 1, 'y', 2, 0, 7, 1, 5, 1, 0, 0xac, 0x02]
+  expect encode([]) == [1, 0, 0]
+}
+
+test "any offers come back exactly" (offers: List<Offer>) {
+  expect decode(encode(offers)) == distinct_offers(offers)
+}
+
+test "a repeated offer is one offer, but a second price is another" {
+  offers = [offer("A", "x", 9), offer("A", "x", 7), offer("A", "x", 9)]
+  expect decode(encode(offers)) == [offer("A", "x", 7), offer("A", "x", 9)]
+}
+
+test "odd descriptions and prices come back" {
+  offers = [offer("", "", 0), offer("Zürich ✈", "", plan.max_cents), offer("a", "a", 1)]
+  expect decode(encode(offers)) == offers
+}
+
+test "the offers' order doesn't change the payload" (offers: List<Offer>) {
+  expect encode(offers.reversed()) == encode(offers)
+}
+
+test "a payload that's cut short anywhere is refused" {
+  payload = encode([offer("AB", "x", 300), offer("C", "yz", 70_000)])
+  for size in 0..payload.size { expect decode(payload[..size]) fails _ }
+}
+
+test "a refusal says what's wrong, and where" {
+  expect decode([2, 0, 0]) fails :unknown_version
+  expect decode([1, 0, 0x80]) fails :bad_number(2)
+  expect decode([1, 0, 0, 0]) fails :trailing_bytes(3)
+  expect decode([1, 0xff, 0xff, 0xff, 0x7f, 0]) fails :out_of_range(1)
+  expect decode([1, 1, 1, 0xff, 0, 0]) fails :bad_description(2)
+  expect decode([1, 2, 1, 'A', 1, 'A', 0, 0, 0]) fails :bad_description(4)
+  expect decode([1, 2, 1, 'B', 1, 'A', 0, 0, 0]) fails :bad_description(4)
+
+  // A return flight that isn't in the list, and a price of 2^53.
+  expect decode([1, 1, 0, 1, 0, 1, 1, 5]) fails :out_of_range(6)
+  expect decode([1, 1, 0, 1, 0, 1, 0, 128, 128, 128, 128, 128, 128, 128, 16]) fails :out_of_range(7)
+}

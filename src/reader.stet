@@ -1,0 +1,87 @@
+// Reads a payload as a plan, and checks all of it. FORMAT.md describes the bytes.
+//
+// Nothing is allocated for a count before its items are read, so a false count can't fill memory.
+
+import leb128
+import ./plan { Fare, Plan, max_cents }
+import ./writer { format_version }
+
+// Why a payload was refused. Each number is an offset in the payload.
+pub type Damaged =
+  | unknown_version
+  | bad_number(Size)
+  | out_of_range(Size)
+  | bad_description(Size)
+  | trailing_bytes(Size)
+
+Damaged is Shown {
+  fn text(self) -> Text {
+    match self {
+      :unknown_version => "the payload doesn't begin with a known format version"
+      :bad_number(at) => "the number at byte {at} is cut short or too long"
+      :out_of_range(at) => "the number at byte {at} is out of range"
+      :bad_description(at) => "the flight at byte {at} is cut short, out of order or not UTF-8"
+      :trailing_bytes(at) => "there's more data after the payload's end, at byte {at}"
+    }
+  }
+}
+
+pub fn read_plan(payload: [u8]) -> Plan fails Damaged {
+  if payload.first() != format_version { fail :unknown_version }
+  var input = Input { bytes: payload, at: 1 }
+  outbound_flights = input.flights()
+  return_flights = input.flights()
+
+  var leftovers = List<List<Fare>>()
+  for _ in outbound_flights { leftovers.push(input.leftovers(return_flights.size)) }
+
+  if input.at < payload.size { fail :trailing_bytes(input.at) }
+  Plan { outbound_flights, return_flights, leftovers }
+}
+
+type Input { bytes: [u8], at: Size } where at <= bytes.size
+
+// Reads a number that has to be less than `limit`.
+fn Input.number_below(edit self, limit: Int) -> Size fails Damaged {
+  require limit <= max_cents + 1
+
+  claim if succeeds { result < limit }
+
+  var end: Int = @at
+  number = leb128.read(@bytes, edit end) else fail :bad_number(@at)
+  if i128(number) >= limit { fail :out_of_range(@at) }
+  @at = end
+  Int(number)
+}
+
+// Reads how many items follow. Each takes at least a byte.
+fn Input.count(edit self) -> Size fails Damaged { @number_below(@bytes.size - @at) }
+
+fn Input.flights(edit self) -> List<Text> fails Damaged {
+  var descriptions = List<Text>()
+  for _ in 0..@count() {
+    start = @at
+    size = @count()
+    description = @bytes.slice(@at, @at + size)?.utf8() else fail :bad_description(start)
+
+    // A repeat would let one offer appear twice, and a search needs the order.
+    if descriptions.last() is some(previous) and previous >= description {
+      fail :bad_description(start)
+    }
+
+    descriptions.push(description)
+    @at += size
+  }
+
+  descriptions
+}
+
+fn Input.leftovers(edit self, return_count: Size) -> List<Fare> fails Damaged {
+  var fares = List<Fare>()
+  for _ in 0..@count() {
+    flight = @number_below(return_count)
+    fares.push(Fare { flight, cents: @number_below(max_cents + 1) })
+  }
+
+  fares
+}
