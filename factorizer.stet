@@ -2,6 +2,8 @@
 
 pub module
 
+import system
+import ./src/catalog
 import ./src/plan
 import ./src/reader
 import ./src/sharing
@@ -9,24 +11,16 @@ import ./src/writer
 
 pub type Cents = plan.Cents
 pub type Offer = sharing.Offer
+pub type Catalog = catalog.Catalog
+pub type Return = catalog.Return
 pub type Damaged = reader.Damaged
+pub type TooLarge = catalog.TooLarge
 
 // Returns the payload for a set of offers. Their order doesn't matter, and nor do repeats.
 export fn encode(offers: [Offer]) -> List<u8> { writer.write(sharing.share_flights(offers)) }
 
-// Returns every offer in a payload.
-export fn decode(payload: [u8]) -> List<Offer> fails Damaged {
-  contents = reader.read_plan(payload)
-  var offers = List<Offer>()
-  for i, outbound in contents.outbound_flights {
-    for fare in contents.leftovers[i] {
-      offers.push(Offer {
-        outbound,
-        inbound: contents.return_flights[fare.flight],
-        cents: fare.cents,
-      })
-    }
-  }
-
-  offers
+// Returns every offer in a payload, as `Catalog.offers` does. To list only some, open a Catalog.
+export fn decode(payload: [u8], max_bytes: Size = system.default_decode_limit) -> List<Offer>
+    fails Damaged | TooLarge {
+  Catalog(payload).offers(max_bytes)
 }

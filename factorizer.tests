@@ -2,9 +2,21 @@ fn offer(outbound: Str, inbound: Str, cents: Cents) -> Offer { Offer { outbound,
 
 // The plain version: what a payload has to hold, worked out with no compression at all.
 fn distinct_offers(offers: [Offer]) -> List<Offer> {
-  Set.of(offers)
-    .keys()
-    .sorted_by(each_offer => (each_offer.outbound, each_offer.inbound, each_offer.cents))
+  Set.of(offers).keys().sorted_by(one => (one.outbound, one.cents, one.inbound))
+}
+
+// Expects the payload to give exactly these offers, both all at once and a flight at a time.
+fn expect_holds(payload: [u8], offers: [Offer]) {
+  expected = distinct_offers(offers)
+  expect decode(payload) == expected
+
+  opened = Catalog(payload)
+  by_flight = expected.chunks_by(one => one.outbound[..])
+  expect opened.outbound_flights() == by_flight.map(run => run[0].outbound)
+  for run in by_flight {
+    returns = run.map(one => Return { flight: one.inbound, cents: one.cents })
+    expect opened.returns_for(run[0].outbound) == returns
+  }
 }
 
 test "the format, worked by hand" {
@@ -13,9 +25,7 @@ test "the format, worked by hand" {
   expect encode([]) == [1, 0, 0]
 }
 
-test "any offers come back exactly" (offers: List<Offer>) {
-  expect decode(encode(offers)) == distinct_offers(offers)
-}
+test "any offers come back exactly" (offers: List<Offer>) { expect_holds(encode(offers), offers) }
 
 test "a repeated offer is one offer, but a second price is another" {
   offers = [offer("A", "x", 9), offer("A", "x", 7), offer("A", "x", 9)]
@@ -48,4 +58,26 @@ test "a refusal says what's wrong, and where" {
   // A return flight that isn't in the list, and a price of 2^53.
   expect decode([1, 1, 0, 1, 0, 1, 1, 5]) fails :out_of_range(6)
   expect decode([1, 1, 0, 1, 0, 1, 0, 128, 128, 128, 128, 128, 128, 128, 16]) fails :out_of_range(7)
+}
+
+test "one flight's returns are listed cheapest first, and an unknown flight has none" {
+  opened = Catalog(encode([
+    offer("B", "x", 9),
+    offer("B", "z", 7),
+    offer("B", "y", 9),
+    offer("D", "x", 1),
+  ]))
+  expect opened.returns_for("B").map(one => (one.flight, one.cents))
+    == [("z", 7), ("x", 9), ("y", 9)]
+  expect opened.returns_for(each("", "A", "C", "E", "x")).is_empty()
+}
+
+test "an offer that another writer stored twice appears once" {
+  expect_holds([1, 1, 1, 'A', 1, 1, 'x', 2, 0, 7, 0, 7], [offer("A", "x", 7)])
+}
+
+test "decoding stops at the caller's limit" {
+  payload = encode([offer("A", "x", 7), offer("A", "yz", 7)])
+  expect decode(payload, max_bytes: 117).size == 2
+  expect decode(payload, max_bytes: 116) fails TooLarge { max_bytes: 116 }
 }

@@ -1,0 +1,67 @@
+// Answers questions about a payload, working out only the offers that are asked for.
+
+import system
+import ./plan { Cents, Fare, Plan }
+import ./reader { Damaged }
+import ./sharing { Offer }
+
+// A return flight, and the price of the whole round trip. It borrows from its Catalog.
+pub data Return { flight: Str, cents: Cents }
+
+pub data TooLarge { max_bytes: Size }
+
+TooLarge is Shown {
+  fn text(self) -> Text { "the offers take more than max_bytes, which is {@max_bytes}" }
+}
+
+// What an Offer takes in memory apart from its descriptions: two Texts and a price.
+const offer_overhead = 56
+
+// An opened payload. Its memory is in proportion to the payload's size.
+pub type Catalog { plan: Plan }
+
+// Checks the whole payload, so no later call can find it damaged.
+export fn Catalog.new(payload: [u8]) -> Catalog fails Damaged {
+  Catalog { plan: reader.read_plan(payload) }
+}
+
+// Returns the outbound flights' descriptions, in ascending order.
+export fn Catalog.outbound_flights(self) -> [Text] { @plan.outbound_flights }
+
+// Returns what's offered with one outbound flight, cheapest first, and then by description. It's
+// empty for a flight that isn't in the payload.
+export fn Catalog.returns_for(self, outbound: Str) -> List<Return> {
+  flights = @plan.outbound_flights
+  position = flights.partition_point(flight => flight < outbound)
+  if position == flights.size or flights[position] != outbound { return [] }
+  @fares_for(position).map(fare => {
+    Return { flight: @plan.return_flights[fare.flight], cents: fare.cents }
+  })
+}
+
+// Returns every offer, by outbound flight and then in the order of `returns_for`. A small payload
+// can stand for a great many, so set `max_bytes` if you don't trust it. That limits the result's
+// memory, counting each offer as its two descriptions and 56 bytes.
+export fn Catalog.offers(self, max_bytes: Size = system.default_decode_limit) -> List<Offer>
+    fails TooLarge {
+  var offers = List<Offer>(), room: Int = max_bytes
+  for position, outbound in @plan.outbound_flights {
+    for fare in @fares_for(position) {
+      inbound = @plan.return_flights[fare.flight]
+      room -= outbound.size + inbound.size + offer_overhead
+      if room < 0 { fail TooLarge { max_bytes } }
+      offers.push(Offer { outbound, inbound, cents: fare.cents })
+    }
+  }
+
+  offers
+}
+
+fn Catalog.fares_for(self, outbound: Size) -> List<Fare> {
+  var fares = copy @plan.leftovers[outbound]
+  fares.sort_with((a, b) => a.cents < b.cents or (a.cents == b.cents and a.flight < b.flight))
+
+  // `encode` stores each offer once, but a payload from another writer might not.
+  fares.dedup()
+  fares
+}
