@@ -6,6 +6,15 @@ Every number is an unsigned LEB128 varint: seven bits in each byte, lowest first
 | Version | The byte 1 |
 | Outbound flights | A count, and then each description as a size and that many bytes of UTF-8. They are in ascending order of their bytes, with no repeats |
 | Return flights | The same |
+| Groups | Any number of groups, and then a 0 |
 | Leftovers | For each outbound flight in turn: a count, and then each offer as a return flight's number and a price |
 
 Nothing may follow. There's no checksum.
+
+## A group
+A group is its outbound side and then its return side. It stands for every pairing of the two, priced at the sum of their parts. Each side has:
+- a count, which isn't 0
+- the lowest of its parts
+- for each flight, in ascending order: how many flight numbers are skipped before it, and how far its part is above the lowest
+
+Every such sum has to be a price. A reader lists an offer once, even if a payload stores it twice.

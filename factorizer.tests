@@ -21,8 +21,8 @@ fn expect_holds(payload: [u8], offers: [Offer]) {
 
 test "the format, worked by hand" {
   payload = encode([offer("B", "x", 300), offer("A", "y", 5), offer("A", "x", 7)])
-  expect payload == [1, 2, 1, 'A', 1, 'B', 2, 1, 'x', 1, 'y', 2, 0, 7, 1, 5, 1, 0, 0xac, 0x02]
-  expect encode([]) == [1, 0, 0]
+  expect payload == [1, 2, 1, 'A', 1, 'B', 2, 1, 'x', 1, 'y', 0, 2, 0, 7, 1, 5, 1, 0, 0xac, 0x02]
+  expect encode([]) == [1, 0, 0, 0]
 }
 
 test "any offers come back exactly" (offers: List<Offer>) { expect_holds(encode(offers), offers) }
@@ -49,15 +49,17 @@ test "a payload that's cut short anywhere is refused" {
 test "a refusal says what's wrong, and where" {
   expect decode([2, 0, 0]) fails :unknown_version
   expect decode([1, 0, 0x80]) fails :bad_number(2)
-  expect decode([1, 0, 0, 0]) fails :trailing_bytes(3)
+  expect decode([1, 0, 0, 0, 0]) fails :trailing_bytes(4)
   expect decode([1, 0xff, 0xff, 0xff, 0x7f, 0]) fails :out_of_range(1)
   expect decode([1, 1, 1, 0xff, 0, 0]) fails :bad_description(2)
   expect decode([1, 2, 1, 'A', 1, 'A', 0, 0, 0]) fails :bad_description(4)
   expect decode([1, 2, 1, 'B', 1, 'A', 0, 0, 0]) fails :bad_description(4)
 
   // A return flight that isn't in the list, and a price of 2^53.
-  expect decode([1, 1, 0, 1, 0, 1, 1, 5]) fails :out_of_range(6)
-  expect decode([1, 1, 0, 1, 0, 1, 0, 128, 128, 128, 128, 128, 128, 128, 16]) fails :out_of_range(7)
+  expect decode([1, 1, 0, 1, 0, 0, 1, 1, 5]) fails :out_of_range(7)
+  expect decode([
+    1, 1, 0, 1, 0, 0, 1, 0, 128, 128, 128, 128, 128, 128, 128, 16,
+  ]) fails :out_of_range(8)
 }
 
 test "one flight's returns are listed cheapest first, and an unknown flight has none" {
@@ -73,11 +75,46 @@ test "one flight's returns are listed cheapest first, and an unknown flight has 
 }
 
 test "an offer that another writer stored twice appears once" {
-  expect_holds([1, 1, 1, 'A', 1, 1, 'x', 2, 0, 7, 0, 7], [offer("A", "x", 7)])
+  expect_holds([1, 1, 1, 'A', 1, 1, 'x', 0, 2, 0, 7, 0, 7], [offer("A", "x", 7)])
 }
 
 test "decoding stops at the caller's limit" {
   payload = encode([offer("A", "x", 7), offer("A", "yz", 7)])
   expect decode(payload, max_bytes: 117).size == 2
   expect decode(payload, max_bytes: 116) fails TooLarge { max_bytes: 116 }
+}
+
+// The version, the outbound flights A, B and C, and the returns x and y. It takes 13 bytes.
+const header: List<u8> = [1, 3, 1, 'A', 1, 'B', 1, 'C', 2, 1, 'x', 1, 'y']
+
+// A payload with one group, and the leftover offer of B and y for 9 cents.
+fn with_group(group: [u8]) -> List<u8> { concat([header, group, [0, 0, 1, 1, 9, 0]]) }
+
+test "a group, worked by hand" {
+  // A costs 100 and C costs 120. The return x adds 5, and y adds nothing.
+  payload = with_group([2, 100, 0, 0, 1, 20, 2, 0, 0, 5, 0, 0])
+  expect_holds(payload, [
+    offer("A", "x", 105),
+    offer("A", "y", 100),
+    offer("B", "y", 9),
+    offer("C", "x", 125),
+    offer("C", "y", 120),
+  ])
+
+  expect writer.write(reader.read_plan(payload)) == payload
+  for size in 0..payload.size { expect decode(payload[..size]) fails _ }
+}
+
+test "an offer that's both in a group and a leftover appears once" {
+  expect decode(with_group([1, 4, 1, 0, 1, 5, 1, 0])) == [offer("B", "y", 9)]
+}
+
+test "a group with an unknown flight, no returns or too high a price is refused" {
+  expect decode(with_group([2, 0, 0, 0, 2, 0, 1, 0, 0, 0])) fails :out_of_range(17)
+  expect decode(with_group([1, 0, 0, 0, 1, 0, 2, 0])) fails :out_of_range(19)
+  expect decode(with_group([1, 0, 0, 0, 0, 0])) fails :out_of_range(17)
+
+  highest: [u8; 8] = [255, 255, 255, 255, 255, 255, 255, 15]
+  expect decode(with_group(concat([[1], highest, [0, 0, 1, 0, 0, 0]])))[0].cents == plan.max_cents
+  expect decode(with_group(concat([[1], highest, [0, 0, 1, 0, 0, 1]]))) fails :out_of_range(27)
 }

@@ -18,11 +18,24 @@ TooLarge is Shown {
 const offer_overhead = 56
 
 // An opened payload. Its memory is in proportion to the payload's size.
-pub type Catalog { plan: Plan }
+pub type Catalog {
+  plan: Plan,
+
+  // For each outbound flight, where the groups list it. A lookup visits no other group or row.
+  places: List<List<Place>>,
+}
+
+data Place { group: Size, row: Size }
 
 // Checks the whole payload, so no later call can find it damaged.
 export fn Catalog.new(payload: [u8]) -> Catalog fails Damaged {
-  Catalog { plan: reader.read_plan(payload) }
+  plan = reader.read_plan(payload)
+  var places = List.filled(plan.outbound_flights.size, List<Place>())
+  for group, listed in plan.groups {
+    for row, part in listed.outbound { places[part.flight].push(Place { group, row }) }
+  }
+
+  Catalog { plan, places }
 }
 
 // Returns the outbound flights' descriptions, in ascending order.
@@ -59,6 +72,7 @@ export fn Catalog.offers(self, max_bytes: Size = system.default_decode_limit) ->
 
 fn Catalog.fares_for(self, outbound: Size) -> List<Fare> {
   var fares = copy @plan.leftovers[outbound]
+  for place in @places[outbound] { @plan.groups[place.group].expand_row(place.row, edit fares) }
   fares.sort_with((a, b) => a.cents < b.cents or (a.cents == b.cents and a.flight < b.flight))
 
   // `encode` stores each offer once, but a payload from another writer might not.

@@ -8,11 +8,27 @@ pub type Cents = Int where 0 <= it <= max_cents
 // A flight and an amount of money.
 pub data Fare { flight: Size, cents: Cents }
 
+// Every one of these outbound flights is offered with every one of these returns, for the sum of
+// their two amounts. Each list is in ascending order of flight, and isn't empty.
+pub data Group { outbound: List<Fare>, returns: List<Fare> }
+
+pub fn Group.offer_count(self) -> Size { @outbound.size * @returns.size }
+
+// Appends the returns and prices that the group has for its outbound flight at `row`.
+pub fn Group.expand_row(self, row: Size, edit fares: List<Fare>) {
+  outbound_part = @outbound[row].cents
+  for part in @returns {
+    fares.push(Fare { flight: part.flight, cents: outbound_part + part.cents })
+  }
+}
+
 pub data Plan {
   // Both lists of descriptions are in ascending order, with no repeats.
   outbound_flights: List<Text>,
   return_flights: List<Text>,
 
-  // For each outbound flight, the returns that are listed one by one, with the round trip's price.
+  groups: List<Group>,
+
+  // For each outbound flight, the offers that are in no group, with the round trip's price.
   leftovers: List<List<Fare>>,
 }

@@ -3,7 +3,7 @@
 // Nothing is allocated for a count before its items are read, so a false count can't fill memory.
 
 import leb128
-import ./plan { Fare, Plan, max_cents }
+import ./plan { Cents, Fare, Group, Plan, max_cents }
 import ./writer { format_version }
 
 // Why a payload was refused. Each number is an offset in the payload.
@@ -32,11 +32,16 @@ pub fn read_plan(payload: [u8]) -> Plan fails Damaged {
   outbound_flights = input.flights()
   return_flights = input.flights()
 
+  var groups = List<Group>()
+  while input.group(outbound_flights.size, return_flights.size) is some(group) {
+    groups.push(group)
+  }
+
   var leftovers = List<List<Fare>>()
   for _ in outbound_flights { leftovers.push(input.leftovers(return_flights.size)) }
 
   if input.at < payload.size { fail :trailing_bytes(input.at) }
-  Plan { outbound_flights, return_flights, leftovers }
+  Plan { outbound_flights, return_flights, groups, leftovers }
 }
 
 type Input { bytes: [u8], at: Size } where at <= bytes.size
@@ -74,6 +79,35 @@ fn Input.flights(edit self) -> List<Text> fails Damaged {
   }
 
   descriptions
+}
+
+// Returns none at the marker that ends the groups.
+fn Input.group(edit self, outbound_count: Size, return_count: Size) -> Group? fails Damaged {
+  row_count = @count()
+  if row_count == 0 { return none }
+  outbound = @parts(row_count, outbound_count, max_cents)
+
+  start = @at
+  column_count = @count()
+  if column_count == 0 { fail :out_of_range(start) }
+
+  // Even the two highest parts have to add up to a price.
+  var highest: Cents = 0
+  for part in outbound { highest = max(highest, part.cents) }
+  Group { outbound, returns: @parts(column_count, return_count, max_cents - highest) }
+}
+
+fn Input.parts(edit self, count: Size, flight_count: Size, highest: Cents) -> List<Fare>
+    fails Damaged {
+  lowest = @number_below(highest + 1)
+  var parts = List<Fare>(), next_flight = 0
+  for _ in 0..count {
+    flight = next_flight + @number_below(flight_count - next_flight)
+    parts.push(Fare { flight, cents: lowest + @number_below(highest + 1 - lowest) })
+    next_flight = flight + 1
+  }
+
+  parts
 }
 
 fn Input.leftovers(edit self, return_count: Size) -> List<Fare> fails Damaged {

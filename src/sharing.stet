@@ -20,7 +20,12 @@ pub fn share_flights(offers: [Offer]) -> Plan {
     fares.dedup()
   }
 
-  Plan { outbound_flights: outbound.descriptions, return_flights: inbound.descriptions, leftovers }
+  Plan {
+    outbound_flights: outbound.descriptions,
+    return_flights: inbound.descriptions,
+    groups: [],
+    leftovers,
+  }
 }
 
 // The distinct descriptions in ascending order, and the position among them of each mention.

@@ -1,0 +1,13 @@
+fn flat_group(rows: Size, columns: Size, cents: u16) -> Group {
+  Group {
+    outbound: List.filled_by(rows, flight => Fare { flight, cents }),
+    returns: List.filled_by(columns, flight => Fare { flight, cents: 0 }),
+  }
+}
+
+test "a group that only ties with listing its offers doesn't save bytes" {
+  // With a price of one byte, a group takes 4 + 2 * (rows + columns), and a listed offer takes 2.
+  expect not saves_bytes(flat_group(2, 3, 9))
+  expect not saves_bytes(flat_group(2, 4, 9))
+  expect saves_bytes(flat_group(2, 5, 9))
+}
