@@ -6,6 +6,7 @@ import system
 import ./src/catalog
 import ./src/plan
 import ./src/reader
+import ./src/search
 import ./src/sharing
 import ./src/writer
 
@@ -17,7 +18,9 @@ pub type Damaged = reader.Damaged
 pub type TooLarge = catalog.TooLarge
 
 // Returns the payload for a set of offers. Their order doesn't matter, and nor do repeats.
-export fn encode(offers: [Offer]) -> List<u8> { writer.write(sharing.share_flights(offers)) }
+export fn encode(offers: [Offer]) -> List<u8> {
+  writer.write(search.factorize(sharing.share_flights(offers)))
+}
 
 // Returns every offer in a payload, as `Catalog.offers` does. To list only some, open a Catalog.
 export fn decode(payload: [u8], max_bytes: Size = system.default_decode_limit) -> List<Offer>

@@ -118,3 +118,94 @@ test "a group with an unknown flight, no returns or too high a price is refused"
   expect decode(with_group(concat([[1], highest, [0, 0, 1, 0, 0, 0]])))[0].cents == plan.max_cents
   expect decode(with_group(concat([[1], highest, [0, 0, 1, 0, 0, 1]]))) fails :out_of_range(27)
 }
+
+// Offers each pairing at the prices that a function gives it.
+fn offer_table(rows: Size, columns: Size, prices: fn(Int, Int) -> List<Cents>) -> List<Offer> {
+  var offers = List<Offer>()
+  for row in 0..rows {
+    for column in 0..columns {
+      for cents in prices(row, column) {
+        offers.push(offer("out {row.zero_pad(4)}", "back {column.zero_pad(4)}", cents))
+      }
+    }
+  }
+
+  offers
+}
+
+fn additive(row: Int, column: Int) -> Cents {
+  20_000 + row * row * 37 % 9_001 + column * column * 53 % 7_001
+}
+
+// Encodes offers, checks the rules on the payload, and returns what's in it.
+fn checked_plan(offers: [Offer]) -> plan.Plan {
+  payload = encode(offers)
+  expect_holds(payload, offers)
+
+  // The reader would hide an offer that was stored twice, so count what's stored.
+  stored = reader.read_plan(payload)
+  grouped = stored.groups.sum(group => group.outbound.size * group.returns.size)
+  expect grouped + leftover_count(stored) == distinct_offers(offers).size
+
+  for at in 0..stored.groups.size {
+    expect payload.size < writer.write(dissolve(stored, at)).size
+  }
+
+  stored
+}
+
+// Returns the same plan, but with one group's offers listed.
+fn dissolve(take stored: plan.Plan, at: Size) -> plan.Plan {
+  group = stored.groups.remove(at)
+  for row, part in group.outbound { group.expand_row(row, edit stored.leftovers[part.flight]) }
+  stored
+}
+
+fn leftover_count(stored: plan.Plan) -> Int { stored.leftovers.sum(fares => fares.size) }
+
+fn shapes(stored: plan.Plan) -> List<(Size, Size)> {
+  stored.groups.map(group => (group.outbound.size, group.returns.size))
+}
+
+test "a table whose prices add up is one group" {
+  columns = each(5, 63, 64, 65, 129)
+  stored = checked_plan(offer_table(9, columns, (row, column) => [additive(row, column)]))
+  expect shapes(stored) == [(9, columns)] and leftover_count(stored) == 0
+}
+
+test "airlines that don't combine get a group each" {
+  stored = checked_plan(offer_table(12, 15, (row, column) => {
+    if row % 3 == column % 3 { [additive(row, column)] } else { [] }
+  }))
+
+  expect shapes(stored) == [(4, 5), (4, 5), (4, 5)] and leftover_count(stored) == 0
+}
+
+test "a pairing that wasn't offered stays out of the group" {
+  stored = checked_plan(offer_table(10, 8, (row, column) => {
+    if (row, column) == (4, 2) { [] } else { [additive(row, column)] }
+  }))
+
+  // The short row is a group too, as its parts take fewer bytes than whole prices.
+  expect shapes(stored) == [(9, 8), (1, 7)] and leftover_count(stored) == 0
+}
+
+test "basic and flexible fares get a group each" {
+  stored = checked_plan(offer_table(6, 7, (row, column) => {
+    [additive(row, column), 30_000 + additive(column, row)]
+  }))
+
+  expect shapes(stored) == [(6, 7), (6, 7)] and leftover_count(stored) == 0
+}
+
+test "offers that are cheaper to list form no group" {
+  expect shapes(checked_plan(offer_table(2, 4, (_, _) => [9]))) == []
+  expect shapes(checked_plan(offer_table(2, 5, (_, _) => [9]))) == [(2, 5)]
+}
+
+test "a table that's larger than a window is split" {
+  tall = checked_plan(offer_table(260, 4, (row, column) => [additive(row, column)]))
+  expect shapes(tall) == [(256, 4), (4, 4)]
+  wide = checked_plan(offer_table(3, 1_030, (row, column) => [additive(row, column)]))
+  expect shapes(wide) == [(3, 1_024), (3, 6)]
+}

@@ -1,0 +1,72 @@
+// Greedily moves a plan's offers into groups.
+//
+// The row with the most offers left is the next seed. If the best block around it saves bytes, that
+// becomes a group. Otherwise the row is retired, and its remaining offers are leftovers.
+
+import ./core
+import ./grid { Grid }
+import ./plan { Fare, Group, Plan }
+import ./window { Block, Window }
+import ./writer
+
+// Takes a plan from `share_flights`.
+pub fn factorize(take listed: Plan) -> Plan {
+  require listed.groups.is_empty()
+
+  var grid = Grid(listed.leftovers, listed.return_flights.size)
+  var window = Window(grid), groups = List<Group>()
+  var seeds = Heap.of(List.filled_by(grid.rows.size, row => seed_for(grid, row)), is_longer)
+  while seeds.pop(is_longer) is some(seed) {
+    current = seed_for(grid, seed.row)
+    if current.size < 2 { continue }
+
+    // A row that has lost offers since it was queued goes back in its new place.
+    if current.size < seed.size {
+      seeds.push(current, is_longer)
+      continue
+    }
+
+    rows = grid.neighbors(seed.row)
+    window.load(grid, rows)
+    var block = core.exact_block(window)
+    tidy(edit block, window, grid)
+    group = to_group(block, window, grid)
+    if writer.saves_bytes(group) {
+      columns = block.columns.map(column => window.columns[column.at])
+      for row in block.rows { grid.remove(window.rows[row.at], columns) }
+      groups.push(group)
+      seeds.push(seed_for(grid, seed.row), is_longer)
+    } else {
+      grid.retire(seed.row)
+    }
+  }
+
+  leftovers = grid.leftovers(listed.outbound_flights.size)
+  Plan { ..listed, groups, leftovers }
+}
+
+data Seed { row: Size, size: Size }
+
+fn seed_for(grid: Grid, row: Size) -> Seed { Seed { row, size: grid.rows[row].cells.size } }
+
+fn is_longer(a: Seed, b: Seed) -> Bool { a.size > b.size or (a.size == b.size and a.row < b.row) }
+
+// Puts a block in the form that a group needs: in order of flight, and with no negative part.
+fn tidy(edit block: Block, window: Window, grid: Grid) {
+  block.rows.sort_by_int(row => grid.rows[window.rows[row.at]].flight)
+  lowest = block.columns.min_by(column => column.part)?.part else panic("a block has a column")
+  for edit column in block.columns { column.part -= lowest }
+  for edit row in block.rows { row.part += lowest }
+}
+
+fn to_group(block: Block, window: Window, grid: Grid) -> Group {
+  Group {
+    outbound: block.rows.map(row => Fare {
+      flight: grid.rows[window.rows[row.at]].flight,
+      cents: row.part,
+    }),
+    returns: block.columns.map(column => {
+      Fare { flight: grid.columns[window.columns[column.at]].flight, cents: column.part }
+    }),
+  }
+}

@@ -1,0 +1,69 @@
+// A dense copy of the part of the grid around one row, the seed. It has the seed's columns, and the
+// seed's neighbors as its rows, with the seed first.
+
+import ./grid { Grid }
+
+// The price of a pairing that isn't on offer, or is already in a group.
+pub const absent = -1
+
+pub type Window {
+  // Where each row and column is in the grid.
+  pub readonly rows: List<Size> = [],
+  pub readonly columns: List<Size> = [],
+
+  // Row by row.
+  prices: List<Int> = [],
+
+  // Scratch space with an entry for each of the grid's columns, which is all none between calls.
+  positions: List<u16?>,
+}
+
+// A row or a column of a window, and its share of a price. A share may be negative.
+pub data Line { at: Size, part: Int }
+
+// A rectangle of a window in which no price is absent. It's a draft of a group.
+pub data Block { rows: List<Line>, columns: List<Line> }
+
+pub fn Window.new(grid: Grid) -> Window {
+  Window { positions: List.filled(grid.columns.size, none) }
+}
+
+pub fn Window.load(edit self, grid: Grid, take rows: List<Size>) {
+  @columns = grid.rows[rows[0]].cells.map(cell => cell.column)
+  for at, column in @columns { @positions[column] = u16(at) }
+
+  width = @columns.size
+  @prices.clear()
+  @prices.grow_by(rows.size * width, absent)
+  for at, row in rows {
+    edit prices = @prices[at * width..(at + 1) * width]
+    for cell in grid.rows[row].cells {
+      if @positions[cell.column] is some(position) { prices[position] = cell.cents }
+    }
+  }
+
+  for column in @columns { @positions[column] = none }
+  @rows = rows
+}
+
+pub fn Window.row(self, at: Size) -> [Int] { @prices[at * @columns.size..(at + 1) * @columns.size] }
+
+// Returns the most common of some values, or a guess if none stands out. Each value is hashed to
+// one of a few majority votes (Boyer and Moore's), so it only has to beat those that share its
+// vote.
+pub fn commonest(values: [Int]) -> Int {
+  var leaders = [0; 16], leads = [0; 16]
+  for value in values {
+    vote = Int((u64.wrap(value) *% 0x9e37_79b9_7f4a_7c15) >> 60)
+    leader = if leads[vote] == 0 { value } else { leaders[vote] }
+    leaders[vote] = leader
+    leads[vote] += 2 * Int(leader == value) - 1
+  }
+
+  var best = 0
+  for vote in 1..16 {
+    if leads[vote] > leads[best] { best = vote }
+  }
+
+  leaders[best]
+}
