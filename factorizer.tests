@@ -1,3 +1,5 @@
+import ./bench/markets { Market }
+
 fn offer(outbound: Str, inbound: Str, cents: Cents) -> Offer { Offer { outbound, inbound, cents } }
 
 // The plain version: what a payload has to hold, worked out with no compression at all.
@@ -208,4 +210,32 @@ test "a table that's larger than a window is split" {
   expect shapes(tall) == [(256, 4), (4, 4)]
   wide = checked_plan(offer_table(3, 1_030, (row, column) => [additive(row, column)]))
   expect shapes(wide) == [(3, 1_024), (3, 6)]
+}
+
+test "the rules hold in every kind of market" (seed: Int, size: Side) {
+  for market in Market.all { _ = checked_plan(markets.offers(market, size, seed)) }
+}
+
+type Side = Int where 0 <= it <= 16
+
+// How one pairing departs from a table whose prices add up.
+type Quirk = missing | repeated | priced(Cents) | also_priced(Cents)
+
+// The parts may be any size, so this reaches the lowest and highest prices.
+test "the rules hold for any parts and quirks" (
+  outbound: [Cents; 6],
+  returns: [Cents; 7],
+  quirks: List<(u8, Quirk)>,
+) {
+  by_cell = Map.of(quirks, ((cell, quirk)) => (Int(cell) % 42, quirk))
+  _ = checked_plan(offer_table(6, 7, (row, column) => {
+    sum = min(outbound[row] + returns[column], plan.max_cents)
+    match by_cell.get(row * 7 + column) {
+      none => [sum]
+      some(:missing) => []
+      some(:repeated) => [sum, sum]
+      some(:priced(cents)) => [cents]
+      some(:also_priced(cents)) => [sum, cents]
+    }
+  }))
 }
