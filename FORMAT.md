@@ -12,9 +12,11 @@ Every number is an unsigned LEB128 varint: seven bits in each byte, lowest first
 Nothing may follow. There's no checksum.
 
 ## A group
-A group is its outbound side and then its return side. It stands for every pairing of the two, priced at the sum of their parts. Each side has:
+A group is its outbound side, its return side and its corrections. It stands for every pairing of the two sides, priced at the sum of their parts. Each side has:
 - a count, which isn't 0
 - the lowest of its parts
 - for each flight, in ascending order: how many flight numbers are skipped before it, and how far its part is above the lowest
 
-Every such sum has to be a price. A reader lists an offer once, even if a payload stores it twice.
+The corrections are a count, and then for each: how many pairings are skipped before it, and its price less the sum of its parts. Pairings are counted through all the returns of the first outbound flight, then of the second, and so on. The differences 0, −1, 1, −2… are written as 0, 1, 2, 3… (zigzag encoding).
+
+Every sum has to be a price, both before and after its correction. A reader lists an offer once, even if a payload stores it twice.

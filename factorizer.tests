@@ -94,7 +94,7 @@ fn with_group(group: [u8]) -> List<u8> { concat([header, group, [0, 0, 1, 1, 9, 
 
 test "a group, worked by hand" {
   // A costs 100 and C costs 120. The return x adds 5, and y adds nothing.
-  payload = with_group([2, 100, 0, 0, 1, 20, 2, 0, 0, 5, 0, 0])
+  payload = with_group([2, 100, 0, 0, 1, 20, 2, 0, 0, 5, 0, 0, 0])
   expect_holds(payload, [
     offer("A", "x", 105),
     offer("A", "y", 100),
@@ -108,7 +108,7 @@ test "a group, worked by hand" {
 }
 
 test "an offer that's both in a group and a leftover appears once" {
-  expect decode(with_group([1, 4, 1, 0, 1, 5, 1, 0])) == [offer("B", "y", 9)]
+  expect decode(with_group([1, 4, 1, 0, 1, 5, 1, 0, 0])) == [offer("B", "y", 9)]
 }
 
 test "a group with an unknown flight, no returns or too high a price is refused" {
@@ -117,8 +117,29 @@ test "a group with an unknown flight, no returns or too high a price is refused"
   expect decode(with_group([1, 0, 0, 0, 0, 0])) fails :out_of_range(17)
 
   highest: [u8; 8] = [255, 255, 255, 255, 255, 255, 255, 15]
-  expect decode(with_group(concat([[1], highest, [0, 0, 1, 0, 0, 0]])))[0].cents == plan.max_cents
+  expect decode(with_group(concat([[1], highest, [0, 0, 1, 0, 0, 0, 0]])))[0].cents
+    == plan.max_cents
   expect decode(with_group(concat([[1], highest, [0, 0, 1, 0, 0, 1]]))) fails :out_of_range(27)
+}
+
+// The group from above, whose prices are 105, 100, 125 and 120, with the given corrections.
+fn with_corrections(corrections: [u8]) -> List<u8> {
+  with_group(concat([[2, 100, 0, 0, 1, 20, 2, 0, 0, 5, 0, 0], corrections]))
+}
+
+test "corrections, worked by hand" {
+  // The second pairing costs 3 more, and the fourth costs 1 less.
+  payload = with_corrections([2, 1, 6, 1, 1])
+  expect decode(payload).map(one => one.cents) == [103, 105, 9, 119, 125]
+  expect writer.write(reader.read_plan(payload)) == payload
+  for size in 0..payload.size { expect decode(payload[..size]) fails _ }
+}
+
+test "a correction that's outside its group, or makes a price negative, is refused" {
+  expect decode(with_corrections([1, 4, 2])) fails :out_of_range(26)
+  expect decode(with_corrections([2, 3, 2, 0, 2])) fails :out_of_range(28)
+  expect decode(with_corrections([1, 1, 199, 1]))[0] == offer("A", "y", 0)
+  expect decode(with_corrections([1, 1, 201, 1])) fails :out_of_range(27)
 }
 
 // Offers each pairing at the prices that a function gives it.
@@ -188,8 +209,8 @@ test "a pairing that wasn't offered stays out of the group" {
     if (row, column) == (4, 2) { [] } else { [additive(row, column)] }
   }))
 
-  // The short row is a group too, as its parts take fewer bytes than whole prices.
-  expect shapes(stored) == [(9, 8), (1, 7)] and leftover_count(stored) == 0
+  // The short row takes 28 bytes either way, so it's listed.
+  expect shapes(stored) == [(9, 8)] and leftover_count(stored) == 7
 }
 
 test "basic and flexible fares get a group each" {

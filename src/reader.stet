@@ -3,7 +3,7 @@
 // Nothing is allocated for a count before its items are read, so a false count can't fill memory.
 
 import leb128
-import ./plan { Cents, Fare, Group, Plan, max_cents }
+import ./plan { Cents, Correction, Fare, Group, Plan, max_cents }
 import ./writer { format_version }
 
 // Why a payload was refused. Each number is an offset in the payload.
@@ -48,7 +48,7 @@ type Input { bytes: [u8], at: Size } where at <= bytes.size
 
 // Reads a number that has to be less than `limit`.
 fn Input.number_below(edit self, limit: Int) -> Size fails Damaged {
-  require limit <= max_cents + 1
+  require limit <= 1 << 56
 
   claim if succeeds { result < limit }
 
@@ -94,7 +94,31 @@ fn Input.group(edit self, outbound_count: Size, return_count: Size) -> Group? fa
   // Even the two highest parts have to add up to a price.
   var highest: Cents = 0
   for part in outbound { highest = max(highest, part.cents) }
-  Group { outbound, returns: @parts(column_count, return_count, max_cents - highest) }
+  returns = @parts(column_count, return_count, max_cents - highest)
+  Group { corrections: @corrections(outbound, returns), outbound, returns }
+}
+
+fn Input.corrections(edit self, outbound: [Fare], returns: [Fare]) -> List<Correction>
+    fails Damaged {
+  require returns.size > 0
+
+  var corrections = List<Correction>(), next_row = 0, next_column = 0
+  for _ in 0..@count() {
+    start = @at
+    ahead = next_column + @number_below(max_cents + 1)
+    row = next_row + ahead / returns.size
+    column = ahead % returns.size
+    if row >= outbound.size { fail :out_of_range(start) }
+
+    difference_at = @at
+    difference = leb128.from_zigzag(u64(@number_below(2 * max_cents + 1)))
+    sum = outbound[row].cents + returns[column].cents
+    cents = Cents.of(i128(sum) + difference) else fail :out_of_range(difference_at)
+    corrections.push(Correction { row, column, cents })
+    (next_row, next_column) = (row, column + 1)
+  }
+
+  corrections
 }
 
 fn Input.parts(edit self, count: Size, flight_count: Size, highest: Cents) -> List<Fare>

@@ -48,6 +48,15 @@ fn put_flights(edit out: List<u8>, descriptions: [Text]) {
 fn put_group(edit out: List<u8>, group: Group) {
   put_parts(edit out, group.outbound)
   put_parts(edit out, group.returns)
+  put_number(edit out, group.corrections.size)
+  var next_cell = 0
+  for correction in group.corrections {
+    cell = correction.row * group.returns.size + correction.column
+    sum = group.outbound[correction.row].cents + group.returns[correction.column].cents
+    put_number(edit out, cell - next_cell)
+    leb128.put_zigzag(edit out, correction.cents - sum)
+    next_cell = cell + 1
+  }
 }
 
 fn put_parts(edit out: List<u8>, parts: [Fare]) {
