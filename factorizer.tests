@@ -260,3 +260,39 @@ test "the rules hold for any parts and quirks" (
     }
   }))
 }
+
+test "a few odd prices are corrections, even in the first row and column" {
+  odd: List<(Size, Size)> = [(0, 0), (0, 7), (5, 0), (11, 11)]
+  stored = checked_plan(offer_table(12, 12, (row, column) => {
+    [additive(row, column) - if odd.has((row, column)) { 500 + row + column } else { 0 }]
+  }))
+
+  expect shapes(stored) == [(12, 12)] and leftover_count(stored) == 0
+  expect stored.groups[0].corrections.map(fix => (fix.row, fix.column)) == odd
+}
+
+test "a surcharge on a whole corner makes a second group, and no corrections" {
+  stored = checked_plan(offer_table(40, 40, (row, column) => {
+    [additive(row, column) + if row >= 25 and column >= 30 { 9_000 } else { 0 }]
+  }))
+
+  expect stored.groups.size == 2 and leftover_count(stored) == 0
+  expect stored.groups.all(group => group.corrections.is_empty())
+}
+
+test "a first row of unrelated prices doesn't spoil the others" {
+  stored = checked_plan(offer_table(20, 20, (row, column) => {
+    [additive(row, column) + if row == 0 { column * column * column } else { 0 }]
+  }))
+
+  expect shapes(stored).has((19, 20))
+}
+
+test "prices that stop at zero or at the highest price come back" {
+  is_high = each(false, true)
+  _ = checked_plan(offer_table(12, 12, (row, column) => {
+    // Only the first pairing's sum is below zero.
+    cents = max(100 * row + 100 * column - 50, 0)
+    [if is_high { plan.max_cents - cents } else { cents }]
+  }))
+}

@@ -5,7 +5,8 @@
 
 import ./core
 import ./grid { Grid }
-import ./plan { Fare, Group, Plan }
+import ./growth
+import ./plan { Correction, Fare, Group, Plan, max_cents }
 import ./window { Block, Window }
 import ./writer
 
@@ -28,8 +29,7 @@ pub fn factorize(take listed: Plan) -> Plan {
 
     rows = grid.neighbors(seed.row)
     window.load(grid, rows)
-    var block = core.exact_block(window)
-    tidy(edit block, window, grid)
+    block = best_block(window, grid)
     group = to_group(block, window, grid)
     if writer.saves_bytes(group) {
       columns = block.columns.map(column => window.columns[column.at])
@@ -51,22 +51,52 @@ fn seed_for(grid: Grid, row: Size) -> Seed { Seed { row, size: grid.rows[row].ce
 
 fn is_longer(a: Seed, b: Seed) -> Bool { a.size > b.size or (a.size == b.size and a.row < b.row) }
 
-// Puts a block in the form that a group needs: in order of flight, and with no negative part.
-fn tidy(edit block: Block, window: Window, grid: Grid) {
+// Returns a block in the form that a group needs.
+fn best_block(window: Window, grid: Grid) -> Block {
+  exact = core.exact_block(window)
+  grown = tidy(growth.grow(exact, window), window, grid)
+
+  // An exact block's sums are real prices. Near 0 or the highest price, a corrected one may not be.
+  if sums_are_prices(grown) { grown } else { tidy(exact, window, grid) }
+}
+
+// Puts the lines in order of flight, and moves money between the sides to make the lowest of the
+// columns' parts 0.
+fn tidy(take block: Block, window: Window, grid: Grid) -> Block {
   block.rows.sort_by_int(row => grid.rows[window.rows[row.at]].flight)
+  block.columns.sort_by_int(column => column.at)
   lowest = block.columns.min_by(column => column.part)?.part else panic("a block has a column")
   for edit column in block.columns { column.part -= lowest }
   for edit row in block.rows { row.part += lowest }
+  block
 }
 
+// Takes a tidy block.
+fn sums_are_prices(block: Block) -> Bool {
+  highest = block.columns.max_by(column => column.part)?.part else panic("a block has a column")
+  block.rows.all(row => 0 <= row.part <= max_cents - highest)
+}
+
+// Corrects every price that differs from its sum, so a poor choice of parts can only cost bytes.
 fn to_group(block: Block, window: Window, grid: Grid) -> Group {
+  var corrections = List<Correction>()
+  for row, outbound in block.rows {
+    prices = window.row(outbound.at)
+    for column, inbound in block.columns {
+      cents = prices[inbound.at]
+      if cents != outbound.part + inbound.part {
+        corrections.push(Correction { row, column, cents })
+      }
+    }
+  }
+
   Group {
-    outbound: block.rows.map(row => Fare {
-      flight: grid.rows[window.rows[row.at]].flight,
-      cents: row.part,
+    outbound: block.rows.map(row => {
+      Fare { flight: grid.rows[window.rows[row.at]].flight, cents: row.part }
     }),
     returns: block.columns.map(column => {
       Fare { flight: grid.columns[window.columns[column.at]].flight, cents: column.part }
     }),
+    corrections,
   }
 }

@@ -48,6 +48,8 @@ pub fn Window.load(edit self, grid: Grid, take rows: List<Size>) {
 
 pub fn Window.row(self, at: Size) -> [Int] { @prices[at * @columns.size..(at + 1) * @columns.size] }
 
+pub fn Window.price(self, row: Size, column: Size) -> Int { @prices[row * @columns.size + column] }
+
 // Returns the most common of some values, or a guess if none stands out. Each value is hashed to
 // one of a few majority votes (Boyer and Moore's), so it only has to beat those that share its
 // vote.
