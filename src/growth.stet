@@ -20,6 +20,9 @@ const max_bytes_per_offer = 2.0
 pub fn grow(exact: Block, window: Window) -> Block {
   height = exact.rows.size
   width = exact.columns.size
+
+  // No other row agrees with the seed in even two columns.
+  if height == 1 { return exact }
   exact_cost = F64(line_bytes * (height + width)) / F64(height * width)
   allowance = min(later_cost_ratio * exact_cost, max_bytes_per_offer)
 

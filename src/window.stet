@@ -57,7 +57,10 @@ pub fn commonest(values: [Int]) -> Int {
   var leaders = [0; 16], leads = [0; 16]
   for value in values {
     vote = Int((u64.wrap(value) *% 0x9e37_79b9_7f4a_7c15) >> 60)
-    leader = if leads[vote] == 0 { value } else { leaders[vote] }
+
+    // The value takes over a vote that's tied. A branch here would be mispredicted half the time.
+    is_tied = -Int(leads[vote] == 0)
+    leader = (value & is_tied) | (leaders[vote] & ~is_tied)
     leaders[vote] = leader
     leads[vote] += 2 * Int(leader == value) - 1
   }
