@@ -11,7 +11,7 @@ import ./src/sharing
 import ./src/writer
 
 pub type Cents = plan.Cents
-pub type Offer = sharing.Offer
+pub type Offer = plan.Offer
 pub type Catalog = catalog.Catalog
 pub type Return = catalog.Return
 pub type Damaged = reader.Damaged

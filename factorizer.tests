@@ -167,7 +167,7 @@ fn checked_plan(offers: [Offer]) -> plan.Plan {
 
   // The reader would hide an offer that was stored twice, so count what's stored.
   stored = reader.read_plan(payload)
-  grouped = stored.groups.sum(group => group.outbound.size * group.returns.size)
+  grouped = stored.groups.sum(group => group.outbound.size * group.inbound.size)
   expect grouped + leftover_count(stored) == distinct_offers(offers).size
 
   for at in 0..stored.groups.size {
@@ -187,7 +187,7 @@ fn dissolve(take stored: plan.Plan, at: Size) -> plan.Plan {
 fn leftover_count(stored: plan.Plan) -> Int { stored.leftovers.sum(fares => fares.size) }
 
 fn shapes(stored: plan.Plan) -> List<(Size, Size)> {
-  stored.groups.map(group => (group.outbound.size, group.returns.size))
+  stored.groups.map(group => (group.outbound.size, group.inbound.size))
 }
 
 test "a table whose prices add up is one group" {

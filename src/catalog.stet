@@ -1,9 +1,10 @@
 // Answers questions about a payload, working out only the offers that are asked for.
 
+must not panic
+
 import system
-import ./plan { Cents, Fare, Plan }
+import ./plan { Cents, Fare, Offer, Plan, flights_are_below }
 import ./reader { Damaged }
-import ./sharing { Offer }
 
 // A return flight, and the price of the whole round trip. It borrows from its Catalog.
 pub data Return { flight: Str, cents: Cents }
@@ -24,6 +25,12 @@ pub type Catalog {
   // For each outbound flight, where the groups list it. A lookup visits no other group or row.
   places: List<List<Place>>,
 }
+  claim @plan.has_known_flights() and @places.size == @plan.outbound_flights.size
+  claim every places in @places {
+    every place in places {
+      place.group < @plan.groups.size and place.row < @plan.groups[place.group].outbound.size
+    }
+  }
 
 data Place { group: Size, row: Size }
 
@@ -71,6 +78,10 @@ export fn Catalog.offers(self, max_bytes: Size = system.default_decode_limit) ->
 }
 
 fn Catalog.fares_for(self, outbound: Size) -> List<Fare> {
+  require outbound < @plan.outbound_flights.size
+
+  claim flights_are_below(result, @plan.return_flights.size)
+
   var fares = copy @plan.leftovers[outbound]
   for place in @places[outbound] { @plan.groups[place.group].expand_row(place.row, edit fares) }
   fares.sort_with((a, b) => a.cents < b.cents or (a.cents == b.cents and a.flight < b.flight))

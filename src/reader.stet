@@ -2,9 +2,13 @@
 //
 // Nothing is allocated for a count before its items are read, so a false count can't fill memory.
 
+must not panic
+
 import leb128
-import ./plan { Cents, Correction, Fare, Group, Plan, max_cents }
-import ./writer { format_version }
+import ./plan {
+  Cents, Correction, Fare, Group, Plan, corrections_fit, flights_are_below, format_version,
+  highest_part, max_cents,
+}
 
 // Why a payload was refused. Each number is an offset in the payload.
 pub type Damaged =
@@ -27,6 +31,9 @@ Damaged is Shown {
 }
 
 pub fn read_plan(payload: [u8]) -> Plan fails Damaged {
+  claim terminates
+  claim if succeeds { result.has_known_flights() }
+
   if payload.first() != format_version { fail :unknown_version }
   var input = Input { bytes: payload, at: 1 }
   outbound_flights = input.flights()
@@ -34,23 +41,34 @@ pub fn read_plan(payload: [u8]) -> Plan fails Damaged {
 
   var groups = List<Group>()
   while input.group(outbound_flights.size, return_flights.size) is some(group) {
+    decreases payload.size - input.at
+    invariant every done in groups {
+      done.has_flights_below(outbound_flights.size, return_flights.size)
+    }
+
     groups.push(group)
   }
 
   var leftovers = List<List<Fare>>()
-  for _ in outbound_flights { leftovers.push(input.leftovers(return_flights.size)) }
+  for done in 0..outbound_flights.size {
+    invariant leftovers.size == done
+    invariant every fares in leftovers { flights_are_below(fares, return_flights.size) }
+
+    leftovers.push(input.leftovers(return_flights.size))
+  }
 
   if input.at < payload.size { fail :trailing_bytes(input.at) }
   Plan { outbound_flights, return_flights, groups, leftovers }
 }
 
 type Input { bytes: [u8], at: Size } where at <= bytes.size
+  claim every method { @bytes.size == old @bytes.size and @at >= old @at }
 
 // Reads a number that has to be less than `limit`.
 fn Input.number_below(edit self, limit: Int) -> Size fails Damaged {
   require limit <= 1 << 56
 
-  claim if succeeds { result < limit }
+  claim if succeeds { result < limit and @at > old @at }
 
   var end: Int = @at
   number = leb128.read(@bytes, edit end) else fail :bad_number(@at)
@@ -83,6 +101,12 @@ fn Input.flights(edit self) -> List<Text> fails Damaged {
 
 // Returns none at the marker that ends the groups.
 fn Input.group(edit self, outbound_count: Size, return_count: Size) -> Group? fails Damaged {
+  claim if succeeds and result is some(group) {
+    group.has_flights_below(outbound_count, return_count)
+  }
+
+  claim if succeeds { @at > old @at }
+
   row_count = @count()
   if row_count == 0 { return none }
   outbound = @parts(row_count, outbound_count, max_cents)
@@ -92,27 +116,28 @@ fn Input.group(edit self, outbound_count: Size, return_count: Size) -> Group? fa
   if column_count == 0 { fail :out_of_range(start) }
 
   // Even the two highest parts have to add up to a price.
-  var highest: Cents = 0
-  for part in outbound { highest = max(highest, part.cents) }
-  returns = @parts(column_count, return_count, max_cents - highest)
-  Group { corrections: @corrections(outbound, returns), outbound, returns }
+  inbound = @parts(column_count, return_count, max_cents - highest_part(outbound))
+  corrections = @corrections(outbound, inbound)
+  Group(outbound, inbound, corrections)
 }
 
-fn Input.corrections(edit self, outbound: [Fare], returns: [Fare]) -> List<Correction>
+fn Input.corrections(edit self, outbound: [Fare], inbound: [Fare]) -> List<Correction>
     fails Damaged {
-  require returns.size > 0
+  require inbound.size > 0
+
+  claim if succeeds { corrections_fit(result, outbound.size, inbound.size) }
 
   var corrections = List<Correction>(), next_row = 0, next_column = 0
   for _ in 0..@count() {
     start = @at
     ahead = next_column + @number_below(max_cents + 1)
-    row = next_row + ahead / returns.size
-    column = ahead % returns.size
+    row = next_row + ahead / inbound.size
+    column = ahead % inbound.size
     if row >= outbound.size { fail :out_of_range(start) }
 
     difference_at = @at
     difference = leb128.from_zigzag(u64(@number_below(2 * max_cents + 1)))
-    sum = outbound[row].cents + returns[column].cents
+    sum = outbound[row].cents + inbound[column].cents
     cents = Cents.of(i128(sum) + difference) else fail :out_of_range(difference_at)
     corrections.push(Correction { row, column, cents })
     (next_row, next_column) = (row, column + 1)
@@ -123,6 +148,14 @@ fn Input.corrections(edit self, outbound: [Fare], returns: [Fare]) -> List<Corre
 
 fn Input.parts(edit self, count: Size, flight_count: Size, highest: Cents) -> List<Fare>
     fails Damaged {
+  claim if succeeds {
+    result.size == count and flights_are_below(result, flight_count)
+  }
+
+  claim if succeeds {
+    every part in result { part.cents <= highest }
+  }
+
   lowest = @number_below(highest + 1)
   var parts = List<Fare>(), next_flight = 0
   for _ in 0..count {
@@ -135,6 +168,8 @@ fn Input.parts(edit self, count: Size, flight_count: Size, highest: Cents) -> Li
 }
 
 fn Input.leftovers(edit self, return_count: Size) -> List<Fare> fails Damaged {
+  claim if succeeds { flights_are_below(result, return_count) }
+
   var fares = List<Fare>()
   for _ in 0..@count() {
     flight = @number_below(return_count)

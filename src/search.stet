@@ -6,13 +6,15 @@
 import ./core
 import ./grid { Grid }
 import ./growth
-import ./plan { Correction, Fare, Group, Plan, max_cents }
+import ./plan { Correction, Fare, Group, Plan, highest_part, max_cents }
 import ./window { Block, Window }
 import ./writer
 
 // Takes a plan from `share_flights`.
 pub fn factorize(take listed: Plan) -> Plan {
   require listed.groups.is_empty()
+
+  claim every group in result.groups { writer.saves_bytes(group) }
 
   var grid = Grid(listed.leftovers, listed.return_flights.size)
   var window = Window(grid), groups = List<Group>()
@@ -80,23 +82,27 @@ fn sums_are_prices(block: Block) -> Bool {
 // Corrects every price that differs from its sum, so a poor choice of parts can only cost bytes.
 fn to_group(block: Block, window: Window, grid: Grid) -> Group {
   var corrections = List<Correction>()
-  for row, outbound in block.rows {
-    prices = window.row(outbound.at)
-    for column, inbound in block.columns {
-      cents = prices[inbound.at]
-      if cents != outbound.part + inbound.part {
+  for row, row_line in block.rows {
+    prices = window.row(row_line.at)
+    for column, column_line in block.columns {
+      cents = prices[column_line.at]
+      if cents != row_line.part + column_line.part {
         corrections.push(Correction { row, column, cents })
       }
     }
   }
 
-  Group {
-    outbound: block.rows.map(row => {
-      Fare { flight: grid.rows[window.rows[row.at]].flight, cents: row.part }
-    }),
-    returns: block.columns.map(column => {
-      Fare { flight: grid.columns[window.columns[column.at]].flight, cents: column.part }
-    }),
-    corrections,
+  outbound = block.rows.map(row => {
+    Fare { flight: grid.rows[window.rows[row.at]].flight, cents: row.part }
+  })
+
+  inbound = block.columns.map(column => {
+    Fare { flight: grid.columns[window.columns[column.at]].flight, cents: column.part }
+  })
+
+  if highest_part(outbound) + highest_part(inbound) > max_cents {
+    panic("a block's sums are prices")
   }
+
+  Group(outbound, inbound, corrections)
 }

@@ -1,9 +1,6 @@
 // Turns offers into a plan that has each description once, and each offer once.
 
-import ./plan { Cents, Fare, Plan }
-
-// A round trip. The return flight is called `inbound`, since `return` is a keyword.
-pub data Offer { outbound: Text, inbound: Text, cents: Cents }
+import ./plan { Fare, Offer, Plan }
 
 // Returns a plan that lists every offer, with each outbound flight's in order of return and price.
 pub fn share_flights(offers: [Offer]) -> Plan {

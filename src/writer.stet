@@ -1,9 +1,7 @@
 // Writes a plan as a payload. FORMAT.md describes the bytes.
 
 import leb128
-import ./plan { Fare, Group, Plan }
-
-pub const format_version = 1
+import ./plan { Fare, Group, Plan, format_version }
 
 pub fn write(plan: Plan) -> List<u8> {
   var out: List<u8> = [format_version]
@@ -47,12 +45,12 @@ fn put_flights(edit out: List<u8>, descriptions: [Text]) {
 
 fn put_group(edit out: List<u8>, group: Group) {
   put_parts(edit out, group.outbound)
-  put_parts(edit out, group.returns)
+  put_parts(edit out, group.inbound)
   put_number(edit out, group.corrections.size)
   var next_cell = 0
   for correction in group.corrections {
-    cell = correction.row * group.returns.size + correction.column
-    sum = group.outbound[correction.row].cents + group.returns[correction.column].cents
+    cell = correction.row * group.inbound.size + correction.column
+    sum = group.outbound[correction.row].cents + group.inbound[correction.column].cents
     put_number(edit out, cell - next_cell)
     leb128.put_zigzag(edit out, correction.cents - sum)
     next_cell = cell + 1

@@ -1,10 +1,8 @@
 import ./plan
 
 fn flat_group(rows: Size, columns: Size, cents: u16) -> Group {
-  Group {
-    outbound: List.filled_by(rows, flight => Fare { flight, cents }),
-    returns: List.filled_by(columns, flight => Fare { flight, cents: 0 }),
-  }
+  outbound = List.filled_by(rows, flight => Fare { flight, cents })
+  Group(outbound, List.filled_by(columns, flight => Fare { flight, cents: 0 }), [])
 }
 
 test "a group that only ties with listing its offers doesn't save bytes" {
@@ -14,8 +12,9 @@ test "a group that only ties with listing its offers doesn't save bytes" {
 
   // That's 19 bytes against 20. A dearer return adds 2 to the listing, and a correction adds 3 to
   // the group.
-  var group = flat_group(2, 5, 9)
-  group.returns[4].cents = 119
-  group.corrections.push(plan.Correction { row: 0, column: 0, cents: 100 })
-  expect not saves_bytes(group)
+  group = flat_group(2, 5, 9)
+  var inbound = copy group.inbound
+  inbound[4].cents = 119
+  correction = plan.Correction { row: 0, column: 0, cents: 100 }
+  expect not saves_bytes(Group(group.outbound, inbound, [correction]))
 }
