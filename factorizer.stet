@@ -19,6 +19,8 @@ pub type TooLarge = catalog.TooLarge
 
 // Returns the payload for a set of offers. Their order doesn't matter, and nor do repeats.
 export fn encode(offers: [Offer]) -> List<u8> {
+  tested claim holds_exactly(result, offers)
+
   writer.write(search.factorize(sharing.share_flights(offers)))
 }
 
@@ -26,4 +28,11 @@ export fn encode(offers: [Offer]) -> List<u8> {
 export fn decode(payload: [u8], max_bytes: Size = system.default_decode_limit) -> List<Offer>
     fails Damaged | TooLarge {
   Catalog(payload).offers(max_bytes)
+}
+
+// Whether a payload decodes to each of these offers once, and to nothing else.
+fn holds_exactly(payload: [u8], offers: [Offer]) -> Bool {
+  decoded = decode(payload) catch _ { return false }
+  wanted = Set.of(offers)
+  decoded.size == wanted.size and Set.of(decoded) == wanted
 }

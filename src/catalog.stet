@@ -3,7 +3,7 @@
 must not panic
 
 import system
-import ./plan { Cents, Fare, Offer, Plan, flights_are_below }
+import ./plan { Cents, Fare, Offer, Plan, flights_are_below, is_ascending }
 import ./reader { Damaged }
 
 // A return flight, and the price of the whole round trip. It borrows from its Catalog.
@@ -26,6 +26,7 @@ pub type Catalog {
   places: List<List<Place>>,
 }
   claim @plan.has_known_flights() and @places.size == @plan.outbound_flights.size
+  claim is_ascending(@plan.outbound_flights) and is_ascending(@plan.return_flights)
   claim every places in @places {
     every place in places {
       place.group < @plan.groups.size and place.row < @plan.groups[place.group].outbound.size
@@ -51,6 +52,15 @@ export fn Catalog.outbound_flights(self) -> [Text] { @plan.outbound_flights }
 // Returns what's offered with one outbound flight, cheapest first, and then by description. It's
 // empty for a flight that isn't in the payload.
 export fn Catalog.returns_for(self, outbound: Str) -> List<Return> {
+  // No offer appears twice, and the cheapest comes first.
+  claim every j in 0..result.size {
+    every i in 0..j {
+      result[i] != result[j] and result[i].cents <= result[j].cents
+    }
+  }
+
+  claim if not @plan.outbound_flights.has(outbound) { result.is_empty() }
+
   flights = @plan.outbound_flights
   position = flights.partition_point(flight => flight < outbound)
   if position == flights.size or flights[position] != outbound { return [] }
@@ -81,12 +91,19 @@ fn Catalog.fares_for(self, outbound: Size) -> List<Fare> {
   require outbound < @plan.outbound_flights.size
 
   claim flights_are_below(result, @plan.return_flights.size)
+  claim every j in 0..result.size {
+    every i in 0..j { is_cheaper(result[i], result[j]) }
+  }
 
   var fares = copy @plan.leftovers[outbound]
   for place in @places[outbound] { @plan.groups[place.group].expand_row(place.row, edit fares) }
-  fares.sort_with((a, b) => a.cents < b.cents or (a.cents == b.cents and a.flight < b.flight))
+  fares.sort_with(is_cheaper)
 
   // `encode` stores each offer once, but a payload from another writer might not.
   fares.dedup()
   fares
+}
+
+fn is_cheaper(a: Fare, b: Fare) -> Bool {
+  a.cents < b.cents or (a.cents == b.cents and a.flight < b.flight)
 }

@@ -104,3 +104,9 @@ pub spec fn Plan.has_known_flights(self) -> Bool {
 pub spec fn Group.has_flights_below(self, outbound_count: Int, return_count: Int) -> Bool {
   flights_are_below(@outbound, outbound_count) and flights_are_below(@inbound, return_count)
 }
+
+pub spec fn is_ascending(descriptions: [Text]) -> Bool {
+  every j in 0..descriptions.size {
+    every i in 0..j { descriptions[i] < descriptions[j] }
+  }
+}

@@ -7,7 +7,7 @@ must not panic
 import leb128
 import ./plan {
   Cents, Correction, Fare, Group, Plan, corrections_fit, flights_are_below, format_version,
-  highest_part, max_cents,
+  highest_part, is_ascending, max_cents,
 }
 
 // Why a payload was refused. Each number is an offset in the payload.
@@ -33,6 +33,9 @@ Damaged is Shown {
 pub fn read_plan(payload: [u8]) -> Plan fails Damaged {
   claim terminates
   claim if succeeds { result.has_known_flights() }
+  claim if succeeds {
+    is_ascending(result.outbound_flights) and is_ascending(result.return_flights)
+  }
 
   if payload.first() != format_version { fail :unknown_version }
   var input = Input { bytes: payload, at: 1 }
@@ -81,6 +84,8 @@ fn Input.number_below(edit self, limit: Int) -> Size fails Damaged {
 fn Input.count(edit self) -> Size fails Damaged { @number_below(@bytes.size - @at) }
 
 fn Input.flights(edit self) -> List<Text> fails Damaged {
+  claim if succeeds { is_ascending(result) }
+
   var descriptions = List<Text>()
   for _ in 0..@count() {
     start = @at
