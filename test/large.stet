@@ -1,0 +1,39 @@
+// Runs far more offers than a search returns through the built package, in ordinary shapes and in
+// those that would make a careless search quadratic.
+
+import factorizer { Catalog, Offer }
+import ../bench/markets { Market }
+
+const count = 100_000
+
+fn main() {
+  for market in Market.all { check(market.name, markets.offers(market, 300)) }
+
+  check("one outbound flight", List.filled_by(count, i => offer(0, i, i)))
+  check("one return", List.filled_by(count, i => offer(i, 0, i)))
+  check("no flight twice", List.filled_by(count, i => offer(i, i, i)))
+  check("one pairing", List.filled_by(count, i => offer(0, 0, i)))
+  check("tall", List.filled_by(count, i => offer(i / 4, i % 4, i)))
+  check("wide", List.filled_by(count, i => offer(i % 4, i / 4, i)))
+  check("a hub", List.filled_by(count, i => offer(i / 2, i % 2 * i, i)))
+}
+
+fn offer(outbound: Int, inbound: Int, cents: Size) -> Offer {
+  Offer { outbound: "out {outbound}", inbound: "back {inbound}", cents }
+}
+
+fn check(name: Str, offers: [Offer]) {
+  start = Clock.monotonic()
+  payload = factorizer.encode(offers)
+  Console.print("{name}: {offers.size} offers, {payload.size} bytes, {Clock.monotonic() - start}")
+
+  catalog = Catalog(payload)
+  decoded = catalog.offers()
+  if decoded.size != offers.size or Set.of(decoded) != Set.of(offers) {
+    panic("the offers didn't come back")
+  }
+
+  if catalog.outbound_flights().sum(flight => catalog.returns_for(flight).size) != offers.size {
+    panic("the lookups didn't list every offer")
+  }
+}
