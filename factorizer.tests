@@ -1,3 +1,4 @@
+import random
 import ./bench/markets { Market }
 
 fn offer(outbound: Str, inbound: Str, cents: Cents) -> Offer { Offer { outbound, inbound, cents } }
@@ -295,4 +296,56 @@ test "prices that stop at zero or at the highest price come back" {
     cents = max(100 * row + 100 * column - 50, 0)
     [if is_high { plan.max_cents - cents } else { cents }]
   }))
+}
+
+test "one flight is listed from a payload that's too large to expand" {
+  // 400 million offers, which would take over 20 GB.
+  size = 20_000
+  flights = List.filled_by(size, number => number.zero_pad(5))
+  parts = List.filled_by(size, flight => plan.Fare { flight, cents: flight })
+  payload = writer.write(plan.Plan {
+    outbound_flights: flights,
+    return_flights: flights,
+    groups: [plan.Group(parts, parts, [plan.Correction { row: 7, column: 9, cents: 1 }])],
+    leftovers: List.filled(size, []),
+  })
+
+  opened = Catalog(payload)
+  listed = opened.returns_for("00007")
+  expect listed.size == size
+  expect listed[..2] == [Return { flight: "00009", cents: 1 }, Return { flight: "00000", cents: 7 }]
+  expect decode(payload, max_bytes: 1_000) fails TooLarge { .. }
+}
+
+test "a payload with any byte changed is refused, or still lists no offer twice" {
+  payload = with_corrections([2, 1, 6, 1, 1])
+  for at in 0..payload.size {
+    for byte in 0..=255 {
+      var changed = copy payload
+      changed[at] = u8(byte)
+      offers = decode(changed) catch Damaged(_) { continue }
+      expect offers == distinct_offers(offers)
+    }
+  }
+}
+
+test "shuffling a market's offers doesn't change its payload" {
+  offers = markets.offers(each(Market.mixed, :two_fares), 20)
+  var shuffled = copy offers, rng = random.new(5)
+  rng.shuffle(edit shuffled)
+  expect encode(shuffled) == encode(offers)
+}
+
+// Listing the offers takes 4 bytes for each, and the rules would still hold if nothing were
+// grouped.
+test "thousands of offers take under half a byte each, apart from the descriptions" {
+  market = each(Market.regular, :discounts, :sold_out, :classes, :rounding, :two_fares)
+  offers = markets.offers(market, 80)
+  descriptions = 160 * (1 + offers[0].outbound.size)
+  expect encode(offers).size - descriptions < offers.size / 2
+}
+
+test "failures explain themselves" {
+  expect "{Damaged.out_of_range(7)}" == "the number at byte 7 is out of range"
+  expect "{TooLarge { max_bytes: 9 }}" == "the offers take more than max_bytes, which is 9"
 }
