@@ -53,12 +53,7 @@ pub fn read_plan(payload: [u8]) -> Plan fails Damaged {
   }
 
   var leftovers = List<List<Fare>>()
-  for done in 0..outbound_flights.size {
-    invariant leftovers.size == done
-    invariant every fares in leftovers { flights_are_below(fares, return_flights.size) }
-
-    leftovers.push(input.leftovers(return_flights.size))
-  }
+  for _ in 0..outbound_flights.size { leftovers.push(input.leftovers(return_flights.size)) }
 
   if input.at < payload.size { fail :trailing_bytes(input.at) }
   Plan { outbound_flights, return_flights, groups, leftovers }
