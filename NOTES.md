@@ -11,3 +11,10 @@
 4. A group is formed only when it takes fewer bytes than listing its offers.
 5. I can list the returns for one outbound flight without expanding the rest, and I get just that flight's offers.
 6. A damaged payload can't crash the reader.
+
+## Other rules
+- The payload depends only on the set of offers. Their order isn't kept, and repeats change nothing.
+- Outbound flights are listed in ascending order of their descriptions' bytes, and so are returns that cost the same. Decoding lists the offers by outbound flight, and then cheapest first.
+- All of a payload's prices are in one currency, which it doesn't record.
+- A group's corrections count among its bytes. "Listing its offers" means as this format's leftovers, with the descriptions already shared. A tie is listed.
+- `max_bytes` counts each decoded offer as its two descriptions and 56 bytes.
