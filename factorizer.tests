@@ -1,5 +1,7 @@
+import crc
 import random
 import ./bench/markets { Market }
+import ./bench/searches { Search }
 
 fn offer(outbound: Str, inbound: Str, cents: Cents) -> Offer { Offer { outbound, inbound, cents } }
 
@@ -348,4 +350,17 @@ test "thousands of offers take under half a byte each, apart from the descriptio
 test "failures explain themselves" {
   expect "{Damaged.out_of_range(7)}" == "the number at byte 7 is out of range"
   expect "{TooLarge { max_bytes: 9 }}" == "the offers take more than max_bytes, which is 9"
+}
+
+fn size_and_checksum(bytes: [u8]) -> (Size, u32) { (bytes.size, crc.crc32(0, bytes)) }
+
+// The numbers come from the first version of the encoder, before it was tuned.
+test "payloads are byte for byte what they always were" {
+  expect size_and_checksum(encode(Search(9).offers())) == (37217, 0xce246d0d)
+
+  searches = List.filled_by(12, number => encode(Search(number, 10, 30).offers()))
+  expect size_and_checksum(searches.flatten()) == (148692, 0x851a5b49)
+
+  every_market = Market.all.map(market => encode(markets.offers(market, 30)))
+  expect size_and_checksum(every_market.flatten()) == (28575, 0x3ae5a5e0)
 }
