@@ -1,0 +1,63 @@
+import ../../bench/searches { Search }
+
+fn expect_numbered(offers: [Offer]) {
+  numbering = number_flights(offers) else panic("the offers are an ordinary search's")
+  expect numbering.outbound_flights == Set.of(offers.map(one => one.outbound[..])).keys().sorted()
+  expect numbering.return_flights == Set.of(offers.map(one => one.inbound[..])).keys().sorted()
+  expect offers == numbering.batches.flat_map(batch => {
+    batch.trips.map(trip => Offer {
+      outbound: numbering.outbound_flights[batch.outbound_numbers[trip.outbound]],
+      inbound: numbering.return_flights[batch.return_numbers[trip.inbound]],
+      cents: Int(trip.cents),
+    })
+  })
+}
+
+fn with_returns(count: Size) -> List<Offer> {
+  List.filled_by(count, number => Offer { outbound: "out", inbound: "back {number}", cents: 1 })
+}
+
+test "each trip's numbers lead back to its flights" (trips: List<(Text, Text, u16)>) {
+  expect_numbered(trips.first_items(max_flights)
+    .map(((outbound, inbound, cents)) => { Offer { outbound, inbound, cents } }))
+}
+
+test "batches that meet the flights in different orders agree on their numbers" {
+  offers = Search(each(0..4), 50, 50).offers()
+  expect offers.size >= parallel_offers
+  expect_numbered(offers)
+}
+
+test "too many flights are refused, even if no one batch has too many" {
+  expect_numbered(with_returns(max_flights))
+  expect number_flights(with_returns(max_flights + 1)) is none
+  expect number_flights(with_returns(max_flights + 1).flat_map(one => List.filled(8, one))) is none
+}
+
+test "too high a price is refused" {
+  expect_numbered([Offer { outbound: "a", inbound: "b", cents: price_limit - 1 }])
+  expect number_flights([Offer { outbound: "a", inbound: "b", cents: price_limit }]) is none
+}
+
+test "descriptions that differ in any one byte, or in size, aren't equal" {
+  for size in 0..100 {
+    bytes = List.filled(size, u8('a'))
+    expect are_equal(bytes, bytes) and not are_equal(bytes, concat([bytes, "a"]))
+    for at in 0..size {
+      var changed = copy bytes
+      changed[at] = 'b'
+      expect not are_equal(bytes, changed)
+    }
+  }
+}
+
+test "descriptions with the same hash get their own numbers, until there are too many" {
+  descriptions = List.filled_by(max_probes + 1, number => "{number}")
+  var names = Names {}
+  for number, description in descriptions[..max_probes] {
+    expect names.number(description, slot_count - 1) == u8(number)
+  }
+
+  expect names.number("3", slot_count - 1) == 3
+  expect names.number(descriptions[max_probes], slot_count - 1) is none
+}
