@@ -11,7 +11,7 @@ pub const max_rows = 256
 pub const max_columns = 1024
 
 // A row that has much in common with another is almost sure to be in one of this many columns.
-const sampled_columns = 8
+pub const sampled_columns = 8
 
 pub data Cell { column: Size, cents: Cents }
 

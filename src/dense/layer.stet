@@ -1,0 +1,179 @@
+// The offers of one table that are in no group yet. It stands in for a layer of ../grid.
+
+import ../grid { sampled_columns }
+import ./row_set { RowSet }
+import ./tables { Table, absent }
+
+pub type Layer {
+  // A price is made absent when it joins a group, so those that remain at the end are leftovers.
+  pub readonly table: Table,
+  columns: List<Column>,
+
+  // Each column's rows, in the order that the grid would have them. That order breaks ties.
+  members: List<u8>,
+
+  // How many offers each row has left, or 0 if it's retired.
+  sizes: [u8; 256],
+}
+
+// As in the grid, `listed` may still have rows that are no longer `available`.
+data Column { available: RowSet, listed: RowSet, member_count: u8 }
+
+pub simd fn Layer.new(take table: Table) -> Layer {
+  var columns = List<Column>(), members = List.filled(table.prices.size, u8(0))
+  var sizes = [u8(0); 256]
+  columns.reserve_exact(table.width)
+  for column in 0..table.width {
+    prices = table.column(column)
+    for row, price in prices { sizes[row] += u8(price != absent) }
+
+    rows = RowSet.matching(prices, price => price != absent)
+    edit listed = members.chunk(column, table.height)
+    var count = 0
+    rows.each(row => {
+      listed[count] = row
+      count += 1
+    })
+
+    columns.push(Column { available: rows, listed: rows, member_count: u8(count) })
+  }
+
+  Layer { table, columns, members, sizes }
+}
+
+pub inline fn Layer.available(self, column: u8) -> RowSet { @columns[column].available }
+
+// Returns the first of the rows with the most offers left, unless none has two.
+pub simd fn Layer.longest_row(self) -> u8? {
+  var best: u16 = 0
+  for row in 0..256 { best = max(best, (u16(@sizes[row]) << 8) | u16(255 - row)) }
+  if best >> 8 < 2 { none } else { u8(255 - (best & 255)) }
+}
+
+// Sets `found` to the columns where a row has offers left, in ascending order.
+pub inline fn Layer.find_columns(self, row: u8, edit found: List<u8>) {
+  found.grow_to(@columns.size, 0)
+  var count = 0
+  for at, column in @columns {
+    found[count] = u8(at)
+    count += Int(column.available.has(row))
+  }
+
+  found.truncate(count)
+}
+
+// The rows that share a sampled column with the seed. In the grid's order, the seed comes first,
+// and then each sampled column's members that are `new` in it.
+pub data Neighbors { seed: u8, rows: RowSet, samples: [Sample; sampled_columns] }
+
+pub data Sample { column: u8 = 0, new: RowSet = RowSet.empty() }
+
+// Takes the seed's columns.
+pub simd fn Layer.neighbors(edit self, seed: u8, columns: [u8]) -> Neighbors {
+  // The shortest columns go first, and then the earliest.
+  count = min(columns.size, sampled_columns)
+  var keys = [u16(0xffff); sampled_columns]
+  for at in 0..count {
+    column = columns[at * columns.size / count]
+    keys[at] = (u16(@columns[column].member_count) << 8) | column
+  }
+
+  var found = Neighbors { seed, rows: RowSet.empty(), samples: [Sample {}; sampled_columns] }
+  for key in keys[..count] {
+    var position: u16 = 0
+    for other in keys { position += u16(other < key) }
+    found.samples[position].column = u8(key & 255)
+  }
+
+  found.rows.add(seed)
+  for edit sample in found.samples[..count] {
+    edit column = @columns[sample.column]
+    stale = column.listed.without(column.available).without(found.rows)
+    if not stale.is_empty() {
+      edit members = @members.chunk(sample.column, @table.height)
+      column.member_count = u8(swap_remove_all(edit members[..column.member_count], stale))
+      column.listed = column.listed.without(stale)
+    }
+
+    sample.new = column.available.without(found.rows)
+    found.rows = found.rows.union(column.available)
+  }
+
+  found
+}
+
+// Has the effect of a `swap_remove` for each stale member, from the first on, but doesn't branch on
+// them. Returns how many members remain.
+inline fn swap_remove_all(edit members: [u8], stale: RowSet) -> Size {
+  kept = members.size - stale.count()
+  var holes = [u8(0); 256], hole_count: u8 = 0
+  for at, member in members[..kept] {
+    holes[hole_count] = u8(at)
+    hole_count += u8(stale.has(member))
+  }
+
+  // A stale member that's put in a hole is overwritten by the next one.
+  var filled: u8 = 0, last = members.size
+  while filled < hole_count {
+    last -= 1
+    member = members[last]
+    members[holes[filled]] = member
+    filled += u8(not stale.has(member))
+  }
+
+  kept
+}
+
+// Returns the first of some neighbors in the grid's order. They mustn't include the seed.
+pub inline fn Layer.first_of(self, neighbors: Neighbors, rows: RowSet) -> u8 {
+  for sample in neighbors.samples {
+    if sample.new.intersection(rows).is_empty() { continue }
+    for member in @members_of(sample.column) {
+      if rows.has(member) { return member }
+    }
+  }
+
+  panic("the rows are neighbors")
+}
+
+// Visits some neighbors in the grid's order.
+pub inline fn Layer.each_in_order(self, neighbors: Neighbors, rows: RowSet, visit: fn(u8)) {
+  if rows.has(neighbors.seed) { visit(neighbors.seed) }
+  for sample in neighbors.samples {
+    wanted = sample.new.intersection(rows)
+    if wanted.is_empty() { continue }
+    for member in @members_of(sample.column) {
+      if wanted.has(member) { visit(member) }
+    }
+  }
+}
+
+inline fn Layer.members_of(self, column: u8) -> [u8] {
+  @members.chunk(column, @table.height)[..@columns[column].member_count]
+}
+
+// Removes every pairing of these rows and columns.
+pub simd fn Layer.remove(edit self, rows: [u8], columns: [u8]) {
+  var set = RowSet.empty()
+  for row in rows {
+    set.add(row)
+    @sizes[row] -= u8(columns.size)
+  }
+
+  for column in columns {
+    edit available = @columns[column].available
+    if not set.without(available).is_empty() {
+      panic("a group has only pairings that were offered")
+    }
+
+    available = available.without(set)
+    edit prices = @table.column(column)
+    for row in rows { prices[row] = absent }
+  }
+}
+
+// Leaves a row out of all later groups. Takes its columns.
+pub fn Layer.retire(edit self, row: u8, columns: [u8]) {
+  @sizes[row] = 0
+  for column in columns { @columns[column].available.remove(row) }
+}

@@ -1,0 +1,56 @@
+// A set of a table's rows, as a bit for each.
+
+import masks
+import ./tables { band }
+
+pub type RowSet { pub readonly words: [u64; 4] = [0; 4] }
+
+pub inline fn RowSet.empty() -> RowSet { RowSet {} }
+
+// Returns the rows whose values pass a test. There's a value for each row of a padded column.
+pub inline fn RowSet.matching<T: Plain>(values: [T], test: fn(T) -> Bool) -> RowSet {
+  var set = RowSet {}
+  for at in 0..values.size / band {
+    lanes = values.chunk(at, band)
+    set.words[at / 2] |= u64(masks.bitmask_x32(k => test(lanes[k]))) << (at % 2 * band)
+  }
+
+  set
+}
+
+pub inline fn RowSet.has(self, row: u8) -> Bool { (@words[row / 64] >> Int(row % 64)) & 1 == 1 }
+
+pub inline fn RowSet.add(edit self, row: u8) { @words[row / 64] |= u64(1) << Int(row % 64) }
+
+pub inline fn RowSet.remove(edit self, row: u8) { @words[row / 64] &= ~(u64(1) << Int(row % 64)) }
+
+pub inline fn RowSet.is_empty(self) -> Bool { (@words[0] | @words[1] | @words[2] | @words[3]) == 0 }
+
+pub inline fn RowSet.count(self) -> Int {
+  @words[0].count_ones() + @words[1].count_ones() + @words[2].count_ones() + @words[3].count_ones()
+}
+
+pub inline fn RowSet.union(self, other: RowSet) -> RowSet { @combine(other, (a, b) => a | b) }
+
+pub inline fn RowSet.intersection(self, other: RowSet) -> RowSet {
+  @combine(other, (a, b) => a & b)
+}
+
+pub inline fn RowSet.without(self, other: RowSet) -> RowSet { @combine(other, (a, b) => a & ~b) }
+
+inline fn RowSet.combine(self, other: RowSet, operation: fn(u64, u64) -> u64) -> RowSet {
+  var words = [u64(0); 4]
+  for k in 0..4 { words[k] = operation(@words[k], other.words[k]) }
+  RowSet { words }
+}
+
+// Visits the rows in ascending order.
+pub inline fn RowSet.each(self, visit: fn(u8)) {
+  for k in 0..4 {
+    var bits = @words[k]
+    while bits != 0 {
+      visit(u8(64 * k + masks.first_set_bit(bits)))
+      bits = masks.clear_first_set_bit(bits)
+    }
+  }
+}
