@@ -4,6 +4,7 @@ pub module
 
 import system
 import ./src/catalog
+import ./src/dense/dense
 import ./src/plan
 import ./src/reader
 import ./src/search
@@ -20,7 +21,13 @@ pub type TooLarge = catalog.TooLarge
 // Returns the payload for a set of offers. Their order doesn't matter, and nor do repeats.
 export fn encode(offers: [Offer]) -> List<u8> {
   tested claim holds_exactly(result, offers)
+  tested claim same as general_encode
 
+  writer.write(dense.factorize(offers) else return general_encode(offers))
+}
+
+// This takes any offers at all. An ordinary search has a faster way to the same payload.
+fn general_encode(offers: [Offer]) -> List<u8> {
   writer.write(search.factorize(sharing.share_flights(offers)))
 }
 

@@ -69,3 +69,30 @@ fn flight(edit rng: random.Rng, number: Int, route: Str) -> Flight {
     fares: [15_000 + rng.below(10_000), 25_000 + rng.below(15_000), 40_000 + rng.below(30_000)],
   }
 }
+
+// Returns offers whose prices nearly add up, with so few different errors that the search meets
+// many ties. The prices may stop at 0, or at the highest that the encoder's dense tables hold.
+pub fn noisy_offers(edit rng: random.Rng, height: Size, width: Size) -> List<Offer> {
+  highest = (1 << 30) - 1
+  spread = [3, 200, 50_000, highest][rng.below(4)]
+  base = [0, -spread / 3, 30_000, highest - spread][rng.below(4)]
+  errors = List.filled_by(rng.between(1, 6), _ => rng.between(-spread, spread) / rng.between(1, 99))
+  (missing, wrong) = (0.4 * rng.float() * rng.float(), rng.float() * rng.float())
+  fare_count = rng.between(1, 3)
+
+  parts = List.filled_by(height + width, _ => rng.below(spread))
+  var result = List<Offer>()
+  for row in 0..height {
+    for column in 0..width {
+      for fare in 0..fare_count {
+        if row + column > 0 and rng.chance(missing) { continue }
+        error = if rng.chance(wrong) { errors[rng.below(errors.size)] } else { 0 }
+        cents = (base + parts[row] + parts[height + column] + 70 * fare + error).clamp(0, highest)
+        result.push(Offer { outbound: "out {row}", inbound: "back {column}", cents })
+      }
+    }
+  }
+
+  rng.shuffle(edit result)
+  result
+}

@@ -58,7 +58,7 @@ pub fn exact_block(window: Window) -> Block {
 data Stage { height: Size, width: Int, columns: List<u64> }
 
 // A group stores about as much as one of its rows and one of its columns would. The rest is free.
-fn free_offers(height: Int, width: Int) -> Int { (height - 1) * max(width - 1, 0) }
+pub fn free_offers(height: Int, width: Int) -> Int { (height - 1) * max(width - 1, 0) }
 
 // Returns a row's usual difference from the seed, and sets the bit of each column that has it.
 fn compare(row: [Int], seed: [Int], edit differences: [Int], edit bits: [u64]) -> Int {

@@ -8,7 +8,7 @@ import leb128
 import ./window { Block, Line, Window, absent, commonest }
 
 // Roughly what a flight and its part take in a group.
-const line_bytes = 3
+pub const line_bytes = 3
 
 // The later groups of the same flights are smaller, and cost about this many times as much.
 const later_cost_ratio = 3.0
@@ -23,8 +23,7 @@ pub fn grow(exact: Block, window: Window) -> Block {
 
   // No other row agrees with the seed in even two columns.
   if height == 1 { return exact }
-  exact_cost = F64(line_bytes * (height + width)) / F64(height * width)
-  allowance = min(later_cost_ratio * exact_cost, max_bytes_per_offer)
+  allowance = allowance_for(height, width)
 
   var grown = copy exact
   add_lines(edit grown.columns, window.columns.size, grown.rows, allowance, (column, row) => {
@@ -36,6 +35,12 @@ pub fn grow(exact: Block, window: Window) -> Block {
   })
 
   grown
+}
+
+// Returns how many bytes a new line may take for each offer, given the exact block's shape.
+pub fn allowance_for(height: Size, width: Size) -> F64 {
+  exact_cost = F64(line_bytes * (height + width)) / F64(height * width)
+  min(later_cost_ratio * exact_cost, max_bytes_per_offer)
 }
 
 // Adds each of the window's `count` lines that's offered with all of those `across` it, and takes
@@ -66,6 +71,6 @@ inline fn add_lines(
 }
 
 // An estimate, which allows one byte for the position.
-fn correction_bytes(difference: Int) -> Int {
+pub fn correction_bytes(difference: Int) -> Int {
   Int(difference != 0) + (leb128.zigzag(difference).bit_width() + 6) / 7
 }

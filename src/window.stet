@@ -56,7 +56,7 @@ pub fn Window.price(self, row: Size, column: Size) -> Int { @prices[row * @colum
 pub fn commonest(values: [Int]) -> Int {
   var leaders = [0; 16], leads = [0; 16]
   for value in values {
-    vote = Int((u64.wrap(value) *% 0x9e37_79b9_7f4a_7c15) >> 60)
+    vote = vote_for(value)
 
     // The value takes over a vote that's tied. A branch here would be mispredicted half the time.
     is_tied = -Int(leads[vote] == 0)
@@ -72,3 +72,5 @@ pub fn commonest(values: [Int]) -> Int {
 
   leaders[best]
 }
+
+pub inline fn vote_for(value: Int) -> Int { Int((u64.wrap(value) *% 0x9e37_79b9_7f4a_7c15) >> 60) }

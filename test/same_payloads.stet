@@ -1,0 +1,34 @@
+// Checks that the built encoder, with its threads and vector code, writes what the general search
+// would. Its argument is how many inputs of each kind to try.
+
+import factorizer { Offer }
+import random
+import ../bench/markets { Market }
+import ../bench/searches { Search }
+import ../src/dense/dense
+import ../src/search
+import ../src/sharing
+import ../src/writer
+
+fn main() {
+  count = Env.args().first()?.to_int() else 40
+  var rng = random.new(1)
+  for number in 0..count {
+    check("search {number}", Search(number).offers())
+    check("market {number}", markets.offers(Market.all[number % Market.all.size], 70, number))
+    for most in [10, 20, 40, 255] {
+      (height, width) = (rng.between(4, most), rng.between(4, most))
+      check("noise {number}, up to {most}", markets.noisy_offers(edit rng, height, width))
+    }
+  }
+
+  check("the largest table", markets.offers(:regular, 255))
+  check("the largest table, with discounts", markets.offers(:discounts, 255))
+}
+
+fn check(name: Str, offers: [Offer]) {
+  if dense.factorize(offers) is none { panic("{name} missed the fast path") }
+  if factorizer.encode(offers) != writer.write(search.factorize(sharing.share_flights(offers))) {
+    panic("{name} has another payload")
+  }
+}
