@@ -15,11 +15,8 @@ import ./tables { Table, absent }
 // Returns none if the offers don't suit dense tables.
 pub fn factorize(offers: [Offer]) -> Plan? {
   numbered = try numbering.number_flights(offers)
-  var layers = try tables.lay_out(numbered)
-  var outcomes = List.filled(layers.size, Outcome {})
-  parallel.each_index(layers.size, at => {
-    outcomes[at] = search(replace(edit layers[at], Table { height: 0, width: 0, prices: [] }))
-  })
+  layers = try tables.lay_out(numbered)
+  var outcomes = parallel.map(layers, table => search(table))
 
   var found = List<Found>(), leftovers = List.filled(numbered.outbound_flights.size, List<Fare>())
   for edit outcome in outcomes {

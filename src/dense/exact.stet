@@ -3,11 +3,12 @@
 // It works a column at a time, on all the rows at once. In place of a bit set for each row, it
 // keeps a count of the remaining columns in which the row agrees with the seed.
 
+import hint
 import ../core { free_offers }
-import ../window { vote_for }
+import ./ballot { Ballot }
 import ./layer { Layer, Neighbors }
-import ./numbering { price_limit }
-import ./row_set { RowSet }
+import ./numbering { Price, price_limit }
+import ./row_set { RowSet, each_bit }
 import ./tables { Table, band }
 
 // A row or a column, and its share of a price. A share may be negative.
@@ -25,13 +26,13 @@ pub data Block {
 // A row with this difference from the seed agrees with it nowhere.
 const unrelated: i32 = -price_limit
 
-const votes_per_row = 16
-
-// Scratch space. For each row it has the votes of `commonest`, whose leads are 0 between calls.
+// Scratch space.
 pub type Finder {
-  leaders: [i32; 256 * votes_per_row] = [0; 256 * votes_per_row],
-  leads: [u8; 256 * votes_per_row] = [0; 256 * votes_per_row],
+  // For the rows of one word of a RowSet. The leads are 0 between calls.
+  ballots: [Ballot; 64] = [Ballot(); 64],
+
   remaining: List<Line> = [],
+  dropped: List<Line> = [],
 }
 
 pub fn Finder.new() -> Finder { Finder {} }
@@ -57,18 +58,15 @@ pub simd fn Finder.find(
   var candidates = twice.intersection(neighbors.rows), usual = [unrelated; 256]
   candidates.remove(neighbors.seed)
   usual[neighbors.seed] = 0
-  for column in @remaining {
-    voters = layer.available(column.at).intersection(candidates)
-    vote(table.column(column.at), column.part, voters, edit @leaders, edit @leads)
+  for word, voters in candidates.words {
+    if voters == 0 { continue }
+    vote(layer, @remaining, word, voters, edit @ballots)
+    each_bit(voters, lane => { usual[64 * word + lane] = @ballots[lane].take_winner() })
   }
-
-  candidates.each(row => { usual[row] = @take_winner(row) })
 
   var counts = [u8(0); 256]
   edit shared = counts[..table.height]
-  for column in @remaining {
-    tally(table.column(column.at), column.part, usual, 1, edit shared)
-  }
+  tally(table, @remaining, usual, 1, edit shared)
 
   var most_free = -1, stage_count = 0
   block.stages.clear()
@@ -93,46 +91,37 @@ pub simd fn Finder.find(
   block.stages[stage_count - 1].each(row => block.rows.push(Line { at: row, part: usual[row] }))
 }
 
-// Casts each voter's difference from the seed in one column, as a step of `commonest`.
-inline fn vote(
-  prices: [i32],
-  seed_price: i32,
-  voters: RowSet,
-  edit leaders: [i32; 256 * votes_per_row],
-  edit leads: [u8; 256 * votes_per_row],
-) {
-  voters.each(row => {
-    difference = Int(prices[row]) - seed_price
-    at = Int(row) * votes_per_row + vote_for(difference)
-    lead = leads[at]
-    leader = if lead == 0 { i32(difference) } else { leaders[at] }
-    leaders[at] = leader
-    leads[at] = u8(Int(lead) + 2 * Int(leader == difference) - 1)
-  })
+// Casts each voter's differences from the seed, as `commonest` does. Neighboring votes are for
+// different rows, so none has to wait for the one before.
+simd fn vote(layer: Layer, columns: [Line], word: Size, voters: u64, edit ballots: [Ballot; 64]) {
+  hint.no_inline()
+  for column in columns {
+    prices = layer.table.column(column.at)[64 * word..]
+    seed_price = Price(column.part)
+    each_bit(layer.available(column.at).words[word] & voters, lane => {
+      ballots[lane].cast(prices[lane] - seed_price)
+    })
+  }
 }
 
-// Returns the first leader with the longest lead, and clears the row's votes. If no vote has a
-// lead, that may be a leader from an earlier seed. But then no difference fell in its vote, so it
-// matches none, and nor would the 0 that `commonest` gives.
-inline fn Finder.take_winner(edit self, row: u8) -> i32 {
-  edit leads = @leads[Int(row) * votes_per_row..(Int(row) + 1) * votes_per_row]
-  var best: u16 = 0
-  for k in 0..votes_per_row { best = max(best, (u16(leads[k]) << 4) | u16(15 - k)) }
-  for k in 0..votes_per_row { leads[k] = 0 }
-  @leaders[Int(row) * votes_per_row + 15 - (best & 15)]
-}
+// Adds `step` to a row's count for each of the columns in which it agrees with the seed.
+simd fn tally(table: Table, columns: [Line], usual: [i32; 256], step: u8, edit shared: [u8]) {
+  require shared.size == table.height
 
-// Adds `step` to the count of each row that agrees with the seed in one column.
-inline fn tally(prices: [i32], seed_price: i32, usual: [i32; 256], step: u8, edit shared: [u8]) {
-  require prices.size == shared.size, shared.size <= 256
-
+  hint.no_inline()
   for at in 0..shared.size / band {
-    lanes = prices.chunk(at, band)
     differences = usual.chunk(at, band)
-    edit counts = shared.chunk(at, band)
-    for k in 0..band {
-      counts[k] +%= if lanes[k] == seed_price +% differences[k] { step } else { 0 }
+    var agreed = [i32(0); band]
+    for column in columns {
+      start = Int(column.at) * table.height + at * band
+      prices = table.prices[start..start + band]
+      for k in 0..band {
+        agreed[k] +%= i32(prices[k] == column.part +% differences[k])
+      }
     }
+
+    edit counts = shared.chunk(at, band)
+    for k in 0..band { counts[k] +%= u8.wrap(agreed[k]) *% step }
   }
 }
 
@@ -144,15 +133,22 @@ inline fn Finder.keep_agreeing(
   usual: [i32; 256],
   edit shared: [u8],
 ) {
+  @dropped.grow_to(@remaining.size, Line { at: 0, part: 0 })
+  edit remaining = @remaining[..]
+  edit dropped = @dropped[..]
   var kept = 0
-  for at in 0..@remaining.size {
-    column = @remaining[at]
-    if table.price(row, column.at) == column.part + usual[row] {
-      @remaining[kept] = column
-      kept += 1
-    } else {
-      tally(table.column(column.at), column.part, usual, 255, edit shared)
-    }
+  for at in 0..remaining.size {
+    column = remaining[at]
+    remaining[kept] = column
+    dropped[at - kept] = column
+    kept += Int(table.price(row, column.at) == Int(column.part) + usual[row])
+  }
+
+  if 2 * kept < remaining.size {
+    shared.fill(0)
+    tally(table, remaining[..kept], usual, 1, edit shared)
+  } else {
+    tally(table, dropped[..remaining.size - kept], usual, 255, edit shared)
   }
 
   @remaining.truncate(kept)

@@ -1,17 +1,19 @@
 // Grows an exact block as ../growth would, straight from a table.
 
+import hint
 import ../growth { allowance_for, correction_bytes, line_bytes }
-import ../window { commonest }
+import ./ballot { commonest }
 import ./exact { Block, Line }
 import ./layer { Layer, Neighbors }
 import ./row_set { RowSet }
 
 // Takes the seed's columns. The new rows and columns go after the exact ones.
 pub simd fn grow(edit block: Block, layer: Layer, neighbors: Neighbors, columns: [u8]) {
+  hint.no_inline()
   if block.rows.size == 1 { return }
   allowance = allowance_for(block.rows.size, block.columns.size)
   rows = block.stages[block.stages.size - 1]
-  var shares = [0; 256]
+  var shares = [i32(0); 256]
 
   exact_width = block.columns.size
   budget = budget_for(block.rows.size, allowance)
@@ -25,7 +27,7 @@ pub simd fn grow(edit block: Block, layer: Layer, neighbors: Neighbors, columns:
     if not rows.without(layer.available(column)).is_empty() { continue }
     prices = layer.table.column(column)
     edit own = shares[..block.rows.size]
-    for at, row in block.rows { own[at] = Int(prices[row.at]) - row.part }
+    for at, row in block.rows { own[at] = prices[row.at] - row.part }
     if is_hopeless(own, budget) { continue }
 
     // A majority always wins. Without one, the winner depends on the order of the votes.
@@ -33,11 +35,11 @@ pub simd fn grow(edit block: Block, layer: Layer, neighbors: Neighbors, columns:
     if 2 * own.count(share => share == part) <= own.size {
       if line_bytes + own.size > budget { continue }
       if joining_order.is_empty() { joining_order = in_joining_order(block, layer, neighbors) }
-      for at, row in joining_order { own[at] = Int(prices[row.at]) - row.part }
+      for at, row in joining_order { own[at] = prices[row.at] - row.part }
       part = commonest(own)
     }
 
-    if bytes_for(own, part) <= budget { block.columns.push(Line { at: column, part: i32(part) }) }
+    if bytes_for(own, part) <= budget { block.columns.push(Line { at: column, part }) }
   }
 
   var complete = neighbors.rows.without(rows)
@@ -45,13 +47,11 @@ pub simd fn grow(edit block: Block, layer: Layer, neighbors: Neighbors, columns:
   row_budget = budget_for(block.columns.size, allowance)
   complete.each(row => {
     edit own = shares[..block.columns.size]
-    for at, column in block.columns {
-      own[at] = Int(layer.table.price(row, column.at)) - column.part
-    }
+    for at, column in block.columns { own[at] = layer.table.price(row, column.at) - column.part }
 
     if is_hopeless(own, row_budget) { return }
     part = commonest(own)
-    if bytes_for(own, part) <= row_budget { block.rows.push(Line { at: row, part: i32(part) }) }
+    if bytes_for(own, part) <= row_budget { block.rows.push(Line { at: row, part }) }
   })
 }
 
@@ -61,19 +61,19 @@ fn budget_for(size: Size, allowance: F64) -> Int {
 }
 
 // Whether a line is over its budget whatever its part. If two shares differ, one is corrected.
-inline fn is_hopeless(shares: [Int], budget: Int) -> Bool {
+inline fn is_hopeless(shares: [i32], budget: Int) -> Bool {
   half = shares.size / 2
   var corrections = 0
   for at in 0..half { corrections += Int(shares[at] != shares[half + at]) }
   line_bytes + corrections * correction_bytes(1) > budget
 }
 
-inline fn bytes_for(shares: [Int], part: Int) -> Int {
-  line_bytes + shares.sum(share => correction_bytes(share - part))
+inline fn bytes_for(shares: [i32], part: i32) -> Int {
+  line_bytes + shares.sum(share => correction_bytes(Int(share) - part))
 }
 
 // Returns an exact block's rows in the order that ../core has them.
-fn in_joining_order(block: Block, layer: Layer, neighbors: Neighbors) -> List<Line> {
+simd fn in_joining_order(block: Block, layer: Layer, neighbors: Neighbors) -> List<Line> {
   var parts = [i32(0); 256], lines = List<Line>(), earlier = RowSet.empty()
   for row in block.rows { parts[row.at] = row.part }
   for stage in block.stages {

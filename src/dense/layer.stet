@@ -1,8 +1,9 @@
 // The offers of one table that are in no group yet. It stands in for a layer of ../grid.
 
+import hint
 import ../grid { sampled_columns }
 import ./row_set { RowSet }
-import ./tables { Table, absent }
+import ./tables { Table, absent, band }
 
 pub type Layer {
   // A price is made absent when it joins a group, so those that remain at the end are leftovers.
@@ -70,6 +71,8 @@ pub data Sample { column: u8 = 0, new: RowSet = RowSet.empty() }
 
 // Takes the seed's columns.
 pub simd fn Layer.neighbors(edit self, seed: u8, columns: [u8]) -> Neighbors {
+  hint.no_inline()
+
   // The shortest columns go first, and then the earliest.
   count = min(columns.size, sampled_columns)
   var keys = [u16(0xffff); sampled_columns]
@@ -91,7 +94,7 @@ pub simd fn Layer.neighbors(edit self, seed: u8, columns: [u8]) -> Neighbors {
     stale = column.listed.without(column.available).without(found.rows)
     if not stale.is_empty() {
       edit members = @members.chunk(sample.column, @table.height)
-      column.member_count = u8(swap_remove_all(edit members[..column.member_count], stale))
+      column.member_count = swap_remove_all(edit members, column.member_count, stale)
       column.listed = column.listed.without(stale)
     }
 
@@ -102,35 +105,28 @@ pub simd fn Layer.neighbors(edit self, seed: u8, columns: [u8]) -> Neighbors {
   found
 }
 
-// Has the effect of a `swap_remove` for each stale member, from the first on, but doesn't branch on
-// them. Returns how many members remain.
-inline fn swap_remove_all(edit members: [u8], stale: RowSet) -> Size {
-  kept = members.size - stale.count()
-  var holes = [u8(0); 256], hole_count: u8 = 0
-  for at, member in members[..kept] {
-    holes[hole_count] = u8(at)
-    hole_count += u8(stale.has(member))
-  }
+// Has the effect of a `swap_remove` for each stale member, from the first on. Returns how many of
+// the `count` members remain.
+inline fn swap_remove_all(edit members: [u8], count: u8, stale: RowSet) -> u8 {
+  holes = stale.positions_in(members[..Int(count).round_up(band)])
+  var remaining = count
+  holes.each(hole => {
+    while hole < remaining {
+      remaining -= 1
+      members[hole] = members[remaining]
+      if not holes.has(remaining) { break }
+    }
+  })
 
-  // A stale member that's put in a hole is overwritten by the next one.
-  var filled: u8 = 0, last = members.size
-  while filled < hole_count {
-    last -= 1
-    member = members[last]
-    members[holes[filled]] = member
-    filled += u8(not stale.has(member))
-  }
-
-  kept
+  remaining
 }
 
 // Returns the first of some neighbors in the grid's order. They mustn't include the seed.
 pub inline fn Layer.first_of(self, neighbors: Neighbors, rows: RowSet) -> u8 {
   for sample in neighbors.samples {
     if sample.new.intersection(rows).is_empty() { continue }
-    for member in @members_of(sample.column) {
-      if rows.has(member) { return member }
-    }
+    members = @members.chunk(sample.column, @table.height)
+    return members[rows.positions_in(members).first()]
   }
 
   panic("the rows are neighbors")
@@ -142,18 +138,16 @@ pub inline fn Layer.each_in_order(self, neighbors: Neighbors, rows: RowSet, visi
   for sample in neighbors.samples {
     wanted = sample.new.intersection(rows)
     if wanted.is_empty() { continue }
-    for member in @members_of(sample.column) {
-      if wanted.has(member) { visit(member) }
-    }
+    members = @members.chunk(sample.column, @table.height)
+    wanted.positions_in(members).each(at => {
+      if at < @columns[sample.column].member_count { visit(members[at]) }
+    })
   }
-}
-
-inline fn Layer.members_of(self, column: u8) -> [u8] {
-  @members.chunk(column, @table.height)[..@columns[column].member_count]
 }
 
 // Removes every pairing of these rows and columns.
 pub simd fn Layer.remove(edit self, rows: [u8], columns: [u8]) {
+  hint.no_inline()
   var set = RowSet.empty()
   for row in rows {
     set.add(row)

@@ -18,7 +18,9 @@ pub const parallel_offers = 2_000
 const batch_count = 4
 const prefetch_distance = 12
 
-pub data Trip { outbound: u8, inbound: u8, cents: i32 }
+pub type Price = i32 where 0 <= it
+
+pub data Trip { outbound: u8, inbound: u8, cents: Price }
 
 // The descriptions are in ascending order, and a flight's number is its position among them.
 pub data Numbering { outbound_flights: List<Str>, return_flights: List<Str>, batches: List<Batch> }

@@ -3,16 +3,16 @@
 // The layers are those of ../grid: the first has each pairing's cheapest fare, the second has its
 // next cheapest, and so on. A row is an outbound flight, and a column is a return.
 
-import ./numbering { Numbering }
+import ./numbering { Numbering, Price }
 
 // The price of a pairing that a table doesn't have. It sorts after every real price, and it isn't
 // the sum of one and a difference between two.
-pub const absent: i32 = 0x7fff_ffff
+pub const absent: Price = 0x7fff_ffff
 
 // Vector code works on this many rows at a time, so each column is padded to a multiple of it.
 pub const band = 32
 
-// Each offer is compared with its pairing's price in every layer, which is slow if there are many.
+// Sorting compares every layer with every other, which is slow if there are many.
 const max_layers = 16
 
 // Offers that would leave the tables emptier than this are quicker in the general search.
@@ -24,49 +24,58 @@ pub data Table {
   width: u8,
 
   // Column by column.
-  prices: List<i32>,
+  prices: List<Price>,
 }
 
-pub inline fn Table.column(self, column: u8) -> edit [i32] { @prices.chunk(column, @height) }
+pub inline fn Table.column(self, column: u8) -> edit [Price] { @prices.chunk(column, @height) }
 
-pub inline fn Table.price(self, row: u8, column: u8) -> i32 { @prices[Int(column) * @height + row] }
+pub inline fn Table.price(self, row: u8, column: u8) -> Price {
+  @prices[Int(column) * @height + row]
+}
 
-// Returns none if the offers don't suit dense tables.
+// Returns none if the offers don't suit dense tables. Repeats may leave the last tables empty.
 pub fn lay_out(numbering: Numbering) -> List<Table>? {
   height = numbering.outbound_flights.size.round_up(band)
   width = u8(numbering.return_flights.size)
   cell_count = height * width
   max_cells = max_cells_per_offer * numbering.batches.sum(batch => batch.trips.size)
 
-  var tables = List<Table>()
+  // At first, each pairing's prices are in the order that they arrived.
+  var tables = List<Table>(), counts = List.filled(cell_count, u8(0))
   for batch in numbering.batches {
     for trip in batch.trips {
-      cell =
-        Int(batch.return_numbers[trip.inbound]) * height + batch.outbound_numbers[trip.outbound]
-      dearest = insert(edit tables, cell, trip.cents)
-      if dearest == absent { continue }
+      column = batch.return_numbers[trip.inbound]
+      cell = Int(column) * height + batch.outbound_numbers[trip.outbound]
+      layer = counts[cell]
+      if layer == tables.size {
+        if layer == max_layers or (tables.size + 1) * cell_count > max_cells { return none }
+        tables.push(Table { height, width, prices: List.filled(cell_count, absent) })
+      }
 
-      if tables.size == max_layers or (tables.size + 1) * cell_count > max_cells { return none }
-      var table = Table { height, width, prices: List.filled(cell_count, absent) }
-      table.prices[cell] = dearest
-      tables.push(table)
+      tables[layer].prices[cell] = trip.cents
+      counts[cell] = layer + 1
+    }
+  }
+
+  // An insertion sort, of all the pairings at once.
+  for later in 1..tables.size {
+    for earlier in 0..later {
+      tables.edit_two(earlier, later, (edit low, edit high) => {
+        put_in_order(edit low.prices, edit high.prices)
+      })
     }
   }
 
   tables
 }
 
-// Puts a price among a pairing's others, unless it's a repeat. Returns the price that no longer
-// fits in the tables, or `absent` if they all do.
-inline fn insert(edit tables: [Table], cell: Size, cents: i32) -> i32 {
-  var moving = cents
-  for edit table in tables {
-    stored = table.prices[cell]
-    table.prices[cell] = min(stored, moving)
+// Swaps the prices that are out of order, and makes a repeat absent.
+simd fn put_in_order(edit lows: [Price], edit highs: [Price]) {
+  require lows.size == highs.size
 
-    // A repeat becomes `absent`, which has all the bits that a price can have.
-    moving = max(stored, moving) | (absent * i32(stored == moving))
+  for at in 0..lows.size {
+    (a, b) = (lows[at], highs[at])
+    lows[at] = min(a, b)
+    highs[at] = if a == b { absent } else { max(a, b) }
   }
-
-  moving
 }

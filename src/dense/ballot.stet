@@ -1,0 +1,34 @@
+// The votes that `commonest` in ../window holds, in a form that suits vector code.
+
+import ../window { vote_for }
+
+pub type Ballot { leaders: [i32; 16] = [0; 16], leads: [u32; 16] = [0; 16] }
+
+pub inline fn Ballot.new() -> Ballot { Ballot {} }
+
+// Both sides of each `if` are ready beforehand, so that neither becomes a branch. A lead is at most
+// the number of votes, and only falls if it isn't 0, so it never really wraps.
+pub inline fn Ballot.cast(edit self, value: i32) {
+  at = vote_for(value)
+  (lead, previous) = (@leads[at], @leaders[at])
+  leader = if lead == 0 { value } else { previous }
+  @leaders[at] = leader
+  @leads[at] = lead +% 2 * u32(leader == value) -% 1
+}
+
+// Returns the first leader with the longest lead, and clears the leads for another round. If no
+// vote has a lead, that may be the first vote's leader from an earlier round. Then none of this
+// round's values fell in that vote, so it matches none, and nor would the 0 that `commonest` gives.
+pub inline fn Ballot.take_winner(edit self) -> i32 {
+  var best: u32 = 0
+  for k in 0..16 { best = max(best, (@leads[k] <<% 4) | u32(15 - k)) }
+  for k in 0..16 { @leads[k] = 0 }
+  @leaders[15 - (best & 15)]
+}
+
+// Returns just what `commonest` in ../window does.
+pub inline fn commonest(values: [i32]) -> i32 {
+  var ballot = Ballot()
+  for value in values { ballot.cast(value) }
+  ballot.take_winner()
+}
