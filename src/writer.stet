@@ -3,75 +3,133 @@
 import leb128
 import ./plan { Fare, Group, Plan, format_version }
 
-pub fn write(plan: Plan) -> List<u8> {
-  var out: List<u8> = [format_version]
-  put_flights(edit out, plan.outbound_flights)
-  put_flights(edit out, plan.return_flights)
-  for group in plan.groups { put_group(edit out, group) }
+// Every number in a payload is below this, and so takes at most eight bytes.
+type Number = Int where 0 <= it < 1 << 56
+
+// The bytes that are written so far, and room for more after them.
+type Output { bytes: List<u8>, size: Size }
+
+pub simd fn write(plan: Plan) -> List<u8> {
+  var out = Output { bytes: List.filled(likely_size(plan), 0), size: 0 }
+  out.put(format_version)
+  out.put_flights(plan.outbound_flights)
+  out.put_flights(plan.return_flights)
+  for group in plan.groups { spell_group(group, number => out.put(number)) }
 
   // The groups end with a marker, and have no count, so each adds just its own bytes.
-  put_number(edit out, 0)
+  out.put(0)
   for fares in plan.leftovers {
-    put_number(edit out, fares.size)
-    for fare in fares { put_leftover(edit out, fare) }
+    out.put(fares.size)
+    for fare in fares { spell_leftover(fare, number => out.put(number)) }
   }
 
-  out
+  out.bytes.truncate(out.size)
+  take out.bytes
 }
 
-// Whether a group takes fewer bytes than listing its offers would. It measures both by writing
-// them, so it can't disagree with the format. It leaves out the leftovers' counts, which listing
-// more offers could only make longer.
-pub fn saves_bytes(group: Group) -> Bool {
-  var grouped = List<u8>(), listed = List<u8>(), fares = List<Fare>()
-  put_group(edit grouped, group)
-  for row in 0..group.outbound.size {
-    fares.clear()
-    group.expand_row(row, edit fares)
-    for fare in fares { put_leftover(edit listed, fare) }
-    if grouped.size < listed.size { return true }
+// Whether a group takes fewer bytes than listing its offers would. It measures the very numbers
+// that would be written, so it can't disagree with the format. It leaves out the leftovers' counts,
+// which listing more offers could only make longer.
+pub simd fn saves_bytes(group: Group) -> Bool {
+  var grouped = 0, listed = 0, next = 0
+  spell_group(group, number => { grouped += size_of(number) })
+  for row, outbound in group.outbound {
+    for inbound in group.inbound {
+      listed += listed_size(Fare { flight: inbound.flight, cents: outbound.cents + inbound.cents })
+    }
+
+    while group.corrections.get(next) is some(correction) and correction.row == row {
+      inbound = group.inbound[correction.column]
+      listed -= listed_size(Fare { flight: inbound.flight, cents: outbound.cents + inbound.cents })
+      listed += listed_size(Fare { flight: inbound.flight, cents: correction.cents })
+      next += 1
+    }
+
+    if grouped < listed { return true }
   }
 
   false
 }
 
-fn put_flights(edit out: List<u8>, descriptions: [Text]) {
-  put_number(edit out, descriptions.size)
-  for description in descriptions {
-    put_number(edit out, description.size)
-    out.extend(description)
-  }
+inline fn listed_size(fare: Fare) -> Int {
+  var size = 0
+  spell_leftover(fare, number => { size += size_of(number) })
+  size
 }
 
-fn put_group(edit out: List<u8>, group: Group) {
-  put_parts(edit out, group.outbound)
-  put_parts(edit out, group.inbound)
-  put_number(edit out, group.corrections.size)
+// A guess that's a little high for ordinary prices, so that the output seldom has to grow.
+fn likely_size(plan: Plan) -> Size {
+  64
+    + plan.outbound_flights.sum(description => description.size + 3)
+    + plan.return_flights.sum(description => description.size + 2)
+    + plan.leftovers.sum(fares => 5 * fares.size)
+    + plan.groups.sum(group => {
+      8 + 4 * (group.outbound.size + group.inbound.size + group.corrections.size)
+    })
+}
+
+// Each of these passes a part's numbers to `put`, in the format's order.
+inline fn spell_group(group: Group, put: fn(Number)) {
+  spell_parts(group.outbound, put)
+  spell_parts(group.inbound, put)
+  put(group.corrections.size)
   var next_cell = 0
   for correction in group.corrections {
     cell = correction.row * group.inbound.size + correction.column
     sum = group.outbound[correction.row].cents + group.inbound[correction.column].cents
-    put_number(edit out, cell - next_cell)
-    leb128.put_zigzag(edit out, correction.cents - sum)
+    put(cell - next_cell)
+    put(Int(leb128.zigzag(correction.cents - sum)))
     next_cell = cell + 1
   }
 }
 
-fn put_parts(edit out: List<u8>, parts: [Fare]) {
-  lowest = parts.min_by(part => part.cents)?.cents else panic("a group has flights on both sides")
-  put_number(edit out, parts.size)
-  put_number(edit out, lowest)
+inline fn spell_parts(parts: [Fare], put: fn(Number)) {
+  var lowest = parts[0].cents
+  for part in parts { lowest = min(lowest, part.cents) }
+  put(parts.size)
+  put(lowest)
   var next_flight = 0
   for part in parts {
-    put_number(edit out, part.flight - next_flight)
-    put_number(edit out, part.cents - lowest)
+    put(part.flight - next_flight)
+    put(part.cents - lowest)
     next_flight = part.flight + 1
   }
 }
 
-fn put_leftover(edit out: List<u8>, fare: Fare) {
-  put_number(edit out, fare.flight)
-  put_number(edit out, fare.cents)
+inline fn spell_leftover(fare: Fare, put: fn(Number)) {
+  put(fare.flight)
+  put(fare.cents)
 }
 
-fn put_number(edit out: List<u8>, number: Size) { leb128.put(edit out, u64(number)) }
+fn Output.put_flights(edit self, descriptions: [Text]) {
+  @put(descriptions.size)
+  for description in descriptions {
+    @put(description.size)
+    @bytes.grow_to(@size + description.size, 0)
+    @bytes[@size..@size + description.size].copy_from(description)
+    @size += description.size
+  }
+}
+
+// A loop over the bytes would be mispredicted at most prices, so three are written at once.
+inline fn Output.put(edit self, number: Number) {
+  if number >= 1 << 21 or @bytes.size - @size < 4 { return @put_slowly(number) }
+  (has_second, has_third) = (Int(number >= 1 << 7), Int(number >= 1 << 14))
+  digits = (number & 0x7f) | ((number & 0x3f80) << 1) | ((number & 0x1f_c000) << 2)
+  @bytes.store_le32(@size, u32(digits | (has_second << 7) | (has_third << 15)))
+  @size += 1 + has_second + has_third
+}
+
+fn Output.put_slowly(edit self, number: Number) {
+  @bytes.grow_to(@size + leb128.max_size, 0)
+  var rest = number
+  while rest >= 128 {
+    @bytes[@size] = u8(rest % 128 + 128)
+    (@size, rest) = (@size + 1, rest / 128)
+  }
+
+  @bytes[@size] = u8(rest)
+  @size += 1
+}
+
+inline fn size_of(number: Number) -> Int { (u64(number | 1).bit_width() + 6) / 7 }

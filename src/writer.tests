@@ -18,3 +18,48 @@ test "a group that only ties with listing its offers doesn't save bytes" {
   correction = plan.Correction { row: 0, column: 0, cents: 100 }
   expect not saves_bytes(Group(group.outbound, inbound, [correction]))
 }
+
+test "a number is written, and measured, as its plain varint" (random: Number) {
+  var numbers: List<Number> = [random]
+  for bits in 0..56 { numbers.extend([(1 << bits) - 1, 1 << bits, random >> bits]) }
+
+  var out = Output { bytes: List.filled(each(0, 7, 2_000), 0), size: 0 }, plain = List<u8>()
+  for number in numbers {
+    before = plain.size
+    leb128.put(edit plain, u64(number))
+    out.put(number)
+    expect size_of(number) == plain.size - before
+  }
+
+  expect out.bytes[..out.size] == plain
+}
+
+// The plain version, which writes both forms out.
+fn plain_saves_bytes(group: Group) -> Bool {
+  var grouped = List<u8>(), listed = List<u8>(), fares = List<Fare>()
+  spell_group(group, number => leb128.put(edit grouped, u64(number)))
+  for row in 0..group.outbound.size { group.expand_row(row, edit fares) }
+  for fare in fares {
+    leb128.put(edit listed, u64(fare.flight))
+    leb128.put(edit listed, u64(fare.cents))
+  }
+
+  grouped.size < listed.size
+}
+
+test "measuring a group agrees with writing it" (parts: [u8; 8], corrected: [u16?; 15]) {
+  for rows in 1..=3 {
+    for columns in 1..=5 {
+      outbound = List.filled_by(rows, flight => Fare { flight, cents: parts[flight] })
+      inbound = List.filled_by(columns, at => Fare { flight: 60 * at, cents: parts[3 + at] })
+      corrections = List.filled_by(rows * columns, cell => cell).filter_map(cell => {
+        plan.Correction { row: cell / columns, column: cell % columns, cents: try corrected[cell] }
+      })
+
+      for count in 0..=corrections.size {
+        group = Group(outbound, inbound, copy corrections[..count])
+        expect saves_bytes(group) == plain_saves_bytes(group)
+      }
+    }
+  }
+}
