@@ -15,7 +15,9 @@ pub const price_limit = 1 << 30
 // Starting other threads takes about as long as numbering this many offers.
 pub const parallel_offers = 2_000
 
-const batch_count = 4
+// More batches share the work out more evenly, but each has its numbers to reconcile.
+const batch_count = 8
+
 const prefetch_distance = 12
 
 pub type Price = i32 where 0 <= it
@@ -85,6 +87,7 @@ simd fn scan(offers: [Offer]) -> Scanned? {
 // The processor fetches the rest of a longer description by itself.
 inline fn prefetch(bytes: [u8]) {
   for line in 0..5 { bytes.prefetch(64 * line) }
+  bytes.prefetch(bytes.size - 1)
 }
 
 const slot_count = 2048
@@ -124,7 +127,11 @@ simd fn Names.merge(edit self, entries: [Entry]) -> [u8; 256]? {
   from entries
 
   var numbers = [u8(0); 256]
-  for at, entry in entries { numbers[at] = try @number(entry.description, entry.home) }
+  for at, entry in entries {
+    if entries.get(at + prefetch_distance) is some(later) { prefetch(later.description) }
+    numbers[at] = try @number(entry.description, entry.home)
+  }
+
   numbers
 }
 
