@@ -6,19 +6,40 @@ import ./plan { Fare, Group, Plan, format_version }
 // Every number in a payload is below this, and so takes at most eight bytes.
 type Number = Int where 0 <= it < 1 << 56
 
-// The bytes that are written so far, and room for more after them.
-type Output { bytes: List<u8>, size: Size }
+pub fn write(plan: Plan) -> List<u8> {
+  var groups = Output(0)
+  for group in plan.groups { groups.put_group(group) }
+  assemble(
+    plan.outbound_flights.map(description => description[..]),
+    plan.return_flights.map(description => description[..]),
+    [groups.written()],
+    plan.leftovers,
+  )
+}
 
-pub simd fn write(plan: Plan) -> List<u8> {
-  var out = Output { bytes: List.filled(likely_size(plan), 0), size: 0 }
+// Returns a payload, given its groups as pieces that `put_group` has written.
+pub simd fn assemble(
+  outbound_flights: [Str],
+  return_flights: [Str],
+  groups: [[u8]],
+  leftovers: [List<Fare>],
+) -> List<u8> {
+  // This is a little high for ordinary prices, so that the output seldom has to grow.
+  likely_size = 32
+    + outbound_flights.sum(description => description.size + 3)
+    + return_flights.sum(description => description.size + 2)
+    + groups.sum(piece => piece.size)
+    + leftovers.sum(fares => 5 * fares.size)
+
+  var out = Output(likely_size)
   out.put(format_version)
-  out.put_flights(plan.outbound_flights)
-  out.put_flights(plan.return_flights)
-  for group in plan.groups { spell_group(group, number => out.put(number)) }
+  out.put_flights(outbound_flights)
+  out.put_flights(return_flights)
+  for piece in groups { out.put_bytes(piece) }
 
   // The groups end with a marker, and have no count, so each adds just its own bytes.
   out.put(0)
-  for fares in plan.leftovers {
+  for fares in leftovers {
     out.put(fares.size)
     for fare in fares { spell_leftover(fare, number => out.put(number)) }
   }
@@ -57,17 +78,6 @@ inline fn listed_size(fare: Fare) -> Int {
   size
 }
 
-// A guess that's a little high for ordinary prices, so that the output seldom has to grow.
-fn likely_size(plan: Plan) -> Size {
-  64
-    + plan.outbound_flights.sum(description => description.size + 3)
-    + plan.return_flights.sum(description => description.size + 2)
-    + plan.leftovers.sum(fares => 5 * fares.size)
-    + plan.groups.sum(group => {
-      8 + 4 * (group.outbound.size + group.inbound.size + group.corrections.size)
-    })
-}
-
 // Each of these passes a part's numbers to `put`, in the format's order.
 inline fn spell_group(group: Group, put: fn(Number)) {
   spell_parts(group.outbound, put)
@@ -101,14 +111,27 @@ inline fn spell_leftover(fare: Fare, put: fn(Number)) {
   put(fare.cents)
 }
 
-fn Output.put_flights(edit self, descriptions: [Text]) {
+// The bytes that are written so far, and room for more after them.
+pub type Output { bytes: List<u8>, pub readonly size: Size }
+
+pub fn Output.new(room: Size) -> Output { Output { bytes: List.filled(room, 0), size: 0 } }
+
+pub fn Output.written(self) -> [u8] { @bytes[..@size] }
+
+pub simd fn Output.put_group(edit self, group: Group) { spell_group(group, number => @put(number)) }
+
+fn Output.put_flights(edit self, descriptions: [Str]) {
   @put(descriptions.size)
   for description in descriptions {
     @put(description.size)
-    @bytes.grow_to(@size + description.size, 0)
-    @bytes[@size..@size + description.size].copy_from(description)
-    @size += description.size
+    @put_bytes(description)
   }
+}
+
+fn Output.put_bytes(edit self, more: [u8]) {
+  @bytes.grow_to(@size + more.size, 0)
+  @bytes[@size..@size + more.size].copy_from(more)
+  @size += more.size
 }
 
 // A loop over the bytes would be mispredicted at most prices, so three are written at once.
@@ -121,7 +144,7 @@ inline fn Output.put(edit self, number: Number) {
 }
 
 fn Output.put_slowly(edit self, number: Number) {
-  @bytes.grow_to(@size + leb128.max_size, 0)
+  if @bytes.size - @size < leb128.max_size { @bytes.grow_by(leb128.max_size + @size / 4, 0) }
   var rest = number
   while rest >= 128 {
     @bytes[@size] = u8(rest % 128 + 128)

@@ -23,7 +23,7 @@ test "a number is written, and measured, as its plain varint" (random: Number) {
   var numbers: List<Number> = [random]
   for bits in 0..56 { numbers.extend([(1 << bits) - 1, 1 << bits, random >> bits]) }
 
-  var out = Output { bytes: List.filled(each(0, 7, 2_000), 0), size: 0 }, plain = List<u8>()
+  var out = Output(each(0, 7, 2_000)), plain = List<u8>()
   for number in numbers {
     before = plain.size
     leb128.put(edit plain, u64(number))
@@ -31,7 +31,7 @@ test "a number is written, and measured, as its plain varint" (random: Number) {
     expect size_of(number) == plain.size - before
   }
 
-  expect out.bytes[..out.size] == plain
+  expect out.written() == plain
 }
 
 // The plain version, which writes both forms out.

@@ -27,8 +27,8 @@ fn main() {
 }
 
 fn check(name: Str, offers: [Offer]) {
-  if dense.factorize(offers) is none { panic("{name} missed the fast path") }
-  if factorizer.encode(offers) != writer.write(search.factorize(sharing.share_flights(offers))) {
+  payload = dense.encode(offers) else panic("{name} missed the fast path")
+  if payload != writer.write(search.factorize(sharing.share_flights(offers))) {
     panic("{name} has another payload")
   }
 }

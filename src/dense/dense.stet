@@ -1,56 +1,67 @@
-// A fast way to the plan that ../sharing and ../search would make, for an ordinary search.
+// A fast way to the payload that ../sharing and ../search would lead to, for an ordinary search.
 //
 // The layers share no offers, so each is searched by itself, on a core of its own if there is one.
 
-import parallel
-import ../plan { Correction, Fare, Group, Offer, Plan, highest_part, max_cents }
-import ../writer
-import ./exact { Block, Finder, Line }
+import ../plan { Correction, Fare, Group, Offer, highest_part, max_cents }
+import ../writer { Output }
+import ./exact { Block, Finder }
 import ./growing
-import ./layer { Layer }
-import ./numbering
+import ./layer { Layer, Line }
+import ./numbering { parallel_offers }
 import ./row_set { RowSet }
 import ./tables { Table, absent }
 
 // Returns none if the offers don't suit dense tables.
-pub fn factorize(offers: [Offer]) -> Plan? {
+pub fn encode(offers: [Offer]) -> List<u8>? {
   numbered = try numbering.number_flights(offers)
-  layers = try tables.lay_out(numbered)
-  var outcomes = parallel.map(layers, table => search(table))
 
-  var found = List<Found>(), leftovers = List.filled(numbered.outbound_flights.size, List<Fare>())
-  for edit outcome in outcomes {
-    found.append(outcome.groups.take())
-    for (row, fare) in outcome.leftovers { leftovers[row].push(fare) }
+  // Another thread would keep the memory that it allocated, so the large lists are all made here.
+  var searches = List<Search>()
+  for table in take (try tables.lay_out(numbered)) {
+    searches.push(Search { output: Output(table.prices.size), layer: Layer(table) })
+  }
+
+  if offers.size < parallel_offers {
+    for edit search in searches { search.run() }
+  } else {
+    searches.parallel_each((_, edit search) => search.run())
+  }
+
+  var groups = List<(Int, [u8])>()
+  var leftovers = List.filled(numbered.outbound_flights.size, List<Fare>())
+  for search in searches {
+    for group in search.groups {
+      groups.push((group.turn, search.output.written()[group.start..group.end]))
+    }
+
+    add_leftovers(search.layer.table, edit leftovers)
   }
 
   // The general search takes all the layers' seeds from one queue.
-  found.sort_by_int(one => one.turn)
-  var groups = List<Group>()
-  for one in take found { groups.push(take one.group) }
-  Plan {
-    outbound_flights: numbered.outbound_flights.map(description => copy description),
-    return_flights: numbered.return_flights.map(description => copy description),
-    groups,
-    leftovers,
-  }
+  groups.sort_by_int(group => group.0)
+  pieces = groups.map(group => group.1)
+  writer.assemble(numbered.outbound_flights, numbered.return_flights, pieces, leftovers)
 }
 
-// A group, and when its seed's turn came: the longest rows first, and then the earliest.
-data Found { turn: Int, group: Group }
+// One layer's search, and the groups that it has found.
+data Search { layer: Layer, output: Output, groups: List<Found> = [] }
 
-data Outcome { groups: List<Found> = [], leftovers: List<(u8, Fare)> = [] }
+// Where a group is written, and when its seed's turn came: the longest rows first, and then the
+// earliest.
+data Found { turn: Int, start: Size, end: Size }
 
-simd fn search(take table: Table) -> Outcome {
-  var remaining = Layer(table), finder = Finder(), outcome = Outcome {}
-  var columns = List<u8>(), block = Block {}, taken_rows = List<u8>(), taken_columns = List<u8>()
-  while remaining.longest_row() is some(seed) {
-    remaining.find_columns(seed, edit columns)
-    neighbors = remaining.neighbors(seed, columns)
-    finder.find(remaining, neighbors, columns, edit block)
+simd fn Search.run(edit self) {
+  claim before Output.put_group(_, group) { writer.saves_bytes(group) returned true }
+
+  @layer.index()
+  var finder = Finder(), columns = List<u8>(), block = Block {}
+  while @layer.longest_row() is some(seed) {
+    @layer.find_columns(seed, edit columns)
+    neighbors = @layer.neighbors(seed, columns)
+    finder.find(@layer, neighbors, columns, edit block)
 
     (height, width) = (block.rows.size, block.columns.size)
-    growing.grow(edit block, remaining, neighbors, columns)
+    growing.grow(edit block, @layer, neighbors, columns)
 
     // An exact block's sums are real prices. Near 0, a corrected one may not be.
     if Int(lowest_part(block.rows)) + lowest_part(block.columns) < 0 {
@@ -61,27 +72,25 @@ simd fn search(take table: Table) -> Outcome {
     is_exact = block.rows.size == height and block.columns.size == width
     if block.rows.size > height { block.rows.sort_with((a, b) => a.at < b.at) }
     if block.columns.size > width { block.columns.sort_with((a, b) => a.at < b.at) }
-    group = to_group(block, is_exact, remaining.table)
+    group = to_group(block, is_exact, @layer.table)
     if writer.saves_bytes(group) {
-      taken_rows.clear()
-      taken_columns.clear()
-      for row in block.rows { taken_rows.push(row.at) }
-      for column in block.columns { taken_columns.push(column.at) }
-      remaining.remove(taken_rows, taken_columns)
-      outcome.groups.push(Found { turn: seed - 256 * columns.size, group })
+      start = @output.size
+      @output.put_group(group)
+      @groups.push(Found { turn: seed - 256 * columns.size, start, end: @output.size })
+      @layer.remove(block.rows, block.columns)
     } else {
-      remaining.retire(seed, columns)
+      @layer.retire(seed, columns)
     }
   }
+}
 
-  for column in 0..remaining.table.width {
-    prices = remaining.table.column(column)
+simd fn add_leftovers(table: Table, edit leftovers: [List<Fare>]) {
+  for column in 0..table.width {
+    prices = table.column(column)
     RowSet.matching(prices, price => price != absent).each(row => {
-      outcome.leftovers.push((row, Fare { flight: column, cents: Int(prices[row]) }))
+      leftovers[row].push(Fare { flight: column, cents: Int(prices[row]) })
     })
   }
-
-  outcome
 }
 
 inline fn lowest_part(lines: [Line]) -> i32 {

@@ -4,27 +4,27 @@ import ../../bench/searches { Search }
 import ../search as general
 import ../sharing
 
-fn expect_same_plan(offers: [Offer]) {
-  expect factorize(offers) == general.factorize(sharing.share_flights(offers))
+fn expect_same_payload(offers: [Offer]) {
+  expect encode(offers) == writer.write(general.factorize(sharing.share_flights(offers)))
 }
 
 type Side = u8 where 4 <= it <= 24
 
-test "a search like the load's has the general search's plan" (number: Int, side: Side) {
-  expect_same_plan(Search(number, side, side).offers())
+test "a search like the load's has the general search's payload" (number: Int, side: Side) {
+  expect_same_payload(Search(number, side, side).offers())
 }
 
-test "every kind of market has the general search's plan" (seed: Int, side: Side) {
-  for market in Market.all { expect_same_plan(markets.offers(market, side, seed)) }
+test "every kind of market has the general search's payload" (seed: Int, side: Side) {
+  for market in Market.all { expect_same_payload(markets.offers(market, side, seed)) }
 }
 
-test "close votes and extreme prices give the general search's plan" (seed: Int, side: Side) {
+test "close votes and extreme prices give the general search's payload" (seed: Int, side: Side) {
   var rng = random.new(seed)
-  expect_same_plan(markets.noisy_offers(edit rng, side, rng.between(4, 24)))
+  expect_same_payload(markets.noisy_offers(edit rng, side, rng.between(4, 24)))
 }
 
-test "the most rows and the most columns give the general search's plan" {
+test "the most rows and the most columns give the general search's payload" {
   (height, width) = each((255, 6), (6, 255))
   var rng = random.new(each(0..3))
-  expect_same_plan(markets.noisy_offers(edit rng, height, width))
+  expect_same_payload(markets.noisy_offers(edit rng, height, width))
 }

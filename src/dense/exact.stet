@@ -6,13 +6,10 @@
 import hint
 import ../core { free_offers }
 import ./ballot { Ballot }
-import ./layer { Layer, Neighbors }
+import ./layer { Layer, Line, Neighbors }
 import ./numbering { Price, price_limit }
 import ./row_set { RowSet, each_bit }
 import ./tables { Table, band }
-
-// A row or a column, and its share of a price. A share may be negative.
-pub data Line { at: u8, part: i32 }
 
 // A draft of a group. It's kept from one seed to the next, so that its lists are reused.
 pub data Block {

@@ -3,8 +3,8 @@
 import hint
 import ../growth { allowance_for, correction_bytes, line_bytes }
 import ./ballot { commonest }
-import ./exact { Block, Line }
-import ./layer { Layer, Neighbors }
+import ./exact { Block }
+import ./layer { Layer, Line, Neighbors }
 import ./row_set { RowSet }
 
 // Takes the seed's columns. The new rows and columns go after the exact ones.

@@ -20,26 +20,31 @@ pub type Layer {
 // As in the grid, `listed` may still have rows that are no longer `available`.
 data Column { available: RowSet, listed: RowSet, member_count: u8 }
 
-pub simd fn Layer.new(take table: Table) -> Layer {
-  var columns = List<Column>(), members = List.filled(table.prices.size, u8(0))
-  var sizes = [u8(0); 256]
-  columns.reserve_exact(table.width)
-  for column in 0..table.width {
-    prices = table.column(column)
-    for row, price in prices { sizes[row] += u8(price != absent) }
+// A row or a column, and its share of a price. A share may be negative.
+pub data Line { at: u8, part: i32 }
+
+// It has no offers available until `index` is called, which another thread can do.
+pub fn Layer.new(take table: Table) -> Layer {
+  empty = Column { available: RowSet.empty(), listed: RowSet.empty(), member_count: 0 }
+  columns = List.filled(table.width, empty)
+  Layer { columns, members: List.filled(table.prices.size, 0), sizes: [0; 256], table }
+}
+
+pub simd fn Layer.index(edit self) {
+  for column in 0..@table.width {
+    prices = @table.column(column)
+    for row, price in prices { @sizes[row] += u8(price != absent) }
 
     rows = RowSet.matching(prices, price => price != absent)
-    edit listed = members.chunk(column, table.height)
+    edit members = @members.chunk(column, @table.height)
     var count = 0
     rows.each(row => {
-      listed[count] = row
+      members[count] = row
       count += 1
     })
 
-    columns.push(Column { available: rows, listed: rows, member_count: u8(count) })
+    @columns[column] = Column { available: rows, listed: rows, member_count: u8(count) }
   }
-
-  Layer { table, columns, members, sizes }
 }
 
 pub inline fn Layer.available(self, column: u8) -> RowSet { @columns[column].available }
@@ -146,23 +151,23 @@ pub inline fn Layer.each_in_order(self, neighbors: Neighbors, rows: RowSet, visi
 }
 
 // Removes every pairing of these rows and columns.
-pub simd fn Layer.remove(edit self, rows: [u8], columns: [u8]) {
+pub simd fn Layer.remove(edit self, rows: [Line], columns: [Line]) {
   hint.no_inline()
   var set = RowSet.empty()
   for row in rows {
-    set.add(row)
-    @sizes[row] -= u8(columns.size)
+    set.add(row.at)
+    @sizes[row.at] -= u8(columns.size)
   }
 
   for column in columns {
-    edit available = @columns[column].available
+    edit available = @columns[column.at].available
     if not set.without(available).is_empty() {
       panic("a group has only pairings that were offered")
     }
 
     available = available.without(set)
-    edit prices = @table.column(column)
-    for row in rows { prices[row] = absent }
+    edit prices = @table.column(column.at)
+    for row in rows { prices[row.at] = absent }
   }
 }
 

@@ -17,8 +17,12 @@ fn layer_and_grid(edit rng: random.Rng, height: u8, width: u8) -> (Layer, Grid) 
     }
   }
 
-  (Layer(table), Grid(offers, width))
+  var layer = Layer(table)
+  layer.index()
+  (layer, Grid(offers, width))
 }
+
+fn lines(positions: [u8]) -> List<Line> { positions.map(at => Line { at, part: 0 }) }
 
 test "a layer has the grid's neighbors in the grid's order, as offers leave it" (seed: Int) {
   var rng = random.new(seed), columns = List<u8>()
@@ -45,7 +49,7 @@ test "a layer has the grid's neighbors in the grid's order, as offers leave it" 
         taken.all(column => layer.available(column).has(row)) and rng.chance(0.5)
       })
 
-      layer.remove(rows, taken)
+      layer.remove(lines(rows), lines(taken))
       for row in rows { plain.remove(row, taken.map(column => Size(column))) }
     }
   }

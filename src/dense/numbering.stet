@@ -3,7 +3,6 @@
 // Every byte of every description has to be read, which is more than one core can fetch quickly. So
 // batches of offers are numbered side by side, and their numbers are reconciled afterward.
 
-import parallel
 import ../plan { Offer }
 
 // With no more than this many each way, a flight's number and a count of flights both fit a byte.
@@ -33,17 +32,21 @@ pub data Batch { trips: List<Trip>, outbound_numbers: [u8; 256], return_numbers:
 // Returns none if there are too many flights, or a price is too high.
 pub fn number_flights(offers: [Offer]) -> Numbering? {
   count = if offers.size < parallel_offers { 1 } else { batch_count }
-  results = parallel.filled_by(count, at => {
-    scan(offers[offers.size * at / count..offers.size * (at + 1) / count])
+
+  // Another thread would keep the memory that it allocated, so the lists are made here.
+  var scans = List.filled_by(count, at => {
+    Scan(offers[offers.size * at / count..offers.size * (at + 1) / count])
   })
 
+  scans.parallel_each((_, edit scan) => scan.run())
+
   var outbound = Names {}, returns = Names {}, batches = List<Batch>()
-  for result in take results {
-    var scanned = try result
+  for edit scan in scans {
+    if scan.trips.size < scan.offers.size { return none }
     batches.push(Batch {
-      trips: scanned.trips.take(),
-      outbound_numbers: try outbound.merge(scanned.outbound),
-      return_numbers: try returns.merge(scanned.returns),
+      trips: scan.trips.take(),
+      outbound_numbers: try outbound.merge(scan.outbound.entries),
+      return_numbers: try returns.merge(scan.returns.entries),
     })
   }
 
@@ -62,26 +65,36 @@ pub fn number_flights(offers: [Offer]) -> Numbering? {
   Numbering { outbound_flights, return_flights, batches }
 }
 
-data Scanned { trips: List<Trip>, outbound: List<Entry>, returns: List<Entry> }
+// The work on one batch.
+data Scan {
+  offers: [Offer],
+  trips: List<Trip> = [],
+  outbound: Names = Names {},
+  returns: Names = Names {},
+}
 
-simd fn scan(offers: [Offer]) -> Scanned? {
-  var outbound = Names {}, returns = Names {}, trips = List<Trip>()
-  trips.reserve_exact(offers.size)
+fn Scan.new(offers: [Offer]) -> Scan {
+  var scan = Scan { offers }
+  scan.trips.reserve_exact(offers.size)
+  scan.outbound.entries.reserve_exact(min(offers.size, max_flights))
+  scan.returns.entries.reserve_exact(min(offers.size, max_flights))
+  scan
+}
+
+// Makes a trip of each offer, and stops at the first that doesn't fit one.
+simd fn Scan.run(edit self) {
+  offers = @offers
   for at, offer in offers {
     if offers.get(at + prefetch_distance) is some(later) {
       prefetch(later.outbound)
       prefetch(later.inbound)
     }
 
-    if offer.cents >= price_limit { return none }
-    trips.push(Trip {
-      outbound: try outbound.number(offer.outbound, hash(offer.outbound)),
-      inbound: try returns.number(offer.inbound, hash(offer.inbound)),
-      cents: i32(offer.cents),
-    })
+    if offer.cents >= price_limit { return }
+    outbound = @outbound.number(offer.outbound, hash(offer.outbound)) else return
+    inbound = @returns.number(offer.inbound, hash(offer.inbound)) else return
+    @trips.push(Trip { outbound, inbound, cents: i32(offer.cents) })
   }
-
-  Scanned { trips, outbound: outbound.entries.take(), returns: returns.entries.take() }
 }
 
 // The processor fetches the rest of a longer description by itself.
