@@ -3,6 +3,7 @@
 must not panic
 
 import system
+import ./ordering { is_cheaper, sort_and_dedup }
 import ./plan { Cents, Fare, Offer, Plan, flights_are_below, is_ascending }
 import ./reader { Damaged }
 
@@ -38,7 +39,17 @@ data Place { group: Size, row: Size }
 // Checks the whole payload, so no later call can find it damaged.
 export fn Catalog.new(payload: [u8]) -> Catalog fails Damaged {
   plan = reader.read_plan(payload)
-  var places = List.filled(plan.outbound_flights.size, List<Place>())
+  var counts = List.filled(plan.outbound_flights.size, 0)
+  for listed in plan.groups {
+    for part in listed.outbound { counts[part.flight] += 1 }
+  }
+
+  var places = counts.map(count => {
+    var room = List<Place>()
+    room.reserve_exact(count)
+    room
+  })
+
   for group, listed in plan.groups {
     for row, part in listed.outbound { places[part.flight].push(Place { group, row }) }
   }
@@ -95,15 +106,13 @@ fn Catalog.fares_for(self, outbound: Size) -> List<Fare> {
     every i in 0..j { is_cheaper(result[i], result[j]) }
   }
 
-  var fares = copy @plan.leftovers[outbound]
+  // This is room for a few fares with each return.
+  var fares = List<Fare>()
+  fares.reserve(min(3 * @plan.return_flights.size, 512))
+  fares.extend(@plan.leftovers[outbound])
   for place in @places[outbound] { @plan.groups[place.group].expand_row(place.row, edit fares) }
-  fares.sort_with(is_cheaper)
 
   // `encode` stores each offer once, but a payload from another writer might not.
-  fares.dedup()
+  sort_and_dedup(edit fares, @plan.return_flights.size)
   fares
-}
-
-fn is_cheaper(a: Fare, b: Fare) -> Bool {
-  a.cents < b.cents or (a.cents == b.cents and a.flight < b.flight)
 }

@@ -1,6 +1,7 @@
 // Reads a payload as a plan, and checks all of it. FORMAT.md describes the bytes.
 //
-// Nothing is allocated for a count before its items are read, so a false count can't fill memory.
+// A count is refused if there aren't that many bytes left, and only a little room is made for one
+// before its items are read. So a false count can't fill memory.
 
 must not panic
 
@@ -30,6 +31,9 @@ Damaged is Shown {
   }
 }
 
+// The most items that a list is given room for before they're read.
+const max_reserved = 1024
+
 pub fn read_plan(payload: [u8]) -> Plan fails Damaged {
   claim terminates
   claim if succeeds { result.has_known_flights() }
@@ -52,7 +56,7 @@ pub fn read_plan(payload: [u8]) -> Plan fails Damaged {
     groups.push(group)
   }
 
-  var leftovers = List<List<Fare>>()
+  var leftovers = list_for<List<Fare>>(outbound_flights.size)
   for _ in 0..outbound_flights.size { leftovers.push(input.leftovers(return_flights.size)) }
 
   if input.at < payload.size { fail :trailing_bytes(input.at) }
@@ -63,7 +67,7 @@ type Input { bytes: [u8], at: Size } where at <= bytes.size
   claim every method { @bytes.size == old @bytes.size and @at >= old @at }
 
 // Reads a number that has to be less than `limit`.
-fn Input.number_below(edit self, limit: Int) -> Size fails Damaged {
+inline fn Input.number_below(edit self, limit: Int) -> Size fails Damaged {
   require limit <= 1 << 56
 
   claim if succeeds { result < limit and @at > old @at }
@@ -75,14 +79,21 @@ fn Input.number_below(edit self, limit: Int) -> Size fails Damaged {
   Int(number)
 }
 
+fn list_for<T>(count: Size) -> List<T> {
+  var list = List<T>()
+  list.reserve_exact(min(count, max_reserved))
+  list
+}
+
 // Reads how many items follow. Each takes at least a byte.
 fn Input.count(edit self) -> Size fails Damaged { @number_below(@bytes.size - @at) }
 
 fn Input.flights(edit self) -> List<Text> fails Damaged {
   claim if succeeds { is_ascending(result) }
 
-  var descriptions = List<Text>()
-  for _ in 0..@count() {
+  count = @count()
+  var descriptions = list_for<Text>(count)
+  for _ in 0..count {
     start = @at
     size = @count()
     description = @bytes.slice(@at, @at + size)?.utf8() else fail :bad_description(start)
@@ -127,8 +138,9 @@ fn Input.corrections(edit self, outbound: [Fare], inbound: [Fare]) -> List<Corre
 
   claim if succeeds { corrections_fit(result, outbound.size, inbound.size) }
 
-  var corrections = List<Correction>(), next_row = 0, next_column = 0
-  for _ in 0..@count() {
+  count = @count()
+  var corrections = list_for<Correction>(count), next_row = 0, next_column = 0
+  for _ in 0..count {
     start = @at
     ahead = next_column + @number_below(max_cents + 1)
     row = next_row + ahead / inbound.size
@@ -157,7 +169,7 @@ fn Input.parts(edit self, count: Size, flight_count: Size, highest: Cents) -> Li
   }
 
   lowest = @number_below(highest + 1)
-  var parts = List<Fare>(), next_flight = 0
+  var parts = list_for<Fare>(count), next_flight = 0
   for _ in 0..count {
     flight = next_flight + @number_below(flight_count - next_flight)
     parts.push(Fare { flight, cents: lowest + @number_below(highest + 1 - lowest) })
@@ -170,8 +182,9 @@ fn Input.parts(edit self, count: Size, flight_count: Size, highest: Cents) -> Li
 fn Input.leftovers(edit self, return_count: Size) -> List<Fare> fails Damaged {
   claim if succeeds { flights_are_below(result, return_count) }
 
-  var fares = List<Fare>()
-  for _ in 0..@count() {
+  count = @count()
+  var fares = list_for<Fare>(count)
+  for _ in 0..count {
     flight = @number_below(return_count)
     fares.push(Fare { flight, cents: @number_below(max_cents + 1) })
   }
