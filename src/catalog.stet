@@ -2,9 +2,10 @@
 
 must not panic
 
+import parallel
 import system
 import ./ordering { is_cheaper, sort_and_dedup }
-import ./plan { Cents, Fare, Offer, Plan, flights_are_below, is_ascending }
+import ./plan { Cents, Fare, Offer, Plan, flights_are_below, is_ascending, parallel_offers }
 import ./reader { Damaged }
 
 // A return flight, and the price of the whole round trip. It borrows from its Catalog.
@@ -85,17 +86,32 @@ export fn Catalog.returns_for(self, outbound: Str) -> List<Return> {
 // memory, counting each offer as its two descriptions and 56 bytes.
 export fn Catalog.offers(self, max_bytes: Size = system.default_decode_limit) -> List<Offer>
     fails TooLarge {
-  var offers = List<Offer>(), room: Int = max_bytes
+  var trips = List<Trip>(), room: Int = max_bytes
   for position, outbound in @plan.outbound_flights {
     for fare in @fares_for(position) {
       inbound = @plan.return_flights[fare.flight]
       room -= outbound.size + inbound.size + offer_overhead
       if room < 0 { fail TooLarge { max_bytes } }
-      offers.push(Offer { outbound, inbound, cents: fare.cents })
+      trips.push(Trip { outbound: position, fare })
     }
   }
 
-  offers
+  // Most of the work is copying the descriptions.
+  if trips.size < parallel_offers {
+    trips.map(trip => @offer_for(trip))
+  } else {
+    parallel.map(trips, trip => @offer_for(trip))
+  }
+}
+
+data Trip { outbound: Size, fare: Fare }
+
+inline fn Catalog.offer_for(self, trip: Trip) -> Offer {
+  Offer {
+    outbound: @plan.outbound_flights[trip.outbound],
+    inbound: @plan.return_flights[trip.fare.flight],
+    cents: trip.fare.cents,
+  }
 }
 
 fn Catalog.fares_for(self, outbound: Size) -> List<Fare> {

@@ -3,16 +3,13 @@
 // Every byte of every description has to be read, which is more than one core can fetch quickly. So
 // batches of offers are numbered side by side, and their numbers are reconciled afterward.
 
-import ../plan { Offer }
+import ../plan { Offer, parallel_offers }
 
 // With no more than this many each way, a flight's number and a count of flights both fit a byte.
 pub const max_flights = 255
 
 // Prices below this can be added and subtracted in 32 bits.
 pub const price_limit = 1 << 30
-
-// Starting other threads takes about as long as numbering this many offers.
-pub const parallel_offers = 2_000
 
 // More batches share the work out more evenly, but each has its numbers to reconcile.
 const batch_count = 8
