@@ -88,8 +88,8 @@ simd fn Scan.run(edit self) {
     }
 
     if offer.cents >= price_limit { return }
-    outbound = @outbound.number(offer.outbound, hash(offer.outbound)) else return
-    inbound = @returns.number(offer.inbound, hash(offer.inbound)) else return
+    outbound = @outbound.next(offer.outbound) else return
+    inbound = @returns.next(offer.inbound) else return
     @trips.push(Trip { outbound, inbound, cents: i32(offer.cents) })
   }
 }
@@ -111,7 +111,24 @@ data Entry { description: Str, home: Slot }
 
 // A hash table that numbers descriptions in the order they're first seen. A slot holds one more
 // than a number, or 0 if it's empty.
-data Names { entries: List<Entry> = [], slots: [u8; slot_count] = [0; slot_count] }
+data Names {
+  entries: List<Entry> = [],
+  slots: [u8; slot_count] = [0; slot_count],
+
+  // The last number that `next` gave, and whether the one before was the same.
+  latest: u8 = 0,
+  is_repeating: Bool = false,
+}
+
+// In a run of one flight's offers, comparing is enough, and there's no need to hash.
+inline fn Names.next(edit self, description: Str) -> u8? {
+  from description
+
+  if @is_repeating and @entries[@latest].description == description { return @latest }
+  number = try @number(description, hash(description))
+  (@latest, @is_repeating) = (number, number == @latest)
+  number
+}
 
 inline fn Names.number(edit self, description: Str, home: Slot) -> u8? {
   from description
@@ -126,7 +143,7 @@ inline fn Names.number(edit self, description: Str, home: Slot) -> u8? {
       return u8(@entries.size - 1)
     }
 
-    if are_equal(@entries[stored - 1].description, description) { return stored - 1 }
+    if @entries[stored - 1].description == description { return stored - 1 }
   }
 
   none
@@ -153,51 +170,31 @@ fn sort_names(entries: [Entry]) -> (List<Str>, [u8; 256]) {
   (order.map(number => entries[number].description), positions)
 }
 
-const golden_ratio: u64 = 0x9e37_79b9_7f4a_7c15
+// Each lane has an odd factor of its own, so that a change in one can't cancel the same in another.
+const lane_factors: [u32; 8] = [
+  0x9e37_79b1, 0x85eb_ca77, 0xc2b2_ae3d, 0x27d4_eb2f, 0x1656_67b1, 0xcc9e_2d51, 0x1b87_3593,
+  0x7feb_352d,
+]
 
-// Fletcher's checksum, on 32 bytes at a time. The last block may overlap the one before it.
+// Fletcher's checksum, on 32 bytes at a time. The last block may overlap the one before it. The
+// lanes have 32 bits, since wider numbers are slow in JavaScript.
 inline fn hash(bytes: [u8]) -> Slot {
-  var sums = [u64(0); 4]
+  var sums = [u32(0); 8], total = u32.wrap(bytes.size)
   if bytes.size >= 32 {
-    var weighted = [u64(0); 4], at: Size = 0
+    var weighted = [u32(0); 8], at: Size = 0
     while at + 32 < bytes.size {
       block = bytes[at..at + 32]
-      for k in 0..4 { sums[k] +%= block.load_le64(8 * k) }
-      for k in 0..4 { weighted[k] +%= sums[k] }
+      for k in 0..8 { sums[k] +%= block.load_le32(4 * k) }
+      for k in 0..8 { weighted[k] +%= sums[k] }
       at += 32
     }
 
     last = bytes[bytes.size - 32..]
-    for k in 0..4 { sums[k] +%= last.load_le64(8 * k) +% (weighted[k] <<% 5) }
+    for k in 0..8 { sums[k] +%= last.load_le32(4 * k) +% (weighted[k] <<% 5) }
+    for k in 0..8 { total +%= (sums[k] ^ (sums[k] >> 16)) *% lane_factors[k] }
   } else {
-    for k in 0..4 {
-      sums[k] = bytes[min(8 * k, bytes.size)..].first_items(8).load_le64_padded()
-    }
+    for byte in bytes { total = (total ^ byte) *% lane_factors[0] }
   }
 
-  mixed = mix(mix(sums[0] +% sums[1].rotate_left(29)) +% sums[2] +% sums[3].rotate_left(29))
-  Int(((mixed +% u64(bytes.size)) *% golden_ratio) >> 53)
-}
-
-inline fn mix(bits: u64) -> u64 { (bits ^ (bits >> 32)) *% golden_ratio }
-
-// It doesn't stop at a difference, since there hardly ever is one.
-inline fn are_equal(a: [u8], b: [u8]) -> Bool {
-  if a.size != b.size { return false }
-  if a.size < 32 { return a == b }
-
-  var differences = [u64(0); 4], at: Size = 0
-  while at + 32 < a.size {
-    add_differences(edit differences, a[at..at + 32], b[at..at + 32])
-    at += 32
-  }
-
-  add_differences(edit differences, a[a.size - 32..], b[a.size - 32..])
-  (differences[0] | differences[1] | differences[2] | differences[3]) == 0
-}
-
-inline fn add_differences(edit differences: [u64; 4], a: [u8], b: [u8]) {
-  require a.size == 32, b.size == 32
-
-  for k in 0..4 { differences[k] |= a.load_le64(8 * k) ^ b.load_le64(8 * k) }
+  Int(total >> 21)
 }

@@ -39,14 +39,15 @@ test "too high a price is refused" {
   expect number_flights([Offer { outbound: "a", inbound: "b", cents: price_limit }]) is none
 }
 
-test "descriptions that differ in any one byte, or in size, aren't equal" {
+test "descriptions that differ in any one byte, or in size, get their own numbers" {
   for size in 0..100 {
-    bytes = List.filled(size, u8('a'))
-    expect are_equal(bytes, bytes) and not are_equal(bytes, concat([bytes, "a"]))
-    for at in 0..size {
-      var changed = copy bytes
-      changed[at] = 'b'
-      expect not are_equal(bytes, changed)
+    descriptions = List.filled_by(size + 2, at => {
+      if at < size { "a".repeat(at) + "b" + "a".repeat(size - at - 1) } else { "a".repeat(at) }
+    })
+
+    var names = Names {}
+    for number, description in descriptions {
+      for _ in 0..3 { expect names.next(description) == u8(number) }
     }
   }
 }
