@@ -364,3 +364,12 @@ test "payloads are byte for byte what they always were" {
   every_market = Market.all.map(market => encode(markets.offers(market, 30)))
   expect size_and_checksum(every_market.flatten()) == (28575, 0x3ae5a5e0)
 }
+
+test "offers that are decoded on several cores are in the same order" {
+  padding = "x".repeat(5_000)
+  offers = markets.offers(:two_fares, 20)
+    .map(one => { offer(padding + one.outbound, one.inbound, one.cents) })
+
+  expect decode(encode(offers), max_bytes: 4_000_000) fails TooLarge { .. }
+  expect_holds(encode(offers), offers)
+}

@@ -5,7 +5,7 @@ must not panic
 import parallel
 import system
 import ./ordering { is_cheaper, sort_and_dedup }
-import ./plan { Cents, Fare, Offer, Plan, flights_are_below, is_ascending, parallel_offers }
+import ./plan { Cents, Fare, Offer, Plan, flights_are_below, is_ascending }
 import ./reader { Damaged }
 
 // A return flight, and the price of the whole round trip. It borrows from its Catalog.
@@ -19,6 +19,9 @@ TooLarge is Shown {
 
 // What an Offer takes in memory apart from its descriptions: two Texts and a price.
 const offer_overhead = 56
+
+// Another thread's memory is slower to free, which outweighs its help with fewer bytes than this.
+const parallel_bytes = 4_000_000
 
 // An opened payload. Its memory is in proportion to the payload's size.
 pub type Catalog {
@@ -97,7 +100,7 @@ export fn Catalog.offers(self, max_bytes: Size = system.default_decode_limit) ->
   }
 
   // Most of the work is copying the descriptions.
-  if trips.size < parallel_offers {
+  if max_bytes - room < parallel_bytes {
     trips.map(trip => @offer_for(trip))
   } else {
     parallel.map(trips, trip => @offer_for(trip))

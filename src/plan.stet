@@ -5,9 +5,6 @@ pub const format_version = 1
 // The largest whole number that a browser holds exactly.
 pub const max_cents = (1 << 53) - 1
 
-// Fewer offers than this take less time than it takes to wake other threads.
-pub const parallel_offers = 2_000
-
 pub type Cents = Int where 0 <= it <= max_cents
 
 // A round trip. The return flight is called `inbound`, since `return` is a keyword.

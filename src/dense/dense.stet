@@ -2,12 +2,12 @@
 //
 // The layers share no offers, so each is searched by itself, on a core of its own if there is one.
 
-import ../plan { Correction, Fare, Group, Offer, highest_part, max_cents, parallel_offers }
+import ../plan { Correction, Fare, Group, Offer, highest_part, max_cents }
 import ../writer { Output }
 import ./exact { Block, Finder }
 import ./growing
 import ./layer { Layer, Line }
-import ./numbering
+import ./numbering { parallel_offers }
 import ./row_set { RowSet }
 import ./tables { Table, absent }
 

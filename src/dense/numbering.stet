@@ -3,13 +3,16 @@
 // Every byte of every description has to be read, which is more than one core can fetch quickly. So
 // batches of offers are numbered side by side, and their numbers are reconciled afterward.
 
-import ../plan { Offer, parallel_offers }
+import ../plan { Offer }
 
 // With no more than this many each way, a flight's number and a count of flights both fit a byte.
 pub const max_flights = 255
 
 // Prices below this can be added and subtracted in 32 bits.
 pub const price_limit = 1 << 30
+
+// Fewer offers than this take less time than it takes to wake other threads.
+pub const parallel_offers = 2_000
 
 // More batches share the work out more evenly, but each has its numbers to reconcile.
 const batch_count = 8
