@@ -1,6 +1,7 @@
 // The offers of one table that are in no group yet. It stands in for a layer of ../grid.
 
 import hint
+import masks
 import ../grid { sampled_columns }
 import ./row_set { RowSet }
 import ./tables { Table, absent, band }
@@ -113,17 +114,24 @@ pub simd fn Layer.neighbors(edit self, seed: u8, columns: [u8]) -> Neighbors {
 // Has the effect of a `swap_remove` for each stale member, from the first on. Returns how many of
 // the `count` members remain.
 inline fn swap_remove_all(edit members: [u8], count: u8, stale: RowSet) -> u8 {
-  holes = stale.positions_in(members[..Int(count).round_up(band)])
-  var remaining = count
-  holes.each(hole => {
-    while hole < remaining {
-      remaining -= 1
-      members[hole] = members[remaining]
-      if not holes.has(remaining) { break }
-    }
-  })
+  kept = count - u8(stale.count())
 
-  remaining
+  // The holes are filled from the end, by the members there that stay.
+  var fillers = [u8(0); 256], found: u8 = 0
+  for member in reverse members[kept..count] {
+    fillers[found] = member
+    found += u8(not stale.has(member))
+  }
+
+  if found == 0 { return kept }
+  var holes = stale.positions_in(members[..Int(kept).round_up(band)]).words, word = 0
+  for filler in fillers[..found] {
+    while holes[word] == 0 { word += 1 }
+    members[64 * word + masks.first_set_bit(holes[word])] = filler
+    holes[word] = masks.clear_first_set_bit(holes[word])
+  }
+
+  kept
 }
 
 // Returns the first of some neighbors in the grid's order. They mustn't include the seed.

@@ -9,13 +9,15 @@ pub inline fn RowSet.empty() -> RowSet { RowSet {} }
 
 // Returns the rows whose values pass a test. There's a value for each row of a padded column.
 pub inline fn RowSet.matching<T: Plain>(values: [T], test: fn(T) -> Bool) -> RowSet {
-  var set = RowSet {}
-  for at in 0..values.size / band {
+  // A loop of fixed length is unrolled, which keeps the words out of memory.
+  var words = [u64(0); 4]
+  for at in 0..256 / band {
+    if values.size < (at + 1) * band { break }
     lanes = values.chunk(at, band)
-    set.words[at / 2] |= u64(masks.bitmask_x32(k => test(lanes[k]))) << (at % 2 * band)
+    words[at / 2] |= u64(masks.bitmask_x32(k => test(lanes[k]))) << (at % 2 * band)
   }
 
-  set
+  RowSet { words }
 }
 
 pub inline fn RowSet.has(self, row: u8) -> Bool { (@words[row / 64] >> Int(row % 64)) & 1 == 1 }
