@@ -40,17 +40,15 @@ pub type Catalog {
 
 data Place { group: Size, row: Size }
 
+// A flight is seldom in more groups than this.
+const usual_places = 16
+
 // Checks the whole payload, so no later call can find it damaged.
 export fn Catalog.new(payload: [u8]) -> Catalog fails Damaged {
   plan = reader.read_plan(payload)
-  var counts = List.filled(plan.outbound_flights.size, 0)
-  for listed in plan.groups {
-    for part in listed.outbound { counts[part.flight] += 1 }
-  }
-
-  var places = counts.map(count => {
+  var places = List.filled_by(plan.outbound_flights.size, _ => {
     var room = List<Place>()
-    room.reserve_exact(count)
+    room.reserve_exact(min(plan.groups.size, usual_places))
     room
   })
 
@@ -91,7 +89,11 @@ export fn Catalog.offers(self, max_bytes: Size = system.default_decode_limit) ->
     fails TooLarge {
   var trips = List<Trip>(), room: Int = max_bytes
   for position, outbound in @plan.outbound_flights {
+    invariant every trip in trips { @knows(trip) }
+
     for fare in @fares_for(position) {
+      invariant every trip in trips { @knows(trip) }
+
       inbound = @plan.return_flights[fare.flight]
       room -= outbound.size + inbound.size + offer_overhead
       if room < 0 { fail TooLarge { max_bytes } }
@@ -109,7 +111,13 @@ export fn Catalog.offers(self, max_bytes: Size = system.default_decode_limit) ->
 
 data Trip { outbound: Size, fare: Fare }
 
+spec fn Catalog.knows(self, trip: Trip) -> Bool {
+  trip.outbound < @plan.outbound_flights.size and trip.fare.flight < @plan.return_flights.size
+}
+
 inline fn Catalog.offer_for(self, trip: Trip) -> Offer {
+  proved require @knows(trip)
+
   Offer {
     outbound: @plan.outbound_flights[trip.outbound],
     inbound: @plan.return_flights[trip.fare.flight],

@@ -22,7 +22,9 @@ pub simd fn sort_and_dedup(edit fares: List<Fare>, flight_count: Size) {
   }
 
   var lowest: Cents = max_cents, highest: Cents = 0
-  for fare in fares {
+  for at, fare in fares {
+    invariant every seen in fares[..at] { lowest <= seen.cents <= highest }
+
     (lowest, highest) = (min(lowest, fare.cents), max(highest, fare.cents))
   }
 
