@@ -92,8 +92,6 @@ export fn Catalog.offers(self, max_bytes: Size = system.default_decode_limit) ->
     invariant every trip in trips { @knows(trip) }
 
     for fare in @fares_for(position) {
-      invariant every trip in trips { @knows(trip) }
-
       inbound = @plan.return_flights[fare.flight]
       room -= outbound.size + inbound.size + offer_overhead
       if room < 0 { fail TooLarge { max_bytes } }

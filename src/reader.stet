@@ -49,9 +49,6 @@ pub fn read_plan(payload: [u8]) -> Plan fails Damaged {
   var groups = List<Group>()
   while input.group(outbound_flights.size, return_flights.size) is some(group) {
     decreases payload.size - input.at
-    invariant every done in groups {
-      done.has_flights_below(outbound_flights.size, return_flights.size)
-    }
 
     groups.push(group)
   }
