@@ -2,18 +2,20 @@
 
 import ../window { vote_for }
 
-pub type Ballot { leaders: [i32; 16] = [0; 16], leads: [u32; 16] = [0; 16] }
+// A lead is at most the number of values, which is at most the length of a row or a column.
+type Lead = u32 where it < 1 << 16
+
+pub type Ballot { leaders: [i32; 16] = [0; 16], leads: [Lead; 16] = [0; 16] }
 
 pub inline fn Ballot.new() -> Ballot { Ballot {} }
 
-// Both sides of each `if` are ready beforehand, so that neither becomes a branch. A lead is at most
-// the number of votes, and only falls if it isn't 0, so it never really wraps.
+// Both sides of the `if` are ready beforehand, so that it doesn't become a branch.
 pub inline fn Ballot.cast(edit self, value: i32) {
   at = vote_for(value)
   (lead, previous) = (@leads[at], @leaders[at])
   leader = if lead == 0 { value } else { previous }
   @leaders[at] = leader
-  @leads[at] = lead +% 2 * u32(leader == value) -% 1
+  @leads[at] = u32(Int(lead) + 2 * Int(leader == value) - 1)
 }
 
 // Returns the first leader with the longest lead, and clears the leads for another round. If no
@@ -21,7 +23,7 @@ pub inline fn Ballot.cast(edit self, value: i32) {
 // round's values fell in that vote, so it matches none, and nor would the 0 that `commonest` gives.
 pub inline fn Ballot.take_winner(edit self) -> i32 {
   var best: u32 = 0
-  for k in 0..16 { best = max(best, (@leads[k] <<% 4) | u32(15 - k)) }
+  for k in 0..16 { best = max(best, (@leads[k] << 4) | u32(15 - k)) }
   for k in 0..16 { @leads[k] = 0 }
   @leaders[15 - (best & 15)]
 }

@@ -20,8 +20,11 @@ pub data Block {
   stages: List<RowSet> = [],
 }
 
+// A real price, or the difference between two. The sum of two of these fits in 32 bits.
+type Amount = i32 where -price_limit <= it < price_limit
+
 // A row with this difference from the seed agrees with it nowhere.
-const unrelated: i32 = -price_limit
+const unrelated: Amount = -price_limit
 
 // Scratch space.
 pub type Finder {
@@ -52,7 +55,7 @@ pub simd fn Finder.find(
   }
 
   // A row that doesn't share two of the seed's columns can never join.
-  var candidates = twice.intersection(neighbors.rows), usual = [unrelated; 256]
+  var candidates = twice.intersection(neighbors.rows), usual: [Amount; 256] = [unrelated; 256]
   candidates.remove(neighbors.seed)
   usual[neighbors.seed] = 0
   for word, voters in candidates.words {
@@ -102,23 +105,24 @@ simd fn vote(layer: Layer, columns: [Line], word: Size, voters: u64, edit ballot
 }
 
 // Adds `step` to a row's count for each of the columns in which it agrees with the seed.
-simd fn tally(table: Table, columns: [Line], usual: [i32; 256], step: u8, edit shared: [u8]) {
-  require shared.size == table.height
+simd fn tally(table: Table, columns: [Line], usual: [Amount; 256], step: i8, edit shared: [u8]) {
+  require shared.size == table.height, columns.size <= 255
 
   hint.no_inline()
   for at in 0..shared.size / band {
     differences = usual.chunk(at, band)
     var agreed = [i32(0); band]
-    for column in columns {
+    for done, column in columns {
+      invariant every k in 0..band { 0 <= agreed[k] <= done }
+
+      seed_price = Amount(column.part)
       start = Int(column.at) * table.height + at * band
       prices = table.prices[start..start + band]
-      for k in 0..band {
-        agreed[k] +%= i32(prices[k] == column.part +% differences[k])
-      }
+      for k in 0..band { agreed[k] += i32(prices[k] == seed_price + differences[k]) }
     }
 
     edit counts = shared.chunk(at, band)
-    for k in 0..band { counts[k] +%= u8.wrap(agreed[k]) *% step }
+    for k in 0..band { counts[k] = u8(i32(counts[k]) + agreed[k] * step) }
   }
 }
 
@@ -127,7 +131,7 @@ inline fn Finder.keep_agreeing(
   edit self,
   table: Table,
   row: u8,
-  usual: [i32; 256],
+  usual: [Amount; 256],
   edit shared: [u8],
 ) {
   @dropped.grow_to(@remaining.size, Line { at: 0, part: 0 })
@@ -145,7 +149,7 @@ inline fn Finder.keep_agreeing(
     shared.fill(0)
     tally(table, remaining[..kept], usual, 1, edit shared)
   } else {
-    tally(table, dropped[..remaining.size - kept], usual, 255, edit shared)
+    tally(table, dropped[..remaining.size - kept], usual, -1, edit shared)
   }
 
   @remaining.truncate(kept)
