@@ -3,7 +3,6 @@
 // It works a column at a time, on all the rows at once. In place of a bit set for each row, it
 // keeps a count of the remaining columns in which the row agrees with the seed.
 
-import hint
 import ../core { free_offers }
 import ./ballot { Ballot }
 import ./layer { Layer, Line, Neighbors }
@@ -94,7 +93,6 @@ pub simd fn Finder.find(
 // Casts each voter's differences from the seed, as `commonest` does. Neighboring votes are for
 // different rows, so none has to wait for the one before.
 simd fn vote(layer: Layer, columns: [Line], word: Size, voters: u64, edit ballots: [Ballot; 64]) {
-  hint.no_inline()
   for column in columns {
     prices = layer.table.column(column.at)[64 * word..]
     seed_price = Price(column.part)
@@ -108,7 +106,6 @@ simd fn vote(layer: Layer, columns: [Line], word: Size, voters: u64, edit ballot
 simd fn tally(table: Table, columns: [Line], usual: [Amount; 256], step: i8, edit shared: [u8]) {
   require shared.size == table.height, columns.size <= 255
 
-  hint.no_inline()
   for at in 0..shared.size / band {
     differences = usual.chunk(at, band)
     var agreed = [i32(0); band]

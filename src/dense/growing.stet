@@ -1,6 +1,5 @@
 // Grows an exact block as ../growth would, straight from a table.
 
-import hint
 import ../growth { allowance_for, correction_bytes, line_bytes }
 import ./ballot { commonest }
 import ./exact { Block }
@@ -9,7 +8,6 @@ import ./row_set { RowSet }
 
 // Takes the seed's columns. The new rows and columns go after the exact ones.
 pub simd fn grow(edit block: Block, layer: Layer, neighbors: Neighbors, columns: [u8]) {
-  hint.no_inline()
   if block.rows.size == 1 { return }
   allowance = allowance_for(block.rows.size, block.columns.size)
   rows = block.stages[block.stages.size - 1]

@@ -1,6 +1,5 @@
 // The offers of one table that are in no group yet. It stands in for a layer of ../grid.
 
-import hint
 import masks
 import ../grid { sampled_columns }
 import ./row_set { RowSet }
@@ -77,8 +76,6 @@ pub data Sample { column: u8 = 0, new: RowSet = RowSet.empty() }
 
 // Takes the seed's columns.
 pub simd fn Layer.neighbors(edit self, seed: u8, columns: [u8]) -> Neighbors {
-  hint.no_inline()
-
   // The shortest columns go first, and then the earliest.
   count = min(columns.size, sampled_columns)
   var keys = [u16(0xffff); sampled_columns]
@@ -160,7 +157,6 @@ pub inline fn Layer.each_in_order(self, neighbors: Neighbors, rows: RowSet, visi
 
 // Removes every pairing of these rows and columns.
 pub simd fn Layer.remove(edit self, rows: [Line], columns: [Line]) {
-  hint.no_inline()
   var set = RowSet.empty()
   for row in rows {
     set.add(row.at)
