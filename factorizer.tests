@@ -365,7 +365,7 @@ test "payloads are byte for byte what they always were" {
   expect size_and_checksum(every_market.flatten()) == (28575, 0x3ae5a5e0)
 }
 
-test "offers that are decoded on several cores are in the same order" {
+test "megabytes of long descriptions come back in order" {
   padding = "x".repeat(5_000)
   offers = markets.offers(:two_fares, 20)
     .map(one => { offer(padding + one.outbound, one.inbound, one.cents) })

@@ -2,7 +2,6 @@
 
 must not panic
 
-import parallel
 import system
 import ./ordering { is_cheaper, sort_and_dedup }
 import ./plan { Cents, Fare, Offer, Plan, flights_are_below, is_ascending }
@@ -19,9 +18,6 @@ TooLarge is Shown {
 
 // What an Offer takes in memory apart from its descriptions: two Texts and a price.
 const offer_overhead = 56
-
-// Another thread's memory is slower to free, which outweighs its help with fewer bytes than this.
-const parallel_bytes = 4_000_000
 
 // An opened payload. Its memory is in proportion to the payload's size.
 pub type Catalog {
@@ -87,40 +83,17 @@ export fn Catalog.returns_for(self, outbound: Str) -> List<Return> {
 // memory, counting each offer as its two descriptions and 56 bytes.
 export fn Catalog.offers(self, max_bytes: Size = system.default_decode_limit) -> List<Offer>
     fails TooLarge {
-  var trips = List<Trip>(), room: Int = max_bytes
+  var offers = List<Offer>(), room: Int = max_bytes
   for position, outbound in @plan.outbound_flights {
-    invariant every trip in trips { @knows(trip) }
-
     for fare in @fares_for(position) {
       inbound = @plan.return_flights[fare.flight]
       room -= outbound.size + inbound.size + offer_overhead
       if room < 0 { fail TooLarge { max_bytes } }
-      trips.push(Trip { outbound: position, fare })
+      offers.push(Offer { outbound, inbound, cents: fare.cents })
     }
   }
 
-  // Most of the work is copying the descriptions.
-  if max_bytes - room < parallel_bytes {
-    trips.map(trip => @offer_for(trip))
-  } else {
-    parallel.map(trips, trip => @offer_for(trip))
-  }
-}
-
-data Trip { outbound: Size, fare: Fare }
-
-spec fn Catalog.knows(self, trip: Trip) -> Bool {
-  trip.outbound < @plan.outbound_flights.size and trip.fare.flight < @plan.return_flights.size
-}
-
-inline fn Catalog.offer_for(self, trip: Trip) -> Offer {
-  proved require @knows(trip)
-
-  Offer {
-    outbound: @plan.outbound_flights[trip.outbound],
-    inbound: @plan.return_flights[trip.fare.flight],
-    cents: trip.fare.cents,
-  }
+  offers
 }
 
 fn Catalog.fares_for(self, outbound: Size) -> List<Fare> {

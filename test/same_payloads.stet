@@ -1,4 +1,4 @@
-// Checks that the built encoder, with its threads and vector code, writes what the general search
+// Checks that the built encoder, with its vector code, writes what the general search
 // would. Its argument is how many inputs of each kind to try.
 
 import factorizer { Offer }

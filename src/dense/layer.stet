@@ -23,28 +23,26 @@ data Column { available: RowSet, listed: RowSet, member_count: u8 }
 // A row or a column, and its share of a price. A share may be negative.
 pub data Line { at: u8, part: i32 }
 
-// It has no offers available until `index` is called, which another thread can do.
-pub fn Layer.new(take table: Table) -> Layer {
-  empty = Column { available: RowSet.empty(), listed: RowSet.empty(), member_count: 0 }
-  columns = List.filled(table.width, empty)
-  Layer { columns, members: List.filled(table.prices.size, 0), sizes: [0; 256], table }
-}
-
-pub simd fn Layer.index(edit self) {
-  for column in 0..@table.width {
-    prices = @table.column(column)
-    for row, price in prices { @sizes[row] += u8(price != absent) }
+pub simd fn Layer.new(take table: Table) -> Layer {
+  var members = List.filled(table.prices.size, u8(0)), sizes = [u8(0); 256]
+  var columns = List<Column>()
+  columns.reserve_exact(table.width)
+  for column in 0..table.width {
+    prices = table.column(column)
+    for row, price in prices { sizes[row] += u8(price != absent) }
 
     rows = RowSet.matching(prices, price => price != absent)
-    edit members = @members.chunk(column, @table.height)
+    edit listed = members.chunk(column, table.height)
     var count = 0
     rows.each(row => {
-      members[count] = row
+      listed[count] = row
       count += 1
     })
 
-    @columns[column] = Column { available: rows, listed: rows, member_count: u8(count) }
+    columns.push(Column { available: rows, listed: rows, member_count: u8(count) })
   }
+
+  Layer { table, columns, members, sizes }
 }
 
 pub inline fn Layer.available(self, column: u8) -> RowSet { @columns[column].available }

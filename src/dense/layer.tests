@@ -17,9 +17,7 @@ fn layer_and_grid(edit rng: random.Rng, height: u8, width: u8) -> (Layer, Grid) 
     }
   }
 
-  var layer = Layer(table)
-  layer.index()
-  (layer, Grid(offers, width))
+  (Layer(table), Grid(offers, width))
 }
 
 fn lines(positions: [u8]) -> List<Line> { positions.map(at => Line { at, part: 0 }) }

@@ -1,7 +1,6 @@
 // Numbers the flights of an ordinary search, with a byte for each.
 //
-// Every byte of every description has to be read, which is more than one core can fetch quickly. So
-// batches of offers are numbered side by side, and their numbers are reconciled afterward.
+// Every byte of every description has to be read, so this mostly waits for memory.
 
 import ../plan { Offer }
 
@@ -11,90 +10,45 @@ pub const max_flights = 255
 // Prices below this can be added and subtracted in 32 bits.
 pub const price_limit = 1 << 30
 
-// Fewer offers than this take less time than it takes to wake other threads.
-pub const parallel_offers = 2_000
-
-// More batches share the work out more evenly, but each has its numbers to reconcile.
-const batch_count = 8
-
+// How many offers ahead to ask for descriptions.
 const prefetch_distance = 12
 
 pub type Price = i32 where 0 <= it
 
 pub data Trip { outbound: u8, inbound: u8, cents: Price }
 
-// The descriptions are in ascending order, and a flight's number is its position among them.
-pub data Numbering { outbound_flights: List<Str>, return_flights: List<Str>, batches: List<Batch> }
+// The trips number flights in the order that they were first seen.
+pub data Numbering { outbound: Flights, returns: Flights, trips: List<Trip> }
 
-// A batch's trips have its own numbers for flights, which the two arrays translate.
-pub data Batch { trips: List<Trip>, outbound_numbers: [u8; 256], return_numbers: [u8; 256] }
+// The descriptions in ascending order, and the position among them of each number.
+pub data Flights { descriptions: List<Str>, positions: [u8; 256] }
 
 // Returns none if there are too many flights, or a price is too high.
-pub fn number_flights(offers: [Offer]) -> Numbering? {
-  count = if offers.size < parallel_offers { 1 } else { batch_count }
-
-  // Another thread would keep the memory that it allocated, so the lists are made here.
-  var scans = List.filled_by(count, at => {
-    Scan(offers[offers.size * at / count..offers.size * (at + 1) / count])
-  })
-
-  scans.parallel_each((_, edit scan) => scan.run())
-
-  var outbound = Names {}, returns = Names {}, batches = List<Batch>()
-  for edit scan in scans {
-    if scan.trips.size < scan.offers.size { return none }
-    batches.push(Batch {
-      trips: scan.trips.take(),
-      outbound_numbers: try outbound.merge(scan.outbound.entries),
-      return_numbers: try returns.merge(scan.returns.entries),
-    })
-  }
-
-  (outbound_flights, outbound_positions) = sort_names(outbound.entries)
-  (return_flights, return_positions) = sort_names(returns.entries)
-  for edit batch in batches {
-    for edit number in batch.outbound_numbers[..outbound_flights.size] {
-      number = outbound_positions[number]
-    }
-
-    for edit number in batch.return_numbers[..return_flights.size] {
-      number = return_positions[number]
-    }
-  }
-
-  Numbering { outbound_flights, return_flights, batches }
-}
-
-// The work on one batch.
-data Scan {
-  offers: [Offer],
-  trips: List<Trip> = [],
-  outbound: Names = Names {},
-  returns: Names = Names {},
-}
-
-fn Scan.new(offers: [Offer]) -> Scan {
-  var scan = Scan { offers }
-  scan.trips.reserve_exact(offers.size)
-  scan.outbound.entries.reserve_exact(min(offers.size, max_flights))
-  scan.returns.entries.reserve_exact(min(offers.size, max_flights))
-  scan
-}
-
-// Makes a trip of each offer, and stops at the first that doesn't fit one.
-simd fn Scan.run(edit self) {
-  offers = @offers
+pub simd fn number_flights(offers: [Offer]) -> Numbering? {
+  var outbound = Names {}, returns = Names {}, trips = List<Trip>()
+  trips.reserve_exact(offers.size)
   for at, offer in offers {
     if offers.get(at + prefetch_distance) is some(later) {
       prefetch(later.outbound)
       prefetch(later.inbound)
     }
 
-    if offer.cents >= price_limit { return }
-    outbound = @outbound.next(offer.outbound) else return
-    inbound = @returns.next(offer.inbound) else return
-    @trips.push(Trip { outbound, inbound, cents: i32(offer.cents) })
+    if offer.cents >= price_limit { return none }
+    trips.push(Trip {
+      outbound: try outbound.next(offer.outbound),
+      inbound: try returns.next(offer.inbound),
+      cents: i32(offer.cents),
+    })
   }
+
+  Numbering { outbound: sort(outbound.seen.take()), returns: sort(returns.seen.take()), trips }
+}
+
+fn sort(take seen: List<Str>) -> Flights {
+  var positions = [u8(0); 256]
+  order = seen.sorted_indexes((a, b) => a < b)
+  for position, number in order { positions[number] = u8(position) }
+  Flights { descriptions: order.map(number => seen[number]), positions }
 }
 
 // The processor fetches the rest of a longer description by itself.
@@ -110,12 +64,10 @@ const max_probes = 12
 
 type Slot = Int where 0 <= it < slot_count
 
-data Entry { description: Str, home: Slot }
-
 // A hash table that numbers descriptions in the order they're first seen. A slot holds one more
 // than a number, or 0 if it's empty.
 data Names {
-  entries: List<Entry> = [],
+  seen: List<Str> = [],
   slots: [u8; slot_count] = [0; slot_count],
 
   // The last number that `next` gave, and whether the one before was the same.
@@ -127,7 +79,7 @@ data Names {
 inline fn Names.next(edit self, description: Str) -> u8? {
   from description
 
-  if @is_repeating and @entries[@latest].description == description { return @latest }
+  if @is_repeating and @seen[@latest] == description { return @latest }
   number = try @number(description, hash(description))
   (@latest, @is_repeating) = (number, number == @latest)
   number
@@ -140,37 +92,16 @@ inline fn Names.number(edit self, description: Str, home: Slot) -> u8? {
     slot = (home + probe) % slot_count
     stored = @slots[slot]
     if stored == 0 {
-      if @entries.size == max_flights { return none }
-      @entries.push(Entry { description, home })
-      @slots[slot] = u8(@entries.size)
-      return u8(@entries.size - 1)
+      if @seen.size == max_flights { return none }
+      @seen.push(description)
+      @slots[slot] = u8(@seen.size)
+      return u8(@seen.size - 1)
     }
 
-    if @entries[stored - 1].description == description { return stored - 1 }
+    if @seen[stored - 1] == description { return stored - 1 }
   }
 
   none
-}
-
-// Adds another table's entries, and returns the number that each has here.
-simd fn Names.merge(edit self, entries: [Entry]) -> [u8; 256]? {
-  from entries
-
-  var numbers = [u8(0); 256]
-  for at, entry in entries {
-    if entries.get(at + prefetch_distance) is some(later) { prefetch(later.description) }
-    numbers[at] = try @number(entry.description, entry.home)
-  }
-
-  numbers
-}
-
-// Returns the descriptions in ascending order, and the position there of each entry.
-fn sort_names(entries: [Entry]) -> (List<Str>, [u8; 256]) {
-  var order = List.filled_by(entries.size, number => u8(number)), positions = [u8(0); 256]
-  order.sort_with((a, b) => entries[a].description < entries[b].description)
-  for position, number in order { positions[number] = u8(position) }
-  (order.map(number => entries[number].description), positions)
 }
 
 // Each lane has an odd factor of its own, so that a change in one can't cancel the same in another.

@@ -2,14 +2,13 @@ import ../../bench/searches { Search }
 
 fn expect_numbered(offers: [Offer]) {
   numbering = number_flights(offers) else panic("the offers are an ordinary search's")
-  expect numbering.outbound_flights == Set.of(offers.map(one => one.outbound[..])).keys().sorted()
-  expect numbering.return_flights == Set.of(offers.map(one => one.inbound[..])).keys().sorted()
-  expect offers == numbering.batches.flat_map(batch => {
-    batch.trips.map(trip => Offer {
-      outbound: numbering.outbound_flights[batch.outbound_numbers[trip.outbound]],
-      inbound: numbering.return_flights[batch.return_numbers[trip.inbound]],
-      cents: Int(trip.cents),
-    })
+  (outbound, returns) = (numbering.outbound, numbering.returns)
+  expect outbound.descriptions == Set.of(offers.map(one => one.outbound[..])).keys().sorted()
+  expect returns.descriptions == Set.of(offers.map(one => one.inbound[..])).keys().sorted()
+  expect offers == numbering.trips.map(trip => Offer {
+    outbound: outbound.descriptions[outbound.positions[trip.outbound]],
+    inbound: returns.descriptions[returns.positions[trip.inbound]],
+    cents: Int(trip.cents),
   })
 }
 
@@ -22,13 +21,11 @@ test "each trip's numbers lead back to its flights" (trips: List<(Text, Text, u1
     .map(((outbound, inbound, cents)) => { Offer { outbound, inbound, cents } }))
 }
 
-test "batches that meet the flights in different orders agree on their numbers" {
-  offers = Search(each(0..4), 50, 50).offers()
-  expect offers.size >= parallel_offers
-  expect_numbered(offers)
+test "a search's long descriptions are numbered, in either order of arrival" {
+  expect_numbered(Search(each(0..4), 50, 50).offers())
 }
 
-test "too many flights are refused, even if no one batch has too many" {
+test "too many flights are refused" {
   expect_numbered(with_returns(max_flights))
   expect number_flights(with_returns(max_flights + 1)) is none
   expect number_flights(with_returns(max_flights + 1).flat_map(one => List.filled(8, one))) is none

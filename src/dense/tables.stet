@@ -35,26 +35,24 @@ pub inline fn Table.price(self, row: u8, column: u8) -> Price {
 
 // Returns none if the offers don't suit dense tables. Repeats may leave the last tables empty.
 pub fn lay_out(numbering: Numbering) -> List<Table>? {
-  height = numbering.outbound_flights.size.round_up(band)
-  width = u8(numbering.return_flights.size)
+  height = numbering.outbound.descriptions.size.round_up(band)
+  width = u8(numbering.returns.descriptions.size)
   cell_count = height * width
-  max_cells = max_cells_per_offer * numbering.batches.sum(batch => batch.trips.size)
+  max_cells = max_cells_per_offer * numbering.trips.size
 
   // At first, each pairing's prices are in the order that they arrived.
   var tables = List<Table>(), counts = List.filled(cell_count, u8(0))
-  for batch in numbering.batches {
-    for trip in batch.trips {
-      column = batch.return_numbers[trip.inbound]
-      cell = Int(column) * height + batch.outbound_numbers[trip.outbound]
-      layer = counts[cell]
-      if layer == tables.size {
-        if layer == max_layers or (tables.size + 1) * cell_count > max_cells { return none }
-        tables.push(Table { height, width, prices: List.filled(cell_count, absent) })
-      }
-
-      tables[layer].prices[cell] = trip.cents
-      counts[cell] = layer + 1
+  for trip in numbering.trips {
+    column = numbering.returns.positions[trip.inbound]
+    cell = Int(column) * height + numbering.outbound.positions[trip.outbound]
+    layer = counts[cell]
+    if layer == tables.size {
+      if layer == max_layers or (tables.size + 1) * cell_count > max_cells { return none }
+      tables.push(Table { height, width, prices: List.filled(cell_count, absent) })
     }
+
+    tables[layer].prices[cell] = trip.cents
+    counts[cell] = layer + 1
   }
 
   // An insertion sort, of all the pairings at once.
