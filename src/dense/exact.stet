@@ -110,6 +110,7 @@ simd fn tally(table: Table, columns: [Line], usual: [Amount; 256], step: i8, edi
     differences = usual.chunk(at, band)
     var agreed = [i32(0); band]
     for done, column in columns {
+      // This shows that the counts fit, which keeps a guard out of the vector loop.
       invariant every k in 0..band { 0 <= agreed[k] <= done }
 
       seed_price = Amount(column.part)
