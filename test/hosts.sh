@@ -9,5 +9,6 @@ fi
 
 for form in js wasm; do
   stet build factorizer.stet --lib $form -o tmp/hosts/$form
-  node test/hosts/check.mjs tmp/hosts/$form/index.js
+  stet build test/hosts/encoders.stet --lib $form -o tmp/hosts/$form-encoders
+  node test/hosts/check.mjs tmp/hosts/$form/index.js tmp/hosts/$form-encoders/index.js
 done

@@ -1,34 +1,54 @@
-// Takes the path of a build's index.js.
+// Takes the paths of two builds' index.js: the package's, and that of encoders.stet.
 import assert from "node:assert/strict";
 import { pathToFileURL } from "node:url";
 
 const { Catalog, Damaged, InvalidArgument, TooLarge, decode, encode } = await import(
   pathToFileURL(process.argv[2])
 );
+const { fastEncode, generalEncode, ordinarySearches } = await import(
+  pathToFileURL(process.argv[3])
+);
 
-// About 5,000 offers, with some missing and some discounted, and one at the highest price.
-const offers = [{ outbound: "Zürich ✈", inbound: "", cents: Number.MAX_SAFE_INTEGER }];
+const line = (one) => `${one.outbound}|${one.inbound}|${one.cents}`;
+
+// Encodes offers, and checks that they come back, both all at once and a flight at a time.
+function checkedPayload(offers) {
+  const payload = encode(offers);
+  const expected = [...new Set(offers.map(line))].sort();
+  assert.deepEqual(decode(payload).map(line).sort(), expected);
+
+  const catalog = new Catalog(payload);
+  const listed = catalog.outboundFlights().flatMap((outbound) =>
+    catalog.returnsFor(outbound).map(({ flight, cents }) => ({ outbound, inbound: flight, cents })),
+  );
+  assert.deepEqual(listed.map(line).sort(), expected);
+  assert.deepEqual(catalog.returnsFor("no such flight"), []);
+  catalog.free();
+  return payload;
+}
+
+// About 5,000 offers, with some missing and some discounted.
+const ordinary = [];
 for (let there = 0; there < 70; there++) {
   for (let back = 0; back < 70; back++) {
     if ((there * 70 + back) % 211 === 0) continue;
     const discount = (there * 70 + back) % 47 === 0 ? 100 + back : 0;
     const cents = 30_000 + there * there + 91 * back - discount;
-    offers.push({ outbound: `out ${there}`, inbound: `back ${back}`, cents });
+    ordinary.push({ outbound: `out ${there}`, inbound: `back ${back}`, cents });
   }
 }
 
-const lines = (list) => list.map((one) => `${one.outbound}|${one.inbound}|${one.cents}`).sort();
-const payload = encode(offers);
-assert.ok(payload.length < offers.length, `${payload.length} bytes is under one for each offer`);
-assert.deepEqual(lines(decode(payload)), lines(offers));
+for (const offers of [ordinary, ...ordinarySearches()]) {
+  const payload = checkedPayload(offers);
+  assert.deepEqual(fastEncode(offers), payload, "the fast path takes an ordinary search");
+  assert.deepEqual(generalEncode(offers), payload, "the general search has the same payload");
+}
 
-const catalog = new Catalog(payload);
-const listed = catalog.outboundFlights().flatMap((outbound) =>
-  catalog.returnsFor(outbound).map(({ flight, cents }) => ({ outbound, inbound: flight, cents })),
-);
-assert.deepEqual(lines(listed), lines(offers));
-assert.deepEqual(catalog.returnsFor("no such flight"), []);
-catalog.free();
+// The highest price is too much for the fast path.
+const offers = [{ outbound: "Zürich ✈", inbound: "", cents: Number.MAX_SAFE_INTEGER }, ...ordinary];
+assert.equal(fastEncode(offers), null);
+const payload = checkedPayload(offers);
+assert.ok(payload.length < offers.length, `${payload.length} bytes is under one for each offer`);
 
 assert.throws(() => new Catalog(payload.slice(0, -1)), Damaged);
 assert.throws(() => decode(payload, 1_000), TooLarge);

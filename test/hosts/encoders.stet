@@ -1,0 +1,30 @@
+// Gives check.mjs each encoder by itself, and offers to try them on.
+
+import factorizer { Offer }
+import random
+import ../../bench/markets { Market }
+import ../../bench/searches { Search }
+import ../../src/dense/dense
+import ../../src/search
+import ../../src/sharing
+import ../../src/writer
+
+export fn fast_encode(offers: [Offer]) -> List<u8>? { dense.encode(offers) }
+
+export fn general_encode(offers: [Offer]) -> List<u8> {
+  writer.write(search.factorize(sharing.share_flights(offers)))
+}
+
+// Returns searches that the fast path takes. The noisy ones reach its highest price, and the last
+// two have the most rows and the most columns.
+export fn ordinary_searches() -> List<List<Offer>> {
+  var rng = random.new(1), all = Market.all.map(market => markets.offers(market, 40))
+  all.push(Search(0, 30, 40).offers())
+  for side in 4..44 {
+    all.push(markets.noisy_offers(edit rng, side, rng.between(4, 40)))
+  }
+
+  all.push(markets.noisy_offers(edit rng, 255, 12))
+  all.push(markets.noisy_offers(edit rng, 12, 255))
+  all
+}
