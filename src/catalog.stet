@@ -4,7 +4,7 @@ must not panic
 
 import system
 import ./ordering { is_cheaper, sort_and_dedup }
-import ./plan { Cents, Fare, Offer, Plan, flights_are_below, is_ascending }
+import ./plan { Cents, Fare, Group, Offer, Plan, flights_are_below, is_ascending }
 import ./reader { Damaged }
 
 // A return flight, and the price of the whole round trip. It borrows from its Catalog.
@@ -33,6 +33,33 @@ pub type Catalog {
       place.group < @plan.groups.size and place.row < @plan.groups[place.group].outbound.size
     }
   }
+  claim lists_rows(@places, @plan.groups, @plan.groups.size)
+  claim every outbound, places in @places {
+    every place in places {
+      @plan.groups[place.group].outbound[place.row].flight == outbound
+    }
+  }
+
+// Whether every row of the first `count` groups is listed under its flight.
+spec fn lists_rows(places: [List<Place>], groups: [Group], count: Int) -> Bool {
+  every group in 0..min(count, groups.size) {
+    every row, part in groups[group].outbound { has_place(places, part.flight, group, row) }
+  }
+}
+
+spec fn has_place(places: [List<Place>], outbound: Size, group: Int, row: Int) -> Bool {
+  outbound < places.size
+    and any place in places[outbound] { place.group == group and place.row == row }
+}
+
+// Whether an offer is one of those that the payload stands for.
+pub spec fn Catalog.has(self, offer: Offer) -> Bool { @plan.has(offer) }
+
+pub spec fn Catalog.is_covered_by(self, offers: [Offer]) -> Bool {
+  every offer: Offer {
+    if @has(offer) { offers.has(offer) }
+  }
+}
 
 data Place { group: Size, row: Size }
 
@@ -41,6 +68,8 @@ const usual_places = 16
 
 // Checks the whole payload, so no later call can find it damaged.
 export fn Catalog.new(payload: [u8]) -> Catalog fails Damaged {
+  claim if reader.read_plan(payload) returns stored { succeeds and result.plan == stored }
+
   plan = reader.read_plan(payload)
   var places = List.filled_by(plan.outbound_flights.size, _ => {
     var room = List<Place>()
@@ -49,7 +78,16 @@ export fn Catalog.new(payload: [u8]) -> Catalog fails Damaged {
   })
 
   for group, listed in plan.groups {
-    for row, part in listed.outbound { places[part.flight].push(Place { group, row }) }
+    invariant lists_rows(places, plan.groups, group)
+
+    for row, part in listed.outbound {
+      invariant lists_rows(places, plan.groups, group)
+      invariant every done in 0..row {
+        has_place(places, listed.outbound[done].flight, group, done)
+      }
+
+      places[part.flight].push(Place { group, row })
+    }
   }
 
   Catalog { plan, places }
@@ -61,6 +99,13 @@ export fn Catalog.outbound_flights(self) -> [Text] { @plan.outbound_flights }
 // Returns what's offered with one outbound flight, cheapest first, and then by description. It's
 // empty for a flight that isn't in the payload.
 export fn Catalog.returns_for(self, outbound: Str) -> List<Return> {
+  // It lists all of that flight's offers, each at its price, and nothing else.
+  claim every offer: Offer {
+    if offer.outbound == outbound {
+      @has(offer) == any one in result { one.flight == offer.inbound and one.cents == offer.cents }
+    }
+  }
+
   // No offer appears twice, and the cheapest comes first.
   claim every j in 0..result.size {
     every i in 0..j {
@@ -83,12 +128,56 @@ export fn Catalog.returns_for(self, outbound: Str) -> List<Return> {
 // memory, counting each offer as its two descriptions and 56 bytes.
 export fn Catalog.offers(self, max_bytes: Size = system.default_decode_limit) -> List<Offer>
     fails TooLarge {
+  // It lists every offer once, and nothing else.
+  claim if succeeds {
+    every offer: Offer { result.has(offer) == @has(offer) }
+  }
+
+  claim if succeeds { are_in_order(result) }
+
+  // Only the caller's limit stops it.
+  claim if succeeds { result.sum(size_in_memory) <= max_bytes }
+  claim every all: List<Offer> {
+    if @is_covered_by(all) and all.sum(size_in_memory) <= max_bytes { succeeds }
+  }
+
   var offers = List<Offer>(), room: Int = max_bytes
   for position, outbound in @plan.outbound_flights {
-    for fare in @fares_for(position) {
+    invariant room == max_bytes - offers.sum(size_in_memory) and room >= 0
+    invariant are_in_order(offers)
+    invariant every offer in offers { @plan.outbound_flights[..position].has(offer.outbound) }
+    invariant every offer: Offer {
+      if @plan.outbound_flights[..position].has(offer.outbound) { offers.has(offer) == @has(offer) }
+    }
+
+    spec earlier = offers
+    fares = @fares_for(position)
+    for at, fare in fares {
+      invariant room == max_bytes - offers.sum(size_in_memory) and room >= 0
+      invariant offers.size == earlier.size + at and offers[..earlier.size] == earlier
+      invariant every i in 0..at {
+        offers[earlier.size + i].outbound == outbound
+          and offers[earlier.size + i].inbound == @plan.return_flights[fares[i].flight]
+          and offers[earlier.size + i].cents == fares[i].cents
+      }
+
       inbound = @plan.return_flights[fare.flight]
       room -= outbound.size + inbound.size + offer_overhead
-      if room < 0 { fail TooLarge { max_bytes } }
+      if room < 0 {
+        spec next = Offer { outbound, inbound, cents: fare.cents }
+        spec wanted = offers + [next]
+        prove @has(next)
+        prove every offer in offers { @has(offer) }
+        prove are_in_order(wanted)
+        prove every all: List<Offer> {
+          if @is_covered_by(all) { wanted.sum(size_in_memory) <= all.sum(size_in_memory) }
+        } by {
+          subset_is_smaller(wanted, all)
+        }
+
+        fail TooLarge { max_bytes }
+      }
+
       offers.push(Offer { outbound, inbound, cents: fare.cents })
     }
   }
@@ -96,9 +185,37 @@ export fn Catalog.offers(self, max_bytes: Size = system.default_decode_limit) ->
   offers
 }
 
+pub spec fn size_in_memory(offer: Offer) -> Int {
+  offer.outbound.size + offer.inbound.size + offer_overhead
+}
+
+// By outbound flight, then by price, and then by return. That leaves no room for a repeat.
+pub spec fn are_in_order(offers: [Offer]) -> Bool {
+  every j in 0..offers.size {
+    every i in 0..j { comes_before(offers[i], offers[j]) }
+  }
+}
+
+spec fn comes_before(a: Offer, b: Offer) -> Bool {
+  if a.outbound != b.outbound { return a.outbound < b.outbound }
+  a.cents < b.cents or (a.cents == b.cents and a.inbound < b.inbound)
+}
+
+proof fn subset_is_smaller(part: [Offer], all: [Offer]) {
+  require are_in_order(part), every offer in part { all.has(offer) }
+  decreases part.size
+
+  claim part.sum(size_in_memory) <= all.sum(size_in_memory)
+
+  if part.last() is some(last) and all.find(last) is some(at) {
+    subset_is_smaller(part[..part.size - 1], all.without(at))
+  }
+}
+
 fn Catalog.fares_for(self, outbound: Size) -> List<Fare> {
   require outbound < @plan.outbound_flights.size
 
+  claim every fare: Fare { result.has(fare) == @plan.has_fare(outbound, fare) }
   claim flights_are_below(result, @plan.return_flights.size)
   claim every j in 0..result.size {
     every i in 0..j { is_cheaper(result[i], result[j]) }
@@ -108,7 +225,17 @@ fn Catalog.fares_for(self, outbound: Size) -> List<Fare> {
   var fares = List<Fare>()
   fares.reserve(min(3 * @plan.return_flights.size, 512))
   fares.extend(@plan.leftovers[outbound])
-  for place in @places[outbound] { @plan.groups[place.group].expand_row(place.row, edit fares) }
+  for at, place in @places[outbound] {
+    invariant flights_are_below(fares, @plan.return_flights.size)
+    invariant every fare: Fare {
+      fares.has(fare)
+        == (@plan.leftovers[outbound].has(fare) or any i in 0..at {
+          @plan.groups[@places[outbound][i].group].row_has(@places[outbound][i].row, fare)
+        })
+    }
+
+    @plan.groups[place.group].expand_row(place.row, edit fares)
+  }
 
   // `encode` stores each offer once, but a payload from another writer might not.
   sort_and_dedup(edit fares, @plan.return_flights.size)

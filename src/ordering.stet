@@ -16,7 +16,7 @@ pub fn is_cheaper(a: Fare, b: Fare) -> Bool {
 pub simd fn sort_and_dedup(edit fares: List<Fare>, flight_count: Size) {
   proved require flights_are_below(fares, flight_count)
 
-  claim flights_are_below(fares, flight_count)
+  claim every fare: Fare { fares.has(fare) == (old fares).has(fare) }
   claim every j in 0..fares.size {
     every i in 0..j { is_cheaper(fares[i], fares[j]) }
   }
@@ -35,11 +35,26 @@ pub simd fn sort_and_dedup(edit fares: List<Fare>, flight_count: Size) {
   }
 
   // Plain numbers can be sorted by vector instructions, with no branch to mispredict.
-  var keys = fares.map(fare => u32((fare.cents - lowest) * packed_flights + fare.flight))
+  var keys = fares.map(fare => pack(fare, lowest))
   numbers.sort_u32s(edit keys)
   keys.dedup()
+  prove every fare in fares { keys.has(pack(fare, lowest)) }
+  prove every key in keys {
+    any fare in fares { key == pack(fare, lowest) }
+  }
+
   fares.truncate(keys.size)
   for at, key in keys {
-    fares[at] = Fare { flight: key % packed_flights, cents: lowest + key / packed_flights }
+    invariant every i in 0..at { fares[i] == unpack(keys[i], lowest) }
+
+    fares[at] = unpack(key, lowest)
   }
+}
+
+inline fn pack(fare: Fare, lowest: Cents) -> u32 {
+  u32((fare.cents - lowest) * packed_flights + fare.flight)
+}
+
+inline fn unpack(key: u32, lowest: Cents) -> Fare {
+  Fare { flight: key % packed_flights, cents: lowest + key / packed_flights }
 }

@@ -19,14 +19,13 @@ pub data Correction { row: Size, column: Size, cents: Cents }
 // Every one of these outbound flights is offered with every one of these returns, for the sum of
 // their two amounts unless it's corrected.
 pub type Group {
-  // The rows and the columns. Each list is in ascending order of flight, and isn't empty.
+  // The rows and the columns.
   pub readonly outbound: List<Fare>,
   pub readonly inbound: List<Fare>,
 
-  // In ascending order of row, and then of column.
   pub readonly corrections: List<Correction>,
 }
-  claim highest_part(@outbound) + highest_part(@inbound) <= max_cents
+  claim are_sides(@outbound, @inbound)
   claim corrections_fit(@corrections, @outbound.size, @inbound.size)
 
 pub fn Group.new(
@@ -34,14 +33,66 @@ pub fn Group.new(
   take inbound: List<Fare>,
   take corrections: List<Correction>,
 ) -> Group {
-  proved require highest_part(outbound) + highest_part(inbound) <= max_cents
+  proved require are_sides(outbound, inbound)
   proved require corrections_fit(corrections, outbound.size, inbound.size)
 
   Group { outbound, inbound, corrections }
 }
 
+pub spec fn are_sides(outbound: [Fare], inbound: [Fare]) -> Bool {
+  is_side(outbound) and is_side(inbound) and every row in outbound {
+    every column in inbound { row.cents + column.cents <= max_cents }
+  }
+}
+
+// A side is in ascending order of flight, and isn't empty.
+pub spec fn is_side(parts: [Fare]) -> Bool {
+  parts.size > 0 and every i in 1..parts.size { parts[i - 1].flight < parts[i].flight }
+}
+
+// Corrections are inside their group, in ascending order of row and then of column.
 pub spec fn corrections_fit(corrections: [Correction], rows: Int, columns: Int) -> Bool {
-  every correction in corrections { correction.row < rows and correction.column < columns }
+  (every correction in corrections { correction.row < rows and correction.column < columns })
+    and every j in 0..corrections.size {
+      every i in 0..j {
+        corrections[i].is_before(corrections[j].row, corrections[j].column)
+      }
+    }
+}
+
+pub spec fn Correction.is_before(self, row: Int, column: Int) -> Bool {
+  @row < row or (@row == row and @column < column)
+}
+
+// What a pairing costs: its correction's price if it has one, and otherwise the sum of its parts.
+pub spec fn Group.price(self, row: Int, column: Int) -> Int {
+  opaque
+
+  require 0 <= row < @outbound.size, 0 <= column < @inbound.size
+
+  claim 0 <= result <= max_cents
+  claim every fix in @corrections {
+    if fix.row == row and fix.column == column { result == fix.cents }
+  }
+
+  claim result == @outbound[row].cents + @inbound[column].cents
+    or any fix in @corrections { fix.row == row and fix.column == column }
+
+  match @corrections.find_where(fix => fix.row == row and fix.column == column) {
+    some(at) => @corrections[at].cents
+    none => @outbound[row].cents + @inbound[column].cents
+  }
+}
+
+// Whether the outbound flight at `row` is offered with this return, at this price.
+pub spec fn Group.row_has(self, row: Int, fare: Fare) -> Bool {
+  0 <= row < @outbound.size and any column in 0..@inbound.size {
+    @inbound[column].flight == fare.flight and @price(row, column) == fare.cents
+  }
+}
+
+pub spec fn Group.has(self, outbound: Int, fare: Fare) -> Bool {
+  any row in 0..@outbound.size { @outbound[row].flight == outbound and @row_has(row, fare) }
 }
 
 pub fn highest_part(parts: [Fare]) -> Cents {
@@ -61,11 +112,16 @@ pub spec fn flights_are_below(fares: [Fare], count: Int) -> Bool {
 pub fn Group.expand_row(self, row: Size, edit fares: List<Fare>) {
   require row < @outbound.size
 
+  claim every fare: Fare {
+    fares.has(fare) == ((old fares).has(fare) or @row_has(row, fare))
+  }
+
   // It adds one fare for each of the group's returns, and leaves the earlier ones alone.
   claim fares.size == old fares.size + @inbound.size
   claim every i in 0..old fares.size { fares[i] == (old fares)[i] }
-  claim every i in old fares.size..fares.size {
-    fares[i].flight == @inbound[i - old fares.size].flight
+  claim every column in 0..@inbound.size {
+    fares[old fares.size + column].flight == @inbound[column].flight
+      and fares[old fares.size + column].cents == @price(row, column)
   }
 
   start = fares.size
@@ -75,7 +131,19 @@ pub fn Group.expand_row(self, row: Size, edit fares: List<Fare>) {
   }
 
   first = @corrections.partition_point(correction => correction.row < row)
-  for correction in @corrections[first..] {
+  for at in first..@corrections.size {
+    invariant every column in 0..@inbound.size {
+      fares[start + column].cents
+        == if any i in first..at { @corrections[i].column == column } {
+          @price(row, column)
+        } else {
+          outbound_part + @inbound[column].cents
+        }
+    }
+
+    invariant every i in first..at { @corrections[i].row == row }
+
+    correction = @corrections[at]
     if correction.row != row { break }
     fares[start + correction.column].cents = correction.cents
   }
@@ -90,6 +158,29 @@ pub data Plan {
 
   // For each outbound flight, the offers that are in no group, with the round trip's price.
   leftovers: List<List<Fare>>,
+}
+
+// Whether a plan stands for an offer. This is what a payload means.
+pub spec fn Plan.has(self, offer: Offer) -> Bool {
+  any outbound in 0..@outbound_flights.size {
+    any inbound in 0..@return_flights.size {
+      @outbound_flights[outbound] == offer.outbound
+        and @return_flights[inbound] == offer.inbound
+        and @has_fare(outbound, Fare { flight: inbound, cents: offer.cents })
+    }
+  }
+}
+
+pub spec fn Plan.has_fare(self, outbound: Int, fare: Fare) -> Bool {
+  is_listed(@leftovers, outbound, fare) or is_grouped(@groups, outbound, fare)
+}
+
+pub spec fn is_listed(lists: [List<Fare>], outbound: Int, fare: Fare) -> Bool {
+  0 <= outbound < lists.size and lists[outbound].has(fare)
+}
+
+pub spec fn is_grouped(groups: [Group], outbound: Int, fare: Fare) -> Bool {
+  any group in groups { group.has(outbound, fare) }
 }
 
 // Whether every flight that a plan mentions has a description.

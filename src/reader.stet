@@ -8,7 +8,7 @@ must not panic
 import leb128
 import ./plan {
   Cents, Correction, Fare, Group, Plan, corrections_fit, flights_are_below, format_version,
-  highest_part, is_ascending, max_cents,
+  highest_part, is_ascending, is_side, max_cents,
 }
 
 // Why a payload was refused. Each number is an offset in the payload.
@@ -138,11 +138,18 @@ fn Input.corrections(edit self, outbound: [Fare], inbound: [Fare]) -> List<Corre
   count = @count()
   var corrections = list_for<Correction>(count), next_row = 0, next_column = 0
   for _ in 0..count {
+    invariant 0 <= next_row and 0 <= next_column <= inbound.size
+    invariant corrections_fit(corrections, outbound.size, inbound.size)
+    invariant every fix in corrections { fix.is_before(next_row, next_column) }
+
     start = @at
     ahead = next_column + @number_below(max_cents + 1)
     row = next_row + ahead / inbound.size
     column = ahead % inbound.size
     if row >= outbound.size { fail :out_of_range(start) }
+    prove row > next_row or (row == next_row and column >= next_column) by {
+      cases ahead < inbound.size
+    }
 
     difference_at = @at
     difference = leb128.from_zigzag(u64(@number_below(2 * max_cents + 1)))
@@ -157,8 +164,10 @@ fn Input.corrections(edit self, outbound: [Fare], inbound: [Fare]) -> List<Corre
 
 fn Input.parts(edit self, count: Size, flight_count: Size, highest: Cents) -> List<Fare>
     fails Damaged {
+  require count > 0
+
   claim if succeeds {
-    result.size == count and flights_are_below(result, flight_count)
+    result.size == count and flights_are_below(result, flight_count) and is_side(result)
   }
 
   claim if succeeds {

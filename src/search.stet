@@ -6,7 +6,8 @@
 import ./core
 import ./grid { Grid }
 import ./growth
-import ./plan { Correction, Fare, Group, Plan, highest_part, max_cents }
+import ./plan { Correction, Fare, Group, Plan, corrections_fit, max_cents }
+import ./proposal
 import ./window { Block, Window }
 import ./writer
 
@@ -83,8 +84,13 @@ fn sums_are_prices(block: Block) -> Bool {
 fn to_group(block: Block, window: Window, grid: Grid) -> Group {
   var corrections = List<Correction>()
   for row, row_line in block.rows {
+    invariant corrections_fit(corrections, row, block.columns.size)
+
     prices = window.row(row_line.at)
     for column, column_line in block.columns {
+      invariant corrections_fit(corrections, row + 1, block.columns.size)
+      invariant every fix in corrections { fix.is_before(row, column) }
+
       cents = prices[column_line.at]
       if cents != row_line.part + column_line.part {
         corrections.push(Correction { row, column, cents })
@@ -100,9 +106,5 @@ fn to_group(block: Block, window: Window, grid: Grid) -> Group {
     Fare { flight: grid.columns[window.columns[column.at]].flight, cents: column.part }
   })
 
-  if highest_part(outbound) + highest_part(inbound) > max_cents {
-    panic("a block's sums are prices")
-  }
-
-  Group(outbound, inbound, corrections)
+  proposal.checked_group(outbound, inbound, corrections)
 }

@@ -2,7 +2,8 @@
 //
 // The layers share no offers, so each is searched by itself, and their groups are merged.
 
-import ../plan { Correction, Fare, Group, Offer, highest_part, max_cents }
+import ../plan { Correction, Fare, Group, Offer, corrections_fit }
+import ../proposal
 import ../writer { Output }
 import ./exact { Block, Finder }
 import ./growing
@@ -86,7 +87,12 @@ inline fn to_group(block: Block, is_exact: Bool, table: Table) -> Group {
   var corrections = List<Correction>()
   if not is_exact {
     for row, row_line in block.rows {
+      invariant corrections_fit(corrections, row, block.columns.size)
+
       for column, column_line in block.columns {
+        invariant corrections_fit(corrections, row + 1, block.columns.size)
+        invariant every fix in corrections { fix.is_before(row, column) }
+
         cents = Int(table.price(row_line.at, column_line.at))
         if cents != Int(row_line.part) + column_line.part {
           corrections.push(Correction { row, column, cents })
@@ -98,9 +104,5 @@ inline fn to_group(block: Block, is_exact: Bool, table: Table) -> Group {
   lowest = Int(lowest_part(block.columns))
   outbound = block.rows.map(row => Fare { flight: row.at, cents: row.part + lowest })
   inbound = block.columns.map(column => Fare { flight: column.at, cents: column.part - lowest })
-  if highest_part(outbound) + highest_part(inbound) > max_cents {
-    panic("a block's sums are prices")
-  }
-
-  Group(outbound, inbound, corrections)
+  proposal.checked_group(outbound, inbound, corrections)
 }
