@@ -4,6 +4,7 @@
 // becomes a group. Otherwise the row is retired, and its remaining offers are leftovers.
 
 import ./core
+import ./format
 import ./grid { Grid }
 import ./growth
 import ./plan { Correction, Fare, Group, Plan, corrections_fit, max_cents }
@@ -15,7 +16,7 @@ import ./writer
 pub fn factorize(take listed: Plan) -> Plan {
   require listed.groups.is_empty()
 
-  claim every group in result.groups { writer.saves_bytes(group) }
+  claim every group in result.groups { format.is_worthwhile(group) }
 
   var grid = Grid(listed.leftovers, listed.return_flights.size)
   var window = Window(grid), groups = List<Group>()

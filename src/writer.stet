@@ -1,14 +1,27 @@
 // Writes a plan as a payload. FORMAT.md describes the bytes.
 
 import leb128
-import ./plan { Fare, Group, Plan, format_version }
+import ./format {
+  cell_after, corrections_bytes, description_bytes, fare_bytes, fares_bytes,
+  first_corrections_bytes, first_parts_bytes, flight_after, flights_bytes, group_bytes,
+  is_worthwhile, listed_offer_size, listed_row_size, listed_size, lowest_of, plan_bytes, side_bytes,
+  varint,
+}
+import ./plan { Cents, Fare, Group, Plan, format_version, is_side }
 
 // Every number in a payload is below this, and so takes at most eight bytes.
 type Number = Int where 0 <= it < 1 << 56
 
 pub fn write(plan: Plan) -> List<u8> {
+  claim result == plan_bytes(plan)
+
   var groups = Output(0)
-  for group in plan.groups { groups.put_group(group) }
+  for at, group in plan.groups {
+    invariant groups.written() == plan.groups[..at].flat_map(group_bytes)
+
+    groups.put_group(group)
+  }
+
   assemble(
     plan.outbound_flights.map(description => description[..]),
     plan.return_flights.map(description => description[..]),
@@ -24,6 +37,15 @@ pub simd fn assemble(
   groups: [[u8]],
   leftovers: [List<Fare>],
 ) -> List<u8> {
+  claim every plan: Plan {
+    if are_same(outbound_flights, plan.outbound_flights)
+        and are_same(return_flights, plan.return_flights)
+        and groups.flat_map(piece => piece) == plan.groups.flat_map(group_bytes)
+        and leftovers == plan.leftovers {
+      result == plan_bytes(plan)
+    }
+  }
+
   // This is a little high for ordinary prices, so that the output seldom has to grow.
   likely_size = 32
     + outbound_flights.sum(description => description.size + 3)
@@ -35,100 +57,273 @@ pub simd fn assemble(
   out.put(format_version)
   out.put_flights(outbound_flights)
   out.put_flights(return_flights)
-  for piece in groups { out.put_bytes(piece) }
+  spec header = out.written()
+  for at, piece in groups {
+    invariant out.written() == header + groups[..at].flat_map(each => each)
+
+    out.put_bytes(piece)
+  }
 
   // The groups end with a marker, and have no count, so each adds just its own bytes.
   out.put(0)
-  for fares in leftovers {
-    out.put(fares.size)
-    for fare in fares { spell_leftover(fare, number => out.put(number)) }
+  spec grouped = out.written()
+  for at, fares in leftovers {
+    invariant out.written() == grouped + leftovers[..at].flat_map(fares_bytes)
+
+    out.put_leftovers(fares)
   }
 
   out.bytes.truncate(out.size)
   take out.bytes
 }
 
-// Whether a group takes fewer bytes than listing its offers would. It measures the very numbers
-// that would be written, so it can't disagree with the format. It leaves out the leftovers' counts,
-// which listing more offers could only make longer.
+pub spec fn are_same(borrowed: [Str], descriptions: [Text]) -> Bool {
+  borrowed.size == descriptions.size
+    and every at in 0..borrowed.size { borrowed[at] == descriptions[at] }
+}
+
+// Whether a group takes fewer bytes than listing its offers would.
 pub simd fn saves_bytes(group: Group) -> Bool {
-  var grouped = 0, listed = 0, next = 0
-  spell_group(group, number => { grouped += size_of(number) })
-  for row, outbound in group.outbound {
-    for inbound in group.inbound {
-      listed += listed_size(Fare { flight: inbound.flight, cents: outbound.cents + inbound.cents })
-    }
+  claim result == is_worthwhile(group)
 
-    while group.corrections.get(next) is some(correction) and correction.row == row {
-      inbound = group.inbound[correction.column]
-      listed -= listed_size(Fare { flight: inbound.flight, cents: outbound.cents + inbound.cents })
-      listed += listed_size(Fare { flight: inbound.flight, cents: correction.cents })
-      next += 1
-    }
+  grouped = side_size(group.outbound) + side_size(group.inbound) + corrections_size(group)
+  prove grouped == group_bytes(group).size
+  var listed = 0, next = 0
+  for row in 0..group.outbound.size {
+    invariant listed == listed_size(group, row) and listed <= grouped
+    invariant has_reached(group, next, row)
 
-    if grouped < listed { return true }
+    listed += row_size(group, row, edit next)
+    if grouped < listed {
+      proof listing_grows(group, row + 1, group.outbound.size)
+      return true
+    }
   }
 
   false
 }
 
-inline fn listed_size(fare: Fare) -> Int {
+// Whether `next` is where the corrections for `row` and later rows begin.
+spec fn has_reached(group: Group, next: Int, row: Int) -> Bool {
+  0 <= next <= group.corrections.size
+    and every at, fix in group.corrections { (at < next) == (fix.row < row) }
+}
+
+proof fn listing_grows(group: Group, fewer: Int, rows: Int) {
+  require 0 <= fewer <= rows
+
+  claim listed_size(group, fewer) <= listed_size(group, rows)
+}
+
+// Returns what a row's offers would take as leftovers, and moves `next` past its corrections.
+inline fn row_size(group: Group, row: Size, edit next: Int) -> Int {
+  require row < group.outbound.size
+  proved require has_reached(group, next, row)
+
+  claim result == listed_row_size(group, row)
+  claim has_reached(group, next, row + 1)
+
+  spec width = group.inbound.size
+  outbound = group.outbound[row]
   var size = 0
-  spell_leftover(fare, number => { size += size_of(number) })
+  for at, inbound in group.inbound {
+    invariant size == range_list(0, at).sum(column => uncorrected_size(group, row, column))
+
+    size += size_of(inbound.flight) + size_of(outbound.cents + inbound.cents)
+  }
+
+  // The columns before this one have been corrected.
+  spec var done = 0
+  while group.corrections.get(next) is some(correction) and correction.row == row {
+    invariant 0 <= next <= group.corrections.size and 0 <= done <= width
+    invariant every at, fix in group.corrections { (at < next) == fix.is_before(row, done) }
+    invariant size == partly_corrected_size(group, row, done)
+
+    proof skip_uncorrected(group, row, done, correction.column)
+    proof correct_one(group, row, correction.column)
+    size -= size_of(outbound.cents + group.inbound[correction.column].cents)
+    size += size_of(correction.cents)
+    next += 1
+    spec done = correction.column + 1
+  }
+
+  proof skip_uncorrected(group, row, done, width)
   size
 }
 
-// Each of these passes a part's numbers to `put`, in the format's order.
-inline fn spell_group(group: Group, put: fn(Number)) {
-  spell_parts(group.outbound, put)
-  spell_parts(group.inbound, put)
-  put(group.corrections.size)
-  var next_cell = 0
-  for correction in group.corrections {
-    cell = correction.row * group.inbound.size + correction.column
-    sum = group.outbound[correction.row].cents + group.inbound[correction.column].cents
-    put(cell - next_cell)
-    put(Int(leb128.zigzag(correction.cents - sum)))
-    next_cell = cell + 1
+spec fn uncorrected_size(group: Group, row: Int, column: Int) -> Int {
+  outbound = group.outbound.get(row) else return 0
+  inbound = group.inbound.get(column) else return 0
+  varint(inbound.flight).size + varint(outbound.cents + inbound.cents).size
+}
+
+spec fn partly_corrected_size(group: Group, row: Int, done: Int) -> Int {
+  range_list(0, done).sum(column => listed_offer_size(group, row, column))
+    + range_list(done, group.inbound.size).sum(column => uncorrected_size(group, row, column))
+}
+
+proof fn correct_one(group: Group, row: Int, column: Int) {
+  require 0 <= column < group.inbound.size
+
+  claim partly_corrected_size(group, row, column + 1)
+    == partly_corrected_size(group, row, column)
+      - uncorrected_size(group, row, column)
+      + listed_offer_size(group, row, column)
+}
+
+proof fn skip_uncorrected(group: Group, row: Int, start: Int, end: Int) {
+  require 0 <= row < group.outbound.size, 0 <= start <= end <= group.inbound.size
+  require every fix in group.corrections { fix.row != row or not start <= fix.column < end }
+  decreases end - start
+
+  claim partly_corrected_size(group, row, start) == partly_corrected_size(group, row, end)
+
+  if start < end {
+    correct_one(group, row, start)
+    skip_uncorrected(group, row, start + 1, end)
   }
 }
 
-inline fn spell_parts(parts: [Fare], put: fn(Number)) {
-  var lowest = parts[0].cents
-  for part in parts { lowest = min(lowest, part.cents) }
-  put(parts.size)
-  put(lowest)
-  var next_flight = 0
-  for part in parts {
-    put(part.flight - next_flight)
-    put(part.cents - lowest)
+inline fn side_size(parts: [Fare]) -> Int {
+  proved require is_side(parts)
+
+  claim result == side_bytes(parts).size
+
+  lowest = lowest_part(parts)
+  var size = 0, next_flight = 0
+  for at, part in parts {
+    invariant next_flight == flight_after(parts, at)
+    invariant size == first_parts_bytes(parts, at).size
+
+    size += size_of(part.flight - next_flight) + size_of(part.cents - lowest)
     next_flight = part.flight + 1
   }
+
+  size_of(parts.size) + size_of(lowest) + size
 }
 
-inline fn spell_leftover(fare: Fare, put: fn(Number)) {
-  put(fare.flight)
-  put(fare.cents)
+inline fn corrections_size(group: Group) -> Int {
+  claim result == corrections_bytes(group).size
+
+  var size = 0, next_cell = 0
+  for at, correction in group.corrections {
+    invariant next_cell == cell_after(group, at)
+    invariant size == first_corrections_bytes(group, at).size
+
+    cell = correction.row * group.inbound.size + correction.column
+    sum = group.outbound[correction.row].cents + group.inbound[correction.column].cents
+    size += size_of(cell - next_cell) + size_of(zigzag(correction.cents - sum))
+    next_cell = cell + 1
+  }
+
+  size_of(group.corrections.size) + size
 }
 
 // The bytes that are written so far, and room for more after them.
 pub type Output { bytes: List<u8>, pub readonly size: Size }
+  claim @size <= @bytes.size
 
 pub fn Output.new(room: Size) -> Output { Output { bytes: List.filled(room, 0), size: 0 } }
 
 pub fn Output.written(self) -> [u8] { @bytes[..@size] }
 
-pub simd fn Output.put_group(edit self, group: Group) { spell_group(group, number => @put(number)) }
+pub simd fn Output.put_group(edit self, group: Group) {
+  claim @written() == (old self).written() + group_bytes(group)
+
+  @put_side(group.outbound)
+  @put_side(group.inbound)
+  @put_corrections(group)
+}
+
+inline fn Output.put_side(edit self, parts: [Fare]) {
+  proved require is_side(parts)
+
+  claim @written() == (old self).written() + side_bytes(parts)
+
+  lowest = lowest_part(parts)
+  @put(parts.size)
+  @put(lowest)
+  spec start = @written()
+  var next_flight = 0
+  for at, part in parts {
+    invariant next_flight == flight_after(parts, at)
+    invariant @written() == start + first_parts_bytes(parts, at)
+
+    @put(part.flight - next_flight)
+    @put(part.cents - lowest)
+    next_flight = part.flight + 1
+  }
+}
+
+inline fn lowest_part(parts: [Fare]) -> Cents {
+  claim result == lowest_of(parts)
+
+  var lowest: Cents = plan.max_cents
+  for part in parts { lowest = min(lowest, part.cents) }
+  lowest
+}
+
+inline fn Output.put_corrections(edit self, group: Group) {
+  claim @written() == (old self).written() + corrections_bytes(group)
+
+  @put(group.corrections.size)
+  spec start = @written()
+  var next_cell = 0
+  for at, correction in group.corrections {
+    invariant next_cell == cell_after(group, at)
+    invariant @written() == start + first_corrections_bytes(group, at)
+
+    cell = correction.row * group.inbound.size + correction.column
+    sum = group.outbound[correction.row].cents + group.inbound[correction.column].cents
+    @put(cell - next_cell)
+    @put(zigzag(correction.cents - sum))
+    next_cell = cell + 1
+  }
+}
+
+inline fn zigzag(difference: Int) -> Number {
+  require -plan.max_cents <= difference <= plan.max_cents
+
+  claim result == format.zigzag(difference)
+
+  Int(leb128.zigzag(difference))
+}
+
+inline fn Output.put_leftovers(edit self, fares: List<Fare>) {
+  claim @written() == (old self).written() + fares_bytes(fares)
+
+  @put(fares.size)
+  spec start = @written()
+  for at, fare in fares {
+    invariant @written() == start + fares[..at].flat_map(fare_bytes)
+
+    @put(fare.flight)
+    @put(fare.cents)
+  }
+}
 
 fn Output.put_flights(edit self, descriptions: [Str]) {
+  claim every owned: List<Text> {
+    if are_same(descriptions, owned) { @written() == (old self).written() + flights_bytes(owned) }
+  }
+
   @put(descriptions.size)
-  for description in descriptions {
+  spec start = @written()
+  for at, description in descriptions {
+    invariant every owned: List<Text> {
+      if are_same(descriptions, owned) {
+        @written() == start + owned[..at].flat_map(description_bytes)
+      }
+    }
+
     @put(description.size)
     @put_bytes(description)
   }
 }
 
 fn Output.put_bytes(edit self, more: [u8]) {
+  claim @written() == (old self).written() + more
+
   @bytes.grow_to(@size + more.size, 0)
   @bytes[@size..@size + more.size].copy_from(more)
   @size += more.size
@@ -136,17 +331,44 @@ fn Output.put_bytes(edit self, more: [u8]) {
 
 // A loop over the bytes would be mispredicted at most prices, so three are written at once.
 inline fn Output.put(edit self, number: Number) {
+  claim @written() == (old self).written() + varint(number)
+
   if number >= 1 << 21 or @bytes.size - @size < 4 { return @put_slowly(number) }
   (has_second, has_third) = (Int(number >= 1 << 7), Int(number >= 1 << 14))
   digits = (number & 0x7f) | ((number & 0x3f80) << 1) | ((number & 0x1f_c000) << 2)
-  @bytes.store_le32(@size, u32(digits | (has_second << 7) | (has_third << 15)))
+  word = u32(digits | (has_second << 7) | (has_third << 15))
+  prove word % 256 == number % 128 + 128 * has_second by bits
+  prove word / 256 % 256 == number / 128 % 128 + 128 * has_third by bits
+  prove word / 65_536 % 256 == number / 16_384 by bits
+  proof short_varint(number)
+  @bytes.store_le32(@size, word)
   @size += 1 + has_second + has_third
 }
 
+proof fn short_varint(number: Int) {
+  require 0 <= number < 1 << 21
+
+  claim varint(number).size == 1 + Int(number >= 1 << 7) + Int(number >= 1 << 14)
+  claim varint(number)[0] == number % 128 + 128 * Int(number >= 1 << 7)
+  claim if number >= 1 << 7 {
+    varint(number)[1] == number / 128 % 128 + 128 * Int(number >= 1 << 14)
+  }
+
+  claim if number >= 1 << 14 { varint(number)[2] == number / 16_384 }
+
+  unfold varint(number)
+  unfold leb128.encoding(number) 3
+}
+
 fn Output.put_slowly(edit self, number: Number) {
+  claim @written() == (old self).written() + varint(number)
+
   if @bytes.size - @size < leb128.max_size { @bytes.grow_by(leb128.max_size + @size / 4, 0) }
   var rest = number
   while rest >= 128 {
+    invariant @size <= @bytes.size
+    invariant @bytes[..@size] + leb128.encoding(rest) == (old self).written() + varint(number)
+
     @bytes[@size] = u8(rest % 128 + 128)
     (@size, rest) = (@size + 1, rest / 128)
   }
@@ -155,4 +377,36 @@ fn Output.put_slowly(edit self, number: Number) {
   @size += 1
 }
 
-inline fn size_of(number: Number) -> Int { (u64(number | 1).bit_width() + 6) / 7 }
+inline fn size_of(number: Number) -> Int {
+  claim result == varint(number).size
+  claim 1 <= result <= 8
+
+  size = (u64(number | 1).bit_width() + 6) / 7
+  prove size == varint_size(number) by bits
+  proof varint_has_size(number)
+  size
+}
+
+spec fn varint_size(number: Int) -> Int {
+  1
+    + Int(number >= 1 << 7)
+    + Int(number >= 1 << 14)
+    + Int(number >= 1 << 21)
+    + Int(number >= 1 << 28)
+    + Int(number >= 1 << 35)
+    + Int(number >= 1 << 42)
+    + Int(number >= 1 << 49)
+}
+
+proof fn varint_has_size(number: Int) {
+  require 0 <= number < 1 << 56
+  decreases number
+
+  claim varint(number).size == varint_size(number)
+
+  unfold varint(number)
+  if number >= 128 {
+    varint_has_size(number / 128)
+    unfold varint(number / 128)
+  }
+}

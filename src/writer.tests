@@ -36,8 +36,8 @@ test "a number is written, and measured, as its plain varint" (random: Number) {
 
 // The plain version, which writes both forms out.
 fn plain_saves_bytes(group: Group) -> Bool {
-  var grouped = List<u8>(), listed = List<u8>(), fares = List<Fare>()
-  spell_group(group, number => leb128.put(edit grouped, u64(number)))
+  var grouped = Output(0), listed = List<u8>(), fares = List<Fare>()
+  grouped.put_group(group)
   for row in 0..group.outbound.size { group.expand_row(row, edit fares) }
   for fare in fares {
     leb128.put(edit listed, u64(fare.flight))
