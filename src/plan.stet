@@ -104,6 +104,10 @@ pub fn highest_part(parts: [Fare]) -> Cents {
   highest
 }
 
+pub spec fn is_by_flight(fares: [Fare]) -> Bool {
+  every i in 1..fares.size { fares[i - 1].flight <= fares[i].flight }
+}
+
 pub spec fn flights_are_below(fares: [Fare], count: Int) -> Bool {
   every fare in fares { fare.flight < count }
 }
@@ -168,6 +172,14 @@ pub spec fn Plan.has(self, offer: Offer) -> Bool {
         and @return_flights[inbound] == offer.inbound
         and @has_fare(outbound, Fare { flight: inbound, cents: offer.cents })
     }
+  }
+}
+
+// Whether a plan stands for each of these offers, and no other, and describes no other outbound
+// flight.
+pub spec fn Plan.holds(self, offers: [Offer]) -> Bool {
+  (every offer: Offer { @has(offer) == offers.has(offer) }) and every flight in @outbound_flights {
+    any offer in offers { offer.outbound == flight }
   }
 }
 

@@ -1,29 +1,32 @@
 // Turns offers into a plan that has each description once, and each offer once.
 
-import ./plan { Fare, Offer, Plan }
+import ./format
+import ./plan { Fare, Offer, Plan, is_ascending, is_listed }
 
 // Returns a plan that lists every offer, with each outbound flight's in order of return and price.
 pub fn share_flights(offers: [Offer]) -> Plan {
+  claim result.holds(offers) and format.is_readable(result) and result.groups.is_empty()
+  claim every fares in result.leftovers { plan.is_by_flight(fares) }
+
   outbound = number_flights(offers.map(offer => offer.outbound[..]))
   inbound = number_flights(offers.map(offer => offer.inbound[..]))
-
-  // Dealing the offers out by return, and then by outbound flight, leaves each list in order of
-  // return without comparing anything.
-  var by_return = lists_for(inbound), leftovers = lists_for(outbound)
-  for i, offer in offers {
-    by_return[inbound.numbers[i]].push(Fare { flight: outbound.numbers[i], cents: offer.cents })
-  }
-
-  for flight, fares in by_return {
-    for fare in fares {
-      leftovers[fare.flight].push(Fare { flight, cents: fare.cents })
+  var leftovers = deal(offers, outbound, inbound)
+  spec dealt = leftovers
+  for at, edit fares in leftovers {
+    invariant leftovers.size == dealt.size
+    invariant every i in 0..at { plan.is_by_flight(leftovers[i]) }
+    invariant every i in 0..dealt.size {
+      every fare: Fare { leftovers[i].has(fare) == dealt[i].has(fare) }
     }
+
+    put_in_order(edit fares)
   }
 
-  for edit fares in leftovers {
-    if every i in 1..fares.size { is_before(fares[i - 1], fares[i]) } { continue }
-    fares.sort_with(is_before)
-    fares.dedup()
+  prove every i in 0..offers.size {
+    is_listed(leftovers, outbound.numbers[i], Fare {
+      flight: inbound.numbers[i],
+      cents: offers[i].cents,
+    })
   }
 
   Plan {
@@ -34,12 +37,81 @@ pub fn share_flights(offers: [Offer]) -> Plan {
   }
 }
 
+// Dealing the offers out by return, and then by outbound flight, leaves each list in order of
+// return without comparing anything.
+fn deal(offers: [Offer], outbound: Numbering, inbound: Numbering) -> List<List<Fare>> {
+  require outbound.numbers.size == offers.size, inbound.numbers.size == offers.size
+
+  claim result.size == outbound.descriptions.size
+  claim every flight: Size {
+    every fare: Fare {
+      is_listed(result, flight, fare) == any i in 0..offers.size {
+        outbound.numbers[i] == flight
+          and inbound.numbers[i] == fare.flight
+          and offers[i].cents == fare.cents
+      }
+    }
+  }
+
+  var by_return = lists_for(inbound), leftovers = lists_for(outbound)
+  for i, offer in offers {
+    invariant every flight: Size {
+      every fare: Fare {
+        is_listed(by_return, flight, fare) == any k in 0..i {
+          inbound.numbers[k] == flight
+            and outbound.numbers[k] == fare.flight
+            and offers[k].cents == fare.cents
+        }
+      }
+    }
+
+    by_return[inbound.numbers[i]].push(Fare { flight: outbound.numbers[i], cents: offer.cents })
+  }
+
+  for flight, fares in by_return {
+    invariant every there: Size {
+      every fare: Fare {
+        is_listed(leftovers, there, fare)
+          == (fare.flight < flight
+            and is_listed(by_return, fare.flight, Fare { flight: there, cents: fare.cents }))
+      }
+    }
+
+    spec before = leftovers
+    for at, fare in fares {
+      invariant every there: Size {
+        every one: Fare {
+          is_listed(leftovers, there, one)
+            == (is_listed(before, there, one)
+              or (one.flight == flight
+                and fares[..at].has(Fare { flight: there, cents: one.cents })))
+        }
+      }
+
+      leftovers[fare.flight].push(Fare { flight, cents: fare.cents })
+    }
+  }
+
+  leftovers
+}
+
+fn put_in_order(edit fares: List<Fare>) {
+  claim every fare: Fare { fares.has(fare) == (old fares).has(fare) }
+  claim plan.is_by_flight(fares)
+
+  if every i in 1..fares.size { is_before(fares[i - 1], fares[i]) } { return }
+  fares.sort_with(is_before)
+  fares.dedup()
+}
+
 fn is_before(a: Fare, b: Fare) -> Bool {
   a.flight < b.flight or (a.flight == b.flight and a.cents < b.cents)
 }
 
 // Returns an empty list for each flight, with room for its offers.
 fn lists_for(numbering: Numbering) -> List<List<Fare>> {
+  claim result.size == numbering.descriptions.size and every fares in result { fares.is_empty() }
+
   var counts = List.filled(numbering.descriptions.size, 0)
   for number in numbering.numbers { counts[number] += 1 }
   counts.map(count => {
@@ -53,6 +125,15 @@ fn lists_for(numbering: Numbering) -> List<List<Fare>> {
 data Numbering { descriptions: List<Text>, numbers: List<Size> }
 
 fn number_flights(mentions: [Str]) -> Numbering {
+  claim is_ascending(result.descriptions) and result.numbers.size == mentions.size
+  claim every i, number in result.numbers {
+    number < result.descriptions.size and result.descriptions[number] == mentions[i]
+  }
+
+  claim every description in result.descriptions {
+    any mention in mentions { mention == description }
+  }
+
   var seen = Map<Str, Size>()
   var numbers = List<Size>()
   numbers.reserve(mentions.size)
@@ -60,7 +141,13 @@ fn number_flights(mentions: [Str]) -> Numbering {
   // Offers tend to come in nested loops, so a flight is usually followed by the same one as last
   // time. Trying that one first is cheaper than hashing.
   var followers = List<Size>(), previous: Size = 0
-  for mention in mentions {
+  for at, mention in mentions {
+    invariant numbers.size == at
+    invariant every i, entry in seen.entry_list() { entry.value == i and mentions.has(entry.key) }
+    invariant every i, number in numbers {
+      number < seen.size and seen.entry_list()[number].key == mentions[i]
+    }
+
     if followers.get(previous) is some(guess) and seen.key_at(guess) == mention {
       previous = guess
     } else {
@@ -77,7 +164,22 @@ fn number_flights(mentions: [Str]) -> Numbering {
   var entries = seen.entry_list()
   entries.sort_by(entry => entry.key)
   var positions: List<Size> = List.filled(entries.size, 0)
-  for position, entry in entries { positions[entry.value] = position }
+  prove every j in 0..entries.size {
+    every i in 0..j {
+      entries[i].key < entries[j].key and entries[i].value != entries[j].value
+    }
+  }
+
+  for position, entry in entries {
+    invariant every i in 0..position { positions[entries[i].value] == i }
+
+    positions[entry.value] = position
+  }
+
+  prove every number, entry in seen.entry_list() {
+    entries.has(entry) and positions[number] < entries.size and entries[positions[number]] == entry
+  }
+
   for edit number in numbers { number = positions[number] }
 
   Numbering { descriptions: entries.map(entry => copy entry.key), numbers }
