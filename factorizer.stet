@@ -5,6 +5,7 @@ pub module
 import system
 import ./src/catalog
 import ./src/dense/dense
+import ./src/format
 import ./src/plan
 import ./src/reader
 import ./src/search
@@ -28,6 +29,8 @@ export fn encode(offers: [Offer]) -> List<u8> {
 
 // This takes any offers at all. An ordinary search has a faster way to the same payload.
 fn general_encode(offers: [Offer]) -> List<u8> {
+  claim format.is_payload_for(result, offers)
+
   writer.write(search.factorize(sharing.share_flights(offers)))
 }
 

@@ -2,7 +2,7 @@
 // write these, and the reader is proved to turn them back into the same plan.
 
 import leb128
-import ./plan { Fare, Group, Plan, format_version, is_ascending, max_cents }
+import ./plan { Fare, Group, Offer, Plan, format_version, is_ascending, max_cents }
 
 pub spec fn plan_bytes(plan: Plan) -> List<u8> {
   [u8(format_version)]
@@ -11,6 +11,15 @@ pub spec fn plan_bytes(plan: Plan) -> List<u8> {
     + plan.groups.flat_map(group_bytes)
     + varint(0)
     + plan.leftovers.flat_map(fares_bytes)
+}
+
+// What each encoder has to return.
+pub spec fn is_payload_for(payload: [u8], offers: [Offer]) -> Bool {
+  any plan: Plan { is_plan_for(plan, offers) and payload == plan_bytes(plan) }
+}
+
+pub spec fn is_plan_for(plan: Plan, offers: [Offer]) -> Bool {
+  is_readable(plan) and plan.holds(offers) and every group in plan.groups { is_worthwhile(group) }
 }
 
 // Whether the reader accepts a plan's bytes.

@@ -208,6 +208,49 @@ pub spec fn Group.has_flights_below(self, outbound_count: Int, return_count: Int
   flights_are_below(@outbound, outbound_count) and flights_are_below(@inbound, return_count)
 }
 
+// Moving offers into groups brings in no new flight.
+pub proof fn regrouping_keeps_flights(
+  lists: [List<Fare>],
+  groups: [Group],
+  leftovers: [List<Fare>],
+  return_count: Int,
+) {
+  require every fares in lists { flights_are_below(fares, return_count) }
+  require every outbound: Size {
+    every fare: Fare {
+      if is_listed(leftovers, outbound, fare) or is_grouped(groups, outbound, fare) {
+        is_listed(lists, outbound, fare)
+      }
+    }
+  }
+
+  require leftovers.size == lists.size <= 1 << 56
+
+  claim every fares in leftovers { flights_are_below(fares, return_count) }
+  claim every group in groups { group.has_flights_below(lists.size, return_count) }
+
+  prove every at, fares in leftovers {
+    every fare in fares { is_listed(leftovers, at, fare) }
+  }
+
+  prove every group in groups {
+    every row, outbound in group.outbound {
+      every column, inbound in group.inbound {
+        is_listed(lists, outbound.flight, Fare {
+          flight: inbound.flight,
+          cents: group.price(row, column),
+        })
+      }
+    }
+  } by {
+    prove group.row_has(row, Fare { flight: inbound.flight, cents: group.price(row, column) })
+  }
+
+  prove every group in groups {
+    group.outbound[0].flight >= 0 and group.inbound[0].flight >= 0
+  }
+}
+
 pub spec fn is_ascending(descriptions: [Text]) -> Bool {
   every j in 0..descriptions.size {
     every i in 0..j { descriptions[i] < descriptions[j] }

@@ -17,6 +17,26 @@ pub type Window {
   // Scratch space with an entry for each of the grid's columns, which is all none between calls.
   positions: List<u16?>,
 }
+  claim @prices.size == @rows.size * @columns.size
+  claim every position in @positions { position is none }
+
+// Whether each price is absent, or is what the grid has in that row and column.
+pub spec fn Window.is_copied_from(self, grid: Grid) -> Bool {
+  every row in 0..@rows.size {
+    every column in 0..@columns.size {
+      @price_at(row, column) == absent
+        or grid.has_cell(@rows[row], @columns[column], @price_at(row, column))
+    }
+  }
+}
+
+pub spec fn Window.price_at(self, row: Int, column: Int) -> Int {
+  cell_at(@prices, @columns.size, row, column)
+}
+
+spec fn cell_at(prices: [Int], width: Int, row: Int, column: Int) -> Int {
+  prices.get(row * width + column) else absent
+}
 
 // A row or a column of a window, and its share of a price. A share may be negative.
 pub data Line { at: Size, part: Int }
@@ -29,24 +49,63 @@ pub fn Window.new(grid: Grid) -> Window {
 }
 
 pub fn Window.load(edit self, grid: Grid, take rows: List<Size>) {
+  claim @is_copied_from(grid) and @rows == rows
+
   @columns = grid.rows[rows[0]].cells.map(cell => cell.column)
-  for at, column in @columns { @positions[column] = u16(at) }
+  for at, column in @columns {
+    invariant point_to(@positions, @columns)
+
+    @positions[column] = u16(at)
+  }
 
   width = @columns.size
   @prices.clear()
   @prices.grow_by(rows.size * width, absent)
   for at, row in rows {
+    invariant @prices.size == rows.size * width
+    invariant every i in at * width..@prices.size { @prices[i] == absent }
+    invariant every done in 0..at {
+      every column in 0..width {
+        cell_at(@prices, width, done, column) == absent
+          or grid.has_cell(rows[done], @columns[column], cell_at(@prices, width, done, column))
+      }
+    }
+
+    prove every done in 0..at { (done + 1) * width <= at * width }
     edit prices = @prices[at * width..(at + 1) * width]
     for cell in grid.rows[row].cells {
+      invariant every column in 0..width {
+        prices[column] == absent or grid.has_cell(row, @columns[column], prices[column])
+      }
+
       if @positions[cell.column] is some(position) { prices[position] = cell.cents }
     }
   }
 
-  for column in @columns { @positions[column] = none }
+  for at, column in @columns {
+    invariant point_to(@positions, @columns)
+    invariant every position in @positions {
+      if position is some(later) { later >= at }
+    }
+
+    @positions[column] = none
+  }
+
   @rows = rows
 }
 
-pub fn Window.row(self, at: Size) -> [Int] { @prices[at * @columns.size..(at + 1) * @columns.size] }
+spec fn point_to(positions: [u16?], columns: [Size]) -> Bool {
+  every column, position in positions {
+    if position is some(at) { at < columns.size and columns[at] == column }
+  }
+}
+
+pub fn Window.row(self, at: Size) -> [Int] {
+  claim result.size == @columns.size
+  claim every column, price in result { price == @price_at(at, column) }
+
+  @prices[at * @columns.size..(at + 1) * @columns.size]
+}
 
 pub fn Window.price(self, row: Size, column: Size) -> Int { @prices[row * @columns.size + column] }
 
