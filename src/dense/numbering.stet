@@ -23,11 +23,56 @@ pub data Numbering { outbound: Flights, returns: Flights, trips: List<Trip> }
 // The descriptions in ascending order, and the position among them of each number.
 pub data Flights { descriptions: List<Str>, positions: [u8; 256] }
 
+pub spec fn Numbering.stands_for(self, offers: [Offer]) -> Bool {
+  @is_valid()
+    and @trips.size == offers.size
+    and (every at, trip in @trips {
+      @outbound.has_named(trip.outbound, offers[at].outbound)
+        and @returns.has_named(trip.inbound, offers[at].inbound)
+        and trip.cents == offers[at].cents
+    })
+    and every description in @outbound.descriptions {
+      any offer in offers { offer.outbound == description }
+    }
+}
+
+pub spec fn Numbering.is_valid(self) -> Bool {
+  @outbound.is_valid() and @returns.is_valid() and every trip in @trips {
+    @outbound.positions[trip.outbound] < @outbound.descriptions.size
+      and @returns.positions[trip.inbound] < @returns.descriptions.size
+      and trip.cents < price_limit
+  }
+}
+
+pub spec fn Flights.is_valid(self) -> Bool {
+  @descriptions.size <= max_flights and every j in 0..@descriptions.size {
+    every i in 0..j { @descriptions[i] < @descriptions[j] }
+  }
+}
+
+pub spec fn Flights.has_named(self, number: u8, description: Str) -> Bool {
+  @positions[number] < @descriptions.size and @descriptions[@positions[number]] == description
+}
+
 // Returns none if there are too many flights, or a price is too high.
 pub simd fn number_flights(offers: [Offer]) -> Numbering? {
+  claim if result is some(numbering) { numbering.stands_for(offers) }
+
   var outbound = Names {}, returns = Names {}, trips = List<Trip>()
   trips.reserve_exact(offers.size)
   for at, offer in offers {
+    invariant outbound.is_valid() and returns.is_valid() and trips.size == at
+    invariant every i, trip in trips {
+      outbound.has_named(trip.outbound, offers[i].outbound)
+        and returns.has_named(trip.inbound, offers[i].inbound)
+        and trip.cents == offers[i].cents
+        and trip.cents < price_limit
+    }
+
+    invariant every description in outbound.seen {
+      any earlier in offers { earlier.outbound == description }
+    }
+
     if offers.get(at + prefetch_distance) is some(later) {
       prefetch(later.outbound)
       prefetch(later.inbound)
@@ -45,10 +90,27 @@ pub simd fn number_flights(offers: [Offer]) -> Numbering? {
 }
 
 fn sort(take seen: List<Str>) -> Flights {
+  proved require seen.size <= max_flights and are_distinct(seen)
+
+  claim result.is_valid()
+  claim every number, description in old seen { result.has_named(u8(number), description) }
+  claim every description in result.descriptions { (old seen).has(description) }
+
   var positions = [u8(0); 256]
   order = seen.sorted_indexes((a, b) => a < b)
-  for position, number in order { positions[number] = u8(position) }
+  for position, number in order {
+    invariant every done in 0..position { positions[order[done]] == done }
+
+    positions[number] = u8(position)
+  }
+
   Flights { descriptions: order.map(number => seen[number]), positions }
+}
+
+spec fn are_distinct(descriptions: [Str]) -> Bool {
+  every j in 0..descriptions.size {
+    every i in 0..j { descriptions[i] != descriptions[j] }
+  }
 }
 
 // The processor fetches the rest of a longer description by itself.
@@ -75,9 +137,41 @@ data Names {
   is_repeating: Bool = false,
 }
 
+spec fn Names.is_valid(self) -> Bool {
+  @seen.size <= max_flights
+    and are_distinct(@seen)
+    and (not @is_repeating or @latest < @seen.size)
+    and (every slot in 0..slot_count { @slots[slot] <= @seen.size })
+    and every number, description in @seen { @is_found(number, hash(description)) }
+}
+
+// Whether probing from `home` reaches a number before any empty slot.
+spec fn Names.is_found(self, number: Int, home: Slot) -> Bool {
+  any probe in 0..max_probes {
+    @slots[slot_at(home, probe)] == number + 1
+      and every earlier in 0..probe { @slots[slot_at(home, earlier)] != 0 }
+  }
+}
+
+inline fn slot_at(home: Slot, probe: Size) -> Slot { (home + probe) % slot_count }
+
+spec fn Names.has_named(self, number: Int, description: Str) -> Bool {
+  0 <= number < @seen.size and @seen[number] == description
+}
+
+// Whether these are the names that there were before, and perhaps one more.
+spec fn Names.follows(self, before: Names, description: Str) -> Bool {
+  @is_valid() and (@seen == before.seen or @seen == before.seen + [description])
+}
+
 // In a run of one flight's offers, comparing is enough, and there's no need to hash.
 inline fn Names.next(edit self, description: Str) -> u8? {
   from description
+  proved require @is_valid()
+
+  claim if result is some(number) {
+    @follows(old self, description) and @has_named(number, description)
+  }
 
   if @is_repeating and @seen[@latest] == description { return @latest }
   number = try @number(description, hash(description))
@@ -88,8 +182,18 @@ inline fn Names.next(edit self, description: Str) -> u8? {
 inline fn Names.number(edit self, description: Str, home: Slot) -> u8? {
   from description
 
+  claim if (old self).is_valid() and home == hash(description) and result is some(number) {
+    @follows(old self, description) and @has_named(number, description)
+  }
+
   for probe in 0..max_probes {
-    slot = (home + probe) % slot_count
+    invariant self == old self
+    invariant every earlier in 0..probe {
+      @slots[slot_at(home, earlier)] != 0
+        and not @has_named(@slots[slot_at(home, earlier)] - 1, description)
+    }
+
+    slot = slot_at(home, probe)
     stored = @slots[slot]
     if stored == 0 {
       if @seen.size == max_flights { return none }
@@ -113,6 +217,9 @@ const lane_factors: [u32; 8] = [
 // Fletcher's checksum, on 32 bytes at a time. The last block may overlap the one before it. The
 // lanes have 32 bits, since wider numbers are slow in JavaScript.
 inline fn hash(bytes: [u8]) -> Slot {
+  claim never panics
+  claim terminates
+
   var sums = [u32(0); 8], total = u32.wrap(bytes.size)
   if bytes.size >= 32 {
     var weighted = [u32(0); 8], at: Size = 0

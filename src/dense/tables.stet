@@ -3,7 +3,8 @@
 // The layers are those of ../grid: the first has each pairing's cheapest fare, the second has its
 // next cheapest, and so on. A row is an outbound flight, and a column is a return.
 
-import ./numbering { Numbering, Price }
+import ../plan { Fare }
+import ./numbering { Numbering, Price, Trip, price_limit }
 
 // The price of a pairing that a table doesn't have. It sorts after every real price, and it isn't
 // the sum of one and a difference between two.
@@ -27,6 +28,30 @@ pub data Table {
   prices: List<Price>,
 }
 
+pub spec fn Table.is_valid(self) -> Bool {
+  @height % band == 0
+    and @prices.size == @width * @height
+    and every price in @prices { price < price_limit or price == absent }
+}
+
+pub spec fn Table.price_at(self, row: Int, column: Int) -> Int {
+  if not (0 <= row < @height and 0 <= column < @width) { return absent }
+  @prices.get(column * @height + row) else absent
+}
+
+// Whether an offer is in the table.
+pub spec fn Table.has(self, outbound: Int, fare: Fare) -> Bool {
+  fare.cents != absent and @price_at(outbound, fare.flight) == fare.cents
+}
+
+pub spec fn is_trip(numbering: Numbering, outbound: Int, fare: Fare) -> Bool {
+  any trip in numbering.trips {
+    numbering.outbound.positions[trip.outbound] == outbound
+      and numbering.returns.positions[trip.inbound] == fare.flight
+      and trip.cents == fare.cents
+  }
+}
+
 pub inline fn Table.column(self, column: u8) -> edit [Price] { @prices.chunk(column, @height) }
 
 pub inline fn Table.price(self, row: u8, column: u8) -> Price {
@@ -35,6 +60,20 @@ pub inline fn Table.price(self, row: u8, column: u8) -> Price {
 
 // Returns none if the offers don't suit dense tables. Repeats may leave the last tables empty.
 pub fn lay_out(numbering: Numbering) -> List<Table>? {
+  proved require numbering.is_valid()
+
+  claim if result is some(tables) {
+    every table in tables { table.is_valid() and table.is_shaped_for(numbering) }
+  }
+
+  claim if result is some(tables) {
+    every outbound: Size {
+      every fare: Fare {
+        (any table in tables { table.has(outbound, fare) }) == is_trip(numbering, outbound, fare)
+      }
+    }
+  }
+
   height = numbering.outbound.descriptions.size.round_up(band)
   width = u8(numbering.returns.descriptions.size)
   cell_count = height * width
@@ -42,10 +81,27 @@ pub fn lay_out(numbering: Numbering) -> List<Table>? {
 
   // At first, each pairing's prices are in the order that they arrived.
   var tables = List<Table>(), counts = List.filled(cell_count, u8(0))
-  for trip in numbering.trips {
+  for done, trip in numbering.trips {
+    invariant tables.size <= max_layers
+    invariant every table in tables { table.is_valid() and table.is_shaped_for(numbering) }
+    invariant every cell, count in counts {
+      count <= tables.size
+        and every later in count..tables.size { tables[later].prices[cell] == absent }
+    }
+
+    invariant every cell: Size {
+      every price: Price {
+        is_stacked(tables, cell, price) == any i in 0..done {
+          cell_of(numbering, numbering.trips[i], height) == cell
+            and numbering.trips[i].cents == price
+        }
+      }
+    }
+
     column = numbering.returns.positions[trip.inbound]
     cell = Int(column) * height + numbering.outbound.positions[trip.outbound]
     layer = counts[cell]
+    spec before = tables
     if layer == tables.size {
       if layer == max_layers or (tables.size + 1) * cell_count > max_cells { return none }
       tables.push(Table { height, width, prices: List.filled(cell_count, absent) })
@@ -53,23 +109,121 @@ pub fn lay_out(numbering: Numbering) -> List<Table>? {
 
     tables[layer].prices[cell] = trip.cents
     counts[cell] = layer + 1
+    prove every other: Size {
+      every price: Price {
+        is_stacked(tables, other, price)
+          == (is_stacked(before, other, price) or (other == cell and price == trip.cents))
+      }
+    }
   }
 
-  // An insertion sort, of all the pairings at once.
-  for later in 1..tables.size {
-    for earlier in 0..later {
-      tables.edit_two(earlier, later, (edit low, edit high) => {
-        put_in_order(edit low.prices, edit high.prices)
-      })
+  sort_layers(edit tables, proof_only(numbering))
+  prove every outbound: Size {
+    every fare: Fare {
+      (any table in tables { table.has(outbound, fare) }) == is_trip(numbering, outbound, fare)
     }
+  } by {
+    cells_are_pairings(numbering, tables, height, outbound, fare)
   }
 
   tables
 }
 
+pub spec fn Table.is_shaped_for(self, numbering: Numbering) -> Bool {
+  @height == numbering.outbound.descriptions.size.round_up(band)
+    and @width == numbering.returns.descriptions.size
+}
+
+spec fn cell_of(numbering: Numbering, trip: Trip, height: Int) -> Int {
+  Int(numbering.returns.positions[trip.inbound]) * height
+    + numbering.outbound.positions[trip.outbound]
+}
+
+// Whether any layer has a price in a cell.
+spec fn is_stacked(tables: [Table], cell: Int, price: Int) -> Bool {
+  price != absent and any table in tables {
+    0 <= cell < table.prices.size and table.prices[cell] == price
+  }
+}
+
+proof fn cells_are_pairings(
+  numbering: Numbering,
+  tables: [Table],
+  height: Int,
+  outbound: Size,
+  fare: Fare,
+) {
+  require numbering.is_valid(), height == numbering.outbound.descriptions.size.round_up(band)
+  require every table in tables { table.is_valid() and table.is_shaped_for(numbering) }
+  require every cell: Size {
+    every price: Price {
+      is_stacked(tables, cell, price) == any trip in numbering.trips {
+        cell_of(numbering, trip, height) == cell and trip.cents == price
+      }
+    }
+  }
+
+  claim (any table in tables { table.has(outbound, fare) }) == is_trip(numbering, outbound, fare)
+
+  if outbound < height
+      and fare.flight < numbering.returns.descriptions.size
+      and fare.cents < absent {
+    cell = fare.flight * height + outbound
+    prove cell < numbering.returns.descriptions.size * height
+    prove is_stacked(tables, Size(cell), Price(fare.cents))
+      == any table in tables { table.has(outbound, fare) }
+    prove every trip in numbering.trips {
+      (cell_of(numbering, trip, height) == cell)
+        == (numbering.outbound.positions[trip.outbound] == outbound
+          and numbering.returns.positions[trip.inbound] == fare.flight)
+    }
+  }
+}
+
+// An insertion sort, of all the pairings at once.
+inline fn sort_layers(edit tables: [Table], numbering: ProofOnly<Numbering>) {
+  proved require every table in tables { table.is_valid() and table.is_shaped_for(numbering) }
+
+  claim every table in tables { table.is_valid() and table.is_shaped_for(numbering) }
+  claim are_stacked_alike(tables, old tables)
+
+  for later in 1..tables.size {
+    invariant every table in tables { table.is_valid() and table.is_shaped_for(numbering) }
+    invariant are_stacked_alike(tables, old tables)
+
+    for earlier in 0..later {
+      invariant every table in tables { table.is_valid() and table.is_shaped_for(numbering) }
+      invariant are_stacked_alike(tables, old tables)
+
+      spec before = tables
+      tables.edit_two(earlier, later, (edit low, edit high) => {
+        put_in_order(edit low.prices, edit high.prices)
+      })
+
+      prove are_stacked_alike(tables, before)
+    }
+  }
+}
+
+spec fn are_stacked_alike(a: [Table], b: [Table]) -> Bool {
+  every cell: Size {
+    every price: Price { is_stacked(a, cell, price) == is_stacked(b, cell, price) }
+  }
+}
+
 // Swaps the prices that are out of order, and makes a repeat absent.
 simd fn put_in_order(edit lows: [Price], edit highs: [Price]) {
   require lows.size == highs.size
+
+  claim every at in 0..lows.size {
+    lows[at] == min((old lows)[at], (old highs)[at])
+      and highs[at]
+        == if (old lows)[at] == (old highs)[at] {
+          absent
+        } else {
+          max((old lows)[at], (old highs)[at])
+        }
+  }
 
   for at in 0..lows.size {
     (a, b) = (lows[at], highs[at])
