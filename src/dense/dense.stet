@@ -69,9 +69,9 @@ simd fn search(edit remaining: Layer, edit output: Output, edit groups: List<Fou
 simd fn add_leftovers(table: Table, edit leftovers: [List<Fare>]) {
   for column in 0..table.width {
     prices = table.column(column)
-    RowSet.matching(prices, price => price != absent).each(row => {
+    for row in RowSet.matching(prices, price => price != absent).rows() {
       leftovers[row].push(Fare { flight: column, cents: Int(prices[row]) })
-    })
+    }
   }
 }
 

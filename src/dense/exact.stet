@@ -87,7 +87,9 @@ pub simd fn Finder.find(
 
   block.stages.truncate(stage_count)
   block.rows.clear()
-  block.stages[stage_count - 1].each(row => block.rows.push(Line { at: row, part: usual[row] }))
+  for row in block.stages[stage_count - 1].rows() {
+    block.rows.push(Line { at: row, part: usual[row] })
+  }
 }
 
 // Casts each voter's differences from the seed, as `commonest` does. Neighboring votes are for

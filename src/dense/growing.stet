@@ -43,14 +43,14 @@ pub simd fn grow(edit block: Block, layer: Layer, neighbors: Neighbors, columns:
   var complete = neighbors.rows.without(rows)
   for column in block.columns { complete = complete.intersection(layer.available(column.at)) }
   row_budget = budget_for(block.columns.size, allowance)
-  complete.each(row => {
+  for row in complete.rows() {
     edit own = shares[..block.columns.size]
     for at, column in block.columns { own[at] = layer.table.price(row, column.at) - column.part }
 
-    if is_hopeless(own, row_budget) { return }
+    if is_hopeless(own, row_budget) { continue }
     part = commonest(own)
     if bytes_for(own, part) <= row_budget { block.rows.push(Line { at: row, part }) }
-  })
+  }
 }
 
 // Returns the most bytes that a line of `size` offers may take.

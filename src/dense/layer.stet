@@ -34,10 +34,10 @@ pub simd fn Layer.new(take table: Table) -> Layer {
     rows = RowSet.matching(prices, price => price != absent)
     edit listed = members.chunk(column, table.height)
     var count = 0
-    rows.each(row => {
+    for row in rows.rows() {
       listed[count] = row
       count += 1
-    })
+    }
 
     columns.push(Column { available: rows, listed: rows, member_count: u8(count) })
   }
@@ -147,9 +147,9 @@ pub inline fn Layer.each_in_order(self, neighbors: Neighbors, rows: RowSet, visi
     wanted = sample.new.intersection(rows)
     if wanted.is_empty() { continue }
     members = @members.chunk(sample.column, @table.height)
-    wanted.positions_in(members).each(at => {
+    for at in wanted.positions_in(members).rows() {
       if at < @columns[sample.column].member_count { visit(members[at]) }
-    })
+    }
   }
 }
 

@@ -5,22 +5,61 @@ import ./tables { band }
 
 pub type RowSet { pub readonly words: [u64; 4] = [0; 4] }
 
-pub inline fn RowSet.empty() -> RowSet { RowSet {} }
+// The claims describe a set by this, so that no caller has to reason about bits.
+pub spec fn RowSet.contains(self, row: Int) -> Bool {
+  opaque
+
+  claim if result { 0 <= row < 256 }
+
+  0 <= row < 256 and has_bit(@words[row / 64], row % 64)
+}
+
+pub inline fn RowSet.empty() -> RowSet {
+  claim every row in 0..256 { not result.contains(row) }
+
+  RowSet {}
+}
 
 // Returns the rows whose values pass a test. There's a value for each row of a padded column.
-pub inline fn RowSet.matching<T: Plain>(values: [T], test: fn(T) -> Bool) -> RowSet {
+pub inline fn RowSet.matching<T: Plain>(values: [T], test: pure fn(T) -> Bool) -> RowSet {
+  claim if values.size % band == 0 {
+    every row in 0..256 {
+      result.contains(row) == (row < values.size and test(values[row]))
+    }
+  }
+
   // A loop of fixed length is unrolled, which keeps the words out of memory.
   var words = [u64(0); 4]
   for at in 0..256 / band {
+    invariant at * band <= values.size
+    invariant every row in 0..256 {
+      has_bit(words[row / 64], row % 64) == (row < at * band and test(values[row]))
+    }
+
     if values.size < (at + 1) * band { break }
     lanes = values.chunk(at, band)
-    words[at / 2] |= u64(masks.bitmask_x32(k => test(lanes[k]))) << (at % 2 * band)
+    words[at / 2] = with_half(words[at / 2], at % 2, masks.bitmask_x32(k => test(lanes[k])))
   }
 
   RowSet { words }
 }
 
-pub inline fn RowSet.has(self, row: u8) -> Bool { (@words[row / 64] >> Int(row % 64)) & 1 == 1 }
+inline fn with_half(word: u64, half: Int, bits: u32) -> u64 {
+  require 0 <= half < 2
+
+  claim every k in 0..64 {
+    has_bit(result, k)
+      == (has_bit(word, k) or (k / band == half and (u64(bits) >> (k % band)) & 1 == 1))
+  } by bits
+
+  word | (u64(bits) << (half * band))
+}
+
+pub inline fn RowSet.has(self, row: u8) -> Bool {
+  claim result == @contains(row)
+
+  (@words[row / 64] >> Int(row % 64)) & 1 == 1
+}
 
 // Returns the positions in a padded list of the rows that are in the set. Looking the rows up in
 // small arrays of bytes becomes a few vector shuffles.
@@ -41,23 +80,57 @@ pub inline fn RowSet.first(self) -> Int {
   first
 }
 
-pub inline fn RowSet.add(edit self, row: u8) { @words[row / 64] |= u64(1) << Int(row % 64) }
+pub inline fn RowSet.add(edit self, row: u8) {
+  claim every other in 0..256 {
+    @contains(other) == (other == row or (old self).contains(other))
+  }
 
-pub inline fn RowSet.remove(edit self, row: u8) { @words[row / 64] &= ~(u64(1) << Int(row % 64)) }
+  @words[row / 64] |= u64(1) << Int(row % 64)
+}
 
-pub inline fn RowSet.is_empty(self) -> Bool { (@words[0] | @words[1] | @words[2] | @words[3]) == 0 }
+pub inline fn RowSet.remove(edit self, row: u8) {
+  claim every other in 0..256 {
+    @contains(other) == (other != row and (old self).contains(other))
+  }
+
+  @words[row / 64] &= ~(u64(1) << Int(row % 64))
+}
+
+pub inline fn RowSet.is_empty(self) -> Bool {
+  claim if result {
+    every row in 0..256 { not @contains(row) }
+  }
+
+  (@words[0] | @words[1] | @words[2] | @words[3]) == 0
+}
 
 pub inline fn RowSet.count(self) -> Int {
   @words[0].count_ones() + @words[1].count_ones() + @words[2].count_ones() + @words[3].count_ones()
 }
 
-pub inline fn RowSet.union(self, other: RowSet) -> RowSet { @combine(other, (a, b) => a | b) }
+pub inline fn RowSet.union(self, other: RowSet) -> RowSet {
+  claim every row in 0..256 {
+    result.contains(row) == (@contains(row) or other.contains(row))
+  }
+
+  @combine(other, (a, b) => a | b)
+}
 
 pub inline fn RowSet.intersection(self, other: RowSet) -> RowSet {
+  claim every row in 0..256 {
+    result.contains(row) == (@contains(row) and other.contains(row))
+  }
+
   @combine(other, (a, b) => a & b)
 }
 
-pub inline fn RowSet.without(self, other: RowSet) -> RowSet { @combine(other, (a, b) => a & ~b) }
+pub inline fn RowSet.without(self, other: RowSet) -> RowSet {
+  claim every row in 0..256 {
+    result.contains(row) == (@contains(row) and not other.contains(row))
+  }
+
+  @combine(other, (a, b) => a & ~b)
+}
 
 inline fn RowSet.combine(self, other: RowSet, operation: fn(u64, u64) -> u64) -> RowSet {
   var words = [u64(0); 4]
@@ -66,8 +139,46 @@ inline fn RowSet.combine(self, other: RowSet, operation: fn(u64, u64) -> u64) ->
 }
 
 // Visits the rows in ascending order.
-pub inline fn RowSet.each(self, visit: fn(u8)) {
-  for k in 0..4 { each_bit(@words[k], lane => visit(u8(64 * k + lane))) }
+pub inline fn RowSet.rows(self) -> Rows {
+  claim result.set == self and result.from == 0
+
+  Rows { set: self, word: 0, bits: @words[0], from: proof_only(0) }
+}
+
+// The rows of a set that are `from` or later. `bits` has those that are in the current word.
+pub type Rows {
+  pub readonly set: RowSet,
+  word: Int where 0 <= it < 4,
+  bits: u64,
+  pub readonly from: ProofOnly<Int>,
+}
+  claim 0 <= @from <= 64 * @word + 64
+  claim every row in @from..64 * @word { not @set.contains(row) }
+  claim every k in 0..64 {
+    has_bit(@bits, k) == (64 * @word + k >= @from and @set.contains(64 * @word + k))
+  }
+
+pub Rows is Iterator {
+  inline fn next(edit self) -> u8? {
+    claim @set == old @set
+    claim every row in old @from..(result else 255) { not @set.contains(row) }
+    claim if result is some(row) {
+      old @from <= row and @set.contains(row) and @from == row + 1
+    } else {
+      @from == old @from and (@from == 256 or not @set.contains(255))
+    }
+
+    while @bits == 0 {
+      if @word == 3 { return none }
+      @word += 1
+      @bits = @set.words[@word]
+    }
+
+    row = u8(64 * @word + masks.first_set_bit(@bits))
+    @bits = masks.clear_first_set_bit(@bits)
+    @from = proof_only(row + 1)
+    row
+  }
 }
 
 pub inline fn each_bit(word: u64, visit: fn(masks.Lane64)) {
