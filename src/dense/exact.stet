@@ -19,6 +19,13 @@ pub data Block {
   stages: List<RowSet> = [],
 }
 
+// Whether each of these pairings costs the sum of its parts.
+pub spec fn adds_up(table: Table, rows: [Line], columns: [Line]) -> Bool {
+  every row in rows {
+    every column in columns { table.price_at(row.at, column.at) == row.part + column.part }
+  }
+}
+
 // A real price, or the difference between two. The sum of two of these fits in 32 bits.
 type Amount = i32 where -price_limit <= it < price_limit
 
@@ -44,6 +51,10 @@ pub simd fn Finder.find(
   columns: [u8],
   edit block: Block,
 ) {
+  proved require layer.table.is_valid()
+
+  claim adds_up(layer.table, block.rows, block.columns)
+
   table = layer.table
   var once = RowSet.empty(), twice = RowSet.empty()
   @remaining.clear()
@@ -70,8 +81,17 @@ pub simd fn Finder.find(
   var most_free = -1, stage_count = 0
   block.stages.clear()
   loop {
+    invariant are_counts(shared, table, @remaining, usual)
+    invariant 0 <= stage_count <= block.stages.size
+    invariant stage_count == 0
+      or all_agree(table, block.stages[stage_count - 1], block.columns, usual)
+
     width = u8(@remaining.size)
     joined = RowSet.matching(shared, count => count == width)
+    prove all_agree(table, joined, @remaining, usual) by {
+      full_counts(shared, table, @remaining, usual, joined)
+    }
+
     block.stages.push(joined)
     if free_offers(joined.count(), width) > most_free {
       (most_free, stage_count) = (free_offers(joined.count(), width), block.stages.size)
@@ -88,8 +108,47 @@ pub simd fn Finder.find(
   block.stages.truncate(stage_count)
   block.rows.clear()
   for row in block.stages[stage_count - 1].rows() {
+    invariant adds_up(table, block.rows, block.columns)
+
     block.rows.push(Line { at: row, part: usual[row] })
   }
+}
+
+spec fn agrees(table: Table, row: Int, column: Line, difference: Int) -> Bool {
+  table.price_at(row, column.at) == column.part + difference
+}
+
+spec fn agreements(table: Table, row: Int, columns: [Line], difference: Int) -> Int {
+  columns.count(column => agrees(table, row, column, difference))
+}
+
+// Whether `shared` says, for each row, in how many of the columns it agrees with the seed.
+spec fn are_counts(shared: [u8], table: Table, columns: [Line], usual: [Amount; 256]) -> Bool {
+  shared.size == table.height
+    and every row, count in shared { count == agreements(table, row, columns, usual[row]) }
+}
+
+spec fn all_agree(table: Table, rows: RowSet, columns: [Line], usual: [Amount; 256]) -> Bool {
+  every row in 0..256 {
+    if rows.contains(row) {
+      every column in columns { agrees(table, row, column, usual[row]) }
+    }
+  }
+}
+
+proof fn full_counts(
+  shared: [u8],
+  table: Table,
+  columns: [Line],
+  usual: [Amount; 256],
+  rows: RowSet,
+) {
+  require are_counts(shared, table, columns, usual)
+  require every row in 0..256 {
+    if rows.contains(row) { row < shared.size and shared[row] == columns.size }
+  }
+
+  claim all_agree(table, rows, columns, usual)
 }
 
 // Casts each voter's differences from the seed, as `commonest` does. Neighboring votes are for
@@ -107,17 +166,33 @@ simd fn vote(layer: Layer, columns: [Line], word: Size, voters: u64, edit ballot
 // Adds `step` to a row's count for each of the columns in which it agrees with the seed.
 simd fn tally(table: Table, columns: [Line], usual: [Amount; 256], step: i8, edit shared: [u8]) {
   require shared.size == table.height, columns.size <= 255
+  proved require table.is_valid()
+
+  claim every row, count in shared {
+    count == (old shared)[row] + step * agreements(table, row, columns, usual[row])
+  }
 
   for at in 0..shared.size / band {
+    invariant every row, count in shared {
+      count
+        == (old shared)[row]
+          + if row < at * band { step * agreements(table, row, columns, usual[row]) } else { 0 }
+    }
+
     differences = usual.chunk(at, band)
     var agreed = [i32(0); band]
     for done, column in columns {
       // This shows that the counts fit, which keeps a guard out of the vector loop.
       invariant every k in 0..band { 0 <= agreed[k] <= done }
+      invariant every k in 0..band {
+        agreed[k] == agreements(table, at * band + k, columns[..done], differences[k])
+      }
 
       seed_price = Amount(column.part)
       start = Int(column.at) * table.height + at * band
       prices = table.prices[start..start + band]
+      prove column.at < table.width
+      prove every k in 0..band { prices[k] == table.price_at(at * band + k, column.at) }
       for k in 0..band { agreed[k] += i32(prices[k] == seed_price + differences[k]) }
     }
 
@@ -134,11 +209,23 @@ inline fn Finder.keep_agreeing(
   usual: [Amount; 256],
   edit shared: [u8],
 ) {
+  proved require table.is_valid() and are_counts(shared, table, @remaining, usual)
+
+  claim are_counts(shared, table, @remaining, usual)
+
+  spec before = @remaining
   @dropped.grow_to(@remaining.size, Line { at: 0, part: 0 })
   edit remaining = @remaining[..]
   edit dropped = @dropped[..]
   var kept = 0
   for at in 0..remaining.size {
+    invariant 0 <= kept <= at and remaining[at..] == before[at..]
+    invariant every other in 0..table.height {
+      agreements(table, other, remaining[..kept], usual[other])
+          + agreements(table, other, dropped[..at - kept], usual[other])
+        == agreements(table, other, before[..at], usual[other])
+    }
+
     column = remaining[at]
     remaining[kept] = column
     dropped[at - kept] = column

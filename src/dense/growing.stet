@@ -8,6 +8,9 @@ import ./row_set { RowSet }
 
 // Takes the seed's columns. The new rows and columns go after the exact ones.
 pub simd fn grow(edit block: Block, layer: Layer, neighbors: Neighbors, columns: [u8]) {
+  claim (old block.rows).is_prefix_of(block.rows)
+    and (old block.columns).is_prefix_of(block.columns)
+
   if block.rows.size == 1 { return }
   allowance = allowance_for(block.rows.size, block.columns.size)
   rows = block.stages[block.stages.size - 1]

@@ -16,6 +16,12 @@ pub type Layer {
   // How many offers each row has left, or 0 if it's retired.
   sizes: [u8; 256],
 }
+  claim @table.is_valid() and @columns.size == @table.width
+  claim every at, column in @columns {
+    every row in 0..256 {
+      if column.available.contains(row) { @table.price_at(row, at) != absent }
+    }
+  }
 
 // As in the grid, `listed` may still have rows that are no longer `available`.
 data Column { available: RowSet, listed: RowSet, member_count: u8 }
@@ -24,10 +30,21 @@ data Column { available: RowSet, listed: RowSet, member_count: u8 }
 pub data Line { at: u8, part: i32 }
 
 pub simd fn Layer.new(take table: Table) -> Layer {
+  proved require table.is_valid()
+
+  claim result.table == old table
+
   var members = List.filled(table.prices.size, u8(0)), sizes = [u8(0); 256]
   var columns = List<Column>()
   columns.reserve_exact(table.width)
   for column in 0..table.width {
+    invariant columns.size == column
+    invariant every at, done in columns {
+      every row in 0..256 {
+        done.available.contains(row) == (table.price_at(row, at) != absent)
+      }
+    }
+
     prices = table.column(column)
     for row, price in prices { sizes[row] += u8(price != absent) }
 
@@ -74,6 +91,8 @@ pub data Sample { column: u8 = 0, new: RowSet = RowSet.empty() }
 
 // Takes the seed's columns.
 pub simd fn Layer.neighbors(edit self, seed: u8, columns: [u8]) -> Neighbors {
+  claim @table == old @table
+
   // The shortest columns go first, and then the earliest.
   count = min(columns.size, sampled_columns)
   var keys = [u16(0xffff); sampled_columns]
@@ -155,26 +174,97 @@ pub inline fn Layer.each_in_order(self, neighbors: Neighbors, rows: RowSet, visi
 
 // Removes every pairing of these rows and columns.
 pub simd fn Layer.remove(edit self, rows: [Line], columns: [Line]) {
+  claim @table.height == old @table.height and @table.width == old @table.width
+  claim every row in rows {
+    every column in columns { (old @table).price_at(row.at, column.at) != absent }
+  }
+
+  claim every row: Size {
+    every column: Size {
+      @table.price_at(row, column)
+        == if has_line(rows, row) and has_line(columns, column) {
+          absent
+        } else {
+          (old @table).price_at(row, column)
+        }
+    }
+  }
+
   var set = RowSet.empty()
-  for row in rows {
+  for done, row in rows {
+    invariant every each in 0..256 { set.contains(each) == has_line(rows[..done], each) }
+
     set.add(row.at)
     @sizes[row.at] -= u8(columns.size)
   }
 
-  for column in columns {
+  for done, column in columns {
+    invariant @table.is_valid() and @columns.size == @table.width
+    invariant @table.height == old @table.height and @table.width == old @table.width
+    invariant every at, each in @columns {
+      every row in 0..256 {
+        if each.available.contains(row) { @table.price_at(row, at) != absent }
+      }
+    }
+
+    invariant every row in rows {
+      every earlier in columns[..done] { (old @table).price_at(row.at, earlier.at) != absent }
+    }
+
+    invariant every row: Size {
+      every at: Size {
+        @table.price_at(row, at)
+          == if has_line(rows, row) and has_line(columns[..done], at) {
+            absent
+          } else {
+            (old @table).price_at(row, at)
+          }
+      }
+    }
+
     edit available = @columns[column.at].available
     if not set.without(available).is_empty() {
       panic("a group has only pairings that were offered")
     }
 
     available = available.without(set)
-    edit prices = @table.column(column.at)
-    for row in rows { prices[row.at] = absent }
+    clear_prices(edit @table, rows, column.at)
   }
+}
+
+inline fn clear_prices(edit table: Table, rows: [Line], column: u8) {
+  proved require table.is_valid() and column < table.width
+
+  claim table.is_valid() and table.height == old table.height and table.width == old table.width
+  claim every row: Size {
+    every at: Size {
+      table.price_at(row, at)
+        == if at == column and has_line(rows, row) { absent } else { (old table).price_at(row, at) }
+    }
+  }
+
+  edit prices = table.column(column)
+  spec before = copy prices
+  for done, row in rows {
+    invariant every at, price in prices {
+      price == if has_line(rows[..done], at) { absent } else { before[at] }
+    }
+
+    prices[row.at] = absent
+  }
+
+  prove every at in 0..column { (at + 1) * table.height <= column * table.height }
+  prove every at in column + 1..256 { (column + 1) * table.height <= at * table.height }
+}
+
+pub spec fn has_line(lines: [Line], at: Int) -> Bool {
+  any line in lines { line.at == at }
 }
 
 // Leaves a row out of all later groups. Takes its columns.
 pub fn Layer.retire(edit self, row: u8, columns: [u8]) {
+  claim @table == old @table
+
   @sizes[row] = 0
   for column in columns { @columns[column].available.remove(row) }
 }
