@@ -21,6 +21,13 @@ pub type TooLarge = catalog.TooLarge
 
 // Returns the payload for a set of offers. Their order doesn't matter, and nor do repeats.
 export fn encode(offers: [Offer]) -> List<u8> {
+  // The payload opens, and stands for these offers and no others.
+  claim Catalog(result).holds(offers)
+
+  // A group is formed only when it takes fewer bytes than listing its offers.
+  claim every group in reader.read_plan(result).groups { format.is_worthwhile(group) }
+
+  // This tries the whole round trip on each call that a test makes, with no spec function in it.
   tested claim holds_exactly(result, offers)
   tested claim same as general_encode
 

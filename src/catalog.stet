@@ -55,6 +55,8 @@ spec fn has_place(places: [List<Place>], outbound: Size, group: Int, row: Int) -
 // Whether an offer is one of those that the payload stands for.
 pub spec fn Catalog.has(self, offer: Offer) -> Bool { @plan.has(offer) }
 
+pub spec fn Catalog.holds(self, offers: [Offer]) -> Bool { @plan.holds(offers) }
+
 pub spec fn Catalog.is_covered_by(self, offers: [Offer]) -> Bool {
   every offer: Offer {
     if @has(offer) { offers.has(offer) }

@@ -208,26 +208,19 @@ pub spec fn Group.has_flights_below(self, outbound_count: Int, return_count: Int
   flights_are_below(@outbound, outbound_count) and flights_are_below(@inbound, return_count)
 }
 
-// Moving offers into groups brings in no new flight.
-pub proof fn regrouping_keeps_flights(
-  lists: [List<Fare>],
-  groups: [Group],
-  leftovers: [List<Fare>],
-  return_count: Int,
-) {
-  require every fares in lists { flights_are_below(fares, return_count) }
+// Groups and leftovers mention only the flights of their offers.
+pub proof fn flights_are_known(groups: [Group], leftovers: [List<Fare>], return_count: Int) {
+  require leftovers.size <= 1 << 56
   require every outbound: Size {
     every fare: Fare {
       if is_listed(leftovers, outbound, fare) or is_grouped(groups, outbound, fare) {
-        is_listed(lists, outbound, fare)
+        outbound < leftovers.size and fare.flight < return_count
       }
     }
   }
 
-  require leftovers.size == lists.size <= 1 << 56
-
   claim every fares in leftovers { flights_are_below(fares, return_count) }
-  claim every group in groups { group.has_flights_below(lists.size, return_count) }
+  claim every group in groups { group.has_flights_below(leftovers.size, return_count) }
 
   prove every at, fares in leftovers {
     every fare in fares { is_listed(leftovers, at, fare) }
@@ -236,14 +229,12 @@ pub proof fn regrouping_keeps_flights(
   prove every group in groups {
     every row, outbound in group.outbound {
       every column, inbound in group.inbound {
-        is_listed(lists, outbound.flight, Fare {
-          flight: inbound.flight,
-          cents: group.price(row, column),
-        })
+        outbound.flight < leftovers.size and inbound.flight < return_count
       }
     }
   } by {
-    prove group.row_has(row, Fare { flight: inbound.flight, cents: group.price(row, column) })
+    fare = Fare { flight: inbound.flight, cents: group.price(row, column) }
+    prove group.row_has(row, fare) and is_grouped(groups, outbound.flight, fare)
   }
 
   prove every group in groups {

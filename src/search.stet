@@ -63,9 +63,7 @@ pub fn factorize(take listed: Plan) -> Plan {
   }
 
   leftovers = grid.leftovers(listed.outbound_flights.size)
-  proof plan.regrouping_keeps_flights(
-    listed.leftovers, groups, leftovers, listed.return_flights.size,
-  )
+  proof plan.flights_are_known(groups, leftovers, listed.return_flights.size)
   Plan { ..listed, groups, leftovers }
 }
 

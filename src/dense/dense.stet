@@ -2,22 +2,35 @@
 //
 // The layers share no offers, so each is searched by itself, and their groups are merged.
 
-import ../plan { Correction, Fare, Group, Offer, corrections_fit }
+import ../format { group_bytes }
+import ../plan { Correction, Fare, Group, Offer, Plan, corrections_fit, is_grouped, is_listed }
 import ../proposal
 import ../writer { Output }
-import ./exact { Block, Finder }
+import ./exact { Block, Finder, adds_up }
 import ./growing
 import ./layer { Layer, Line }
-import ./numbering
+import ./numbering { Numbering }
 import ./row_set { RowSet }
-import ./tables { Table, absent }
+import ./tables { Table, absent, is_trip }
 
 // Returns none if the offers don't suit dense tables.
 pub fn encode(offers: [Offer]) -> List<u8>? {
+  claim if result is some(payload) { format.is_payload_for(payload, offers) }
+
   numbered = try numbering.number_flights(offers)
   var output = Output(offers.size), groups = List<Found>()
   var leftovers = List.filled(numbered.outbound.descriptions.size, List<Fare>())
-  for table in take (try tables.lay_out(numbered)) {
+  var layers = try tables.lay_out(numbered)
+  spec laid_out = layers
+  for done, table in take layers {
+    invariant are_written(groups, output.written())
+    invariant every outbound: Size {
+      every fare: Fare {
+        (is_listed(leftovers, outbound, fare) or is_found(groups, outbound, fare))
+          == any i in 0..done { laid_out[i].has(outbound, fare) }
+      }
+    }
+
     var remaining = Layer(table)
     search(edit remaining, edit output, edit groups)
     add_leftovers(remaining.table, edit leftovers)
@@ -26,18 +39,96 @@ pub fn encode(offers: [Offer]) -> List<u8>? {
   // The general search takes all the layers' seeds from one queue.
   groups.sort_by_int(group => group.turn)
   pieces = groups.map(group => output.written()[group.start..group.end])
+  spec whole = plan_of(numbered, groups, leftovers)
+  prove pieces.flat_map(piece => piece) == whole.groups.flat_map(group_bytes) by {
+    flat_map_same(pieces, piece => piece, whole.groups, group_bytes)
+  }
+
+  prove every outbound: Size {
+    every fare: Fare {
+      is_grouped(whole.groups, outbound, fare) == is_found(groups, outbound, fare)
+    }
+  }
+
+  proof holds_trips(whole, numbered, offers)
+  prove format.is_plan_for(whole, offers)
   writer.assemble(numbered.outbound.descriptions, numbered.returns.descriptions, pieces, leftovers)
 }
 
 // Where a group is written, and when its seed's turn came: the longest rows first, and then the
 // earliest.
-data Found { turn: Int, start: Size, end: Size }
+data Found { turn: Int, start: Size, end: Size, group: ProofOnly<Group> }
+
+// The plan that's written, though it's never built.
+spec fn plan_of(numbered: Numbering, groups: List<Found>, leftovers: List<List<Fare>>) -> Plan {
+  require numbered.is_valid(), groups.size <= 1 << 48, leftovers.size <= 255
+
+  Plan {
+    outbound_flights: numbered.outbound.descriptions.map(description => copy description),
+    return_flights: numbered.returns.descriptions.map(description => copy description),
+    groups: groups.map(found => found.group),
+    leftovers,
+  }
+}
+
+spec fn is_found(groups: [Found], outbound: Int, fare: Fare) -> Bool {
+  any found in groups { found.group.has(outbound, fare) }
+}
+
+spec fn are_written(groups: [Found], bytes: [u8]) -> Bool {
+  every found in groups {
+    found.start <= found.end <= bytes.size
+      and bytes[found.start..found.end] == group_bytes(found.group)
+      and format.is_worthwhile(found.group)
+      and format.is_countable(found.group)
+  }
+}
+
+proof fn holds_trips(whole: Plan, numbered: Numbering, offers: [Offer]) {
+  require numbered.stands_for(offers)
+  require writer.are_same(numbered.outbound.descriptions, whole.outbound_flights)
+  require writer.are_same(numbered.returns.descriptions, whole.return_flights)
+  require whole.leftovers.size == whole.outbound_flights.size
+  require every outbound: Size {
+    every fare: Fare {
+      whole.has_fare(outbound, fare) == is_trip(numbered, outbound, fare)
+    }
+  }
+
+  claim whole.holds(offers) and whole.has_known_flights()
+
+  plan.flights_are_known(whole.groups, whole.leftovers, whole.return_flights.size)
+  prove every at, trip in numbered.trips {
+    whole.has_fare(numbered.outbound.positions[trip.outbound], Fare {
+      flight: numbered.returns.positions[trip.inbound],
+      cents: offers[at].cents,
+    })
+  }
+}
 
 simd fn search(edit remaining: Layer, edit output: Output, edit groups: List<Found>) {
-  claim before Output.put_group(_, group) { writer.saves_bytes(group) returned true }
+  proved require are_written(groups, output.written())
+
+  claim are_written(groups, output.written())
+
+  // It only moves offers.
+  claim every outbound: Size {
+    every fare: Fare {
+      (remaining.table.has(outbound, fare) or is_found(groups, outbound, fare))
+        == ((old remaining.table).has(outbound, fare) or is_found(old groups, outbound, fare))
+    }
+  }
 
   var finder = Finder(), columns = List<u8>(), block = Block {}
   while remaining.longest_row() is some(seed) {
+    invariant are_written(groups, output.written())
+    invariant every outbound: Size {
+      every fare: Fare {
+        (remaining.table.has(outbound, fare) or is_found(groups, outbound, fare))
+          == ((old remaining.table).has(outbound, fare) or is_found(old groups, outbound, fare))
+      }
+    }
+
     remaining.find_columns(seed, edit columns)
     neighbors = remaining.neighbors(seed, columns)
     finder.find(remaining, neighbors, columns, edit block)
@@ -58,8 +149,21 @@ simd fn search(edit remaining: Layer, edit output: Output, edit groups: List<Fou
     if writer.saves_bytes(group) {
       start = output.size
       output.put_group(group)
-      groups.push(Found { turn: seed - 256 * columns.size, start, end: output.size })
+      groups.push(Found {
+        turn: seed - 256 * columns.size,
+        start,
+        end: output.size,
+        group: proof_only(group),
+      })
+
+      spec before = remaining.table
       remaining.remove(block.rows, block.columns)
+      prove every outbound: Size {
+        every fare: Fare {
+          before.has(outbound, fare)
+            == (remaining.table.has(outbound, fare) or group.has(outbound, fare))
+        }
+      }
     } else {
       remaining.retire(seed, columns)
     }
@@ -67,9 +171,41 @@ simd fn search(edit remaining: Layer, edit output: Output, edit groups: List<Fou
 }
 
 simd fn add_leftovers(table: Table, edit leftovers: [List<Fare>]) {
+  proved require table.is_valid()
+
+  claim every outbound: Size {
+    every fare: Fare {
+      is_listed(leftovers, outbound, fare)
+        == (is_listed(old leftovers, outbound, fare) or table.has(outbound, fare))
+    }
+  }
+
   for column in 0..table.width {
+    invariant every outbound: Size {
+      every fare: Fare {
+        is_listed(leftovers, outbound, fare)
+          == (is_listed(old leftovers, outbound, fare)
+            or (fare.flight < column and table.has(outbound, fare)))
+      }
+    }
+
     prices = table.column(column)
-    for row in RowSet.matching(prices, price => price != absent).rows() {
+    offered = RowSet.matching(prices, price => price != absent)
+    prove every row in 0..256 {
+      offered.contains(row) == (table.price_at(row, column) != absent)
+    }
+
+    spec before = copy leftovers
+    for row in offered.rows() {
+      invariant _rest.set == offered
+      invariant every outbound: Size {
+        every fare: Fare {
+          is_listed(leftovers, outbound, fare)
+            == (is_listed(before, outbound, fare)
+              or (fare.flight == column and outbound < _rest.from and table.has(outbound, fare)))
+        }
+      }
+
       leftovers[row].push(Fare { flight: column, cents: Int(prices[row]) })
     }
   }
@@ -84,14 +220,21 @@ inline fn lowest_part(lines: [Line]) -> i32 {
 // Moves money between the sides to make the lowest of the columns' parts 0, and corrects every
 // price that differs from its sum.
 inline fn to_group(block: Block, is_exact: Bool, table: Table) -> Group {
+  proved require table.is_valid()
+  proved require if is_exact { adds_up(table, block.rows, block.columns) }
+
+  claim is_cut_from(result, block, table) and format.is_countable(result)
+
   var corrections = List<Correction>()
   if not is_exact {
     for row, row_line in block.rows {
       invariant corrections_fit(corrections, row, block.columns.size)
+      invariant are_corrected(corrections, block, table, row, 0)
 
       for column, column_line in block.columns {
         invariant corrections_fit(corrections, row + 1, block.columns.size)
         invariant every fix in corrections { fix.is_before(row, column) }
+        invariant are_corrected(corrections, block, table, row, column)
 
         cents = Int(table.price(row_line.at, column_line.at))
         if cents != Int(row_line.part) + column_line.part {
@@ -105,4 +248,44 @@ inline fn to_group(block: Block, is_exact: Bool, table: Table) -> Group {
   outbound = block.rows.map(row => Fare { flight: row.at, cents: row.part + lowest })
   inbound = block.columns.map(column => Fare { flight: column.at, cents: column.part - lowest })
   proposal.checked_group(outbound, inbound, corrections)
+}
+
+// Whether a group has a block's flights, and any price that the table has for their pairings.
+spec fn is_cut_from(group: Group, block: Block, table: Table) -> Bool {
+  group.outbound.size == block.rows.size
+    and group.inbound.size == block.columns.size
+    and (every at, row in block.rows { group.outbound[at].flight == row.at })
+    and (every at, column in block.columns { group.inbound[at].flight == column.at })
+    and every row, row_line in block.rows {
+      every column, column_line in block.columns {
+        is_price(group.price(row, column), table, row_line, column_line)
+      }
+    }
+}
+
+spec fn is_price(cents: Int, table: Table, row: Line, column: Line) -> Bool {
+  table.price_at(row.at, column.at) == absent or table.price_at(row.at, column.at) == cents
+}
+
+// Whether the corrections are real prices, and every odd price before some pairing has one.
+spec fn are_corrected(
+  corrections: [Correction],
+  block: Block,
+  table: Table,
+  row: Int,
+  column: Int,
+) -> Bool {
+  (every fix in corrections {
+    fix.row < block.rows.size
+      and fix.column < block.columns.size
+      and is_price(fix.cents, table, block.rows[fix.row], block.columns[fix.column])
+  })
+    and every i, row_line in block.rows {
+      every j, column_line in block.columns {
+        if i < row or (i == row and j < column) {
+          is_price(row_line.part + column_line.part, table, row_line, column_line)
+            or any fix in corrections { fix.row == i and fix.column == j }
+        }
+      }
+    }
 }

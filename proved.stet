@@ -1,0 +1,47 @@
+// The package's promises, each as a claim on a function that makes a user's calls. Nothing calls
+// these, but `stet prove` proves them for all offers.
+
+import ./factorizer { Catalog, Cents, Damaged, Offer, TooLarge, decode, encode }
+import ./src/catalog { size_in_memory }
+
+pub fn round_trip(offers: [Offer], max_bytes: Size) -> List<Offer> fails Damaged | TooLarge {
+  // Only too low a limit can stop it.
+  claim never fails Damaged(_)
+  claim if offers.sum(size_in_memory) <= max_bytes { succeeds }
+
+  // Every offer comes back, priced to the cent.
+  claim if succeeds {
+    every offer in offers { result.has(offer) }
+  }
+
+  // A pairing or a price that wasn't offered never appears.
+  claim if succeeds {
+    every offer in result { offers.has(offer) }
+  }
+
+  // No offer appears twice.
+  claim if succeeds {
+    every j in 0..result.size {
+      every i in 0..j { result[i] != result[j] }
+    }
+  }
+
+  decode(encode(offers), max_bytes)
+}
+
+// Whether a lookup of an offer's outbound flight lists its return at its price.
+pub fn is_looked_up(offers: [Offer], offer: Offer) -> Bool fails Damaged {
+  // A lookup gives all of that flight's offers, and only those.
+  claim succeeds and result == offers.has(offer)
+
+  opened = Catalog(encode(offers))
+  opened.returns_for(offer.outbound)
+    .any(one => one.flight == offer.inbound and one.cents == offer.cents)
+}
+
+pub fn is_listed_as_outbound(offers: [Offer], flight: Text) -> Bool fails Damaged {
+  // The outbound flights that are listed are those of the offers.
+  claim succeeds and result == any offer in offers { offer.outbound == flight }
+
+  Catalog(encode(offers)).outbound_flights().has(flight)
+}
