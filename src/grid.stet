@@ -61,6 +61,11 @@ pub spec fn Grid.has_cell(self, row: Int, column: Int, cents: Int) -> Bool {
     and any cell in @rows[row].cells { cell.column == column and cell.cents == cents }
 }
 
+pub spec fn Grid.has_flights_below(self, outbound_count: Int, return_count: Int) -> Bool {
+  (every row in @rows { row.flight < outbound_count })
+    and every column in @columns { column.flight < return_count }
+}
+
 // Whether two grids' rows and columns are for the same flights.
 pub spec fn Grid.has_lines_of(self, other: Grid) -> Bool {
   @rows.size == other.rows.size
@@ -73,6 +78,7 @@ pub spec fn Grid.has_lines_of(self, other: Grid) -> Bool {
 pub fn Grid.new(offers: [List<Fare>], return_count: Size) -> Grid {
   proved require every fares in offers { is_by_flight(fares) }
 
+  claim result.has_flights_below(offers.size, return_count)
   claim every outbound: Size {
     every fare: Fare {
       result.has(outbound, fare) == is_listed(offers, outbound, fare)
@@ -82,7 +88,7 @@ pub fn Grid.new(offers: [List<Fare>], return_count: Size) -> Grid {
   layer_counts = count_layers(offers, return_count)
   var columns = List<Column>(), first_columns = List<Size>()
   for flight, count in layer_counts {
-    invariant first_columns.size == flight
+    invariant first_columns.size == flight and every column in columns { column.flight < flight }
     invariant are_laid_out(columns, first_columns, layer_counts)
 
     first_columns.push(columns.size)
@@ -92,7 +98,8 @@ pub fn Grid.new(offers: [List<Fare>], return_count: Size) -> Grid {
   var rows = List<Row>()
   for flight, fares in offers {
     invariant are_laid_out(columns, first_columns, layer_counts)
-    invariant every row in rows { row.fits(columns.size) }
+    invariant every row in rows { row.fits(columns.size) and row.flight < flight }
+    invariant every column in columns { column.flight < return_count }
     invariant every outbound: Size {
       every fare: Fare {
         rows_have(rows, columns, outbound, fare)
@@ -139,10 +146,10 @@ inline fn add_rows(
 ) {
   proved require is_by_flight(fares)
   proved require every at in 0..fares.size { has_column(columns, first_columns, fares, at) }
-  proved require every row in rows { row.fits(columns.size) }
+  proved require every row in rows { row.fits(columns.size) and row.flight < flight }
 
   claim every at, column in columns { column.flight == (old columns)[at].flight }
-  claim every row in rows { row.fits(columns.size) }
+  claim every row in rows { row.fits(columns.size) and row.flight <= flight }
   claim every outbound: Size {
     every fare: Fare {
       rows_have(rows, old columns, outbound, fare)
@@ -156,7 +163,7 @@ inline fn add_rows(
   for at, fare in fares {
     invariant every i, column in columns { column.flight == (old columns)[i].flight }
     invariant layer == layer_of(fares, at - 1) and (at == 0 or layer < open_rows.size)
-    invariant every row in rows { row.fits(columns.size) }
+    invariant every row in rows { row.fits(columns.size) and row.flight <= flight }
     invariant every row in open_rows { row < rows.size and rows[row].flight == flight }
     invariant every j in 0..open_rows.size {
       every i in 0..j { open_rows[i] != open_rows[j] }

@@ -32,6 +32,7 @@ pub fn factorize(take listed: Plan) -> Plan {
   var window = Window(grid), groups = List<Group>()
   var seeds = Heap.of(List.filled_by(grid.rows.size, row => seed_for(grid, row)), is_longer)
   while seeds.pop(is_longer) is some(seed) {
+    invariant grid.has_flights_below(listed.leftovers.size, listed.return_flights.size)
     invariant every group in groups { format.is_worthwhile(group) and format.is_countable(group) }
     invariant every outbound: Size {
       every fare: Fare {
@@ -71,6 +72,7 @@ pub fn factorize(take listed: Plan) -> Plan {
 fn take_out(edit grid: Grid, block: Block, window: Window, group: ProofOnly<Group>) {
   proved require is_cut_from(group, block, window, grid)
 
+  claim grid.has_lines_of(old grid)
   claim every outbound: Size {
     every fare: Fare {
       (old grid).has(outbound, fare) == (grid.has(outbound, fare) or group.has(outbound, fare))

@@ -7,6 +7,8 @@ import ./plan { Fare, Offer, Plan, is_ascending, is_listed }
 pub fn share_flights(offers: [Offer]) -> Plan {
   claim result.holds(offers) and format.is_readable(result) and result.groups.is_empty()
   claim every fares in result.leftovers { plan.is_by_flight(fares) }
+  claim never panics
+  claim terminates
 
   outbound = number_flights(offers.map(offer => offer.outbound[..]))
   inbound = number_flights(offers.map(offer => offer.inbound[..]))
@@ -41,7 +43,9 @@ pub fn share_flights(offers: [Offer]) -> Plan {
 // return without comparing anything.
 fn deal(offers: [Offer], outbound: Numbering, inbound: Numbering) -> List<List<Fare>> {
   require outbound.numbers.size == offers.size, inbound.numbers.size == offers.size
+  proved require outbound.is_valid() and inbound.is_valid()
 
+  claim never panics
   claim result.size == outbound.descriptions.size
   claim every flight: Size {
     every fare: Fare {
@@ -110,6 +114,9 @@ fn is_before(a: Fare, b: Fare) -> Bool {
 
 // Returns an empty list for each flight, with room for its offers.
 fn lists_for(numbering: Numbering) -> List<List<Fare>> {
+  proved require numbering.is_valid()
+
+  claim never panics
   claim result.size == numbering.descriptions.size and every fares in result { fares.is_empty() }
 
   var counts = List.filled(numbering.descriptions.size, 0)
@@ -123,6 +130,10 @@ fn lists_for(numbering: Numbering) -> List<List<Fare>> {
 
 // The distinct descriptions in ascending order, and the position among them of each mention.
 data Numbering { descriptions: List<Text>, numbers: List<Size> }
+
+spec fn Numbering.is_valid(self) -> Bool {
+  every number in @numbers { number < @descriptions.size }
+}
 
 fn number_flights(mentions: [Str]) -> Numbering {
   claim is_ascending(result.descriptions) and result.numbers.size == mentions.size
@@ -142,7 +153,9 @@ fn number_flights(mentions: [Str]) -> Numbering {
   // time. Trying that one first is cheaper than hashing.
   var followers = List<Size>(), previous: Size = 0
   for at, mention in mentions {
-    invariant numbers.size == at
+    invariant numbers.size == at and followers.size == seen.size
+    invariant (previous == 0 or previous < seen.size)
+      and every guess in followers { guess < seen.size }
     invariant every i, entry in seen.entry_list() { entry.value == i and mentions.has(entry.key) }
     invariant every i, number in numbers {
       number < seen.size and seen.entry_list()[number].key == mentions[i]

@@ -7,13 +7,25 @@ import ./format {
   is_worthwhile, listed_offer_size, listed_row_size, listed_size, lowest_of, plan_bytes, side_bytes,
   varint,
 }
-import ./plan { Cents, Fare, Group, Plan, format_version, is_side }
+import ./plan { Cents, Fare, Group, Plan, flights_are_below, format_version, is_side }
 
 // Every number in a payload is below this, and so takes at most eight bytes.
 type Number = Int where 0 <= it < 1 << 56
 
+// No list is longer than this.
+const max_flight_count = 1 << 48
+
+// Whether all of a group's numbers are Numbers.
+pub spec fn is_writable(group: Group) -> Bool {
+  format.is_countable(group) and group.has_flights_below(max_flight_count, max_flight_count)
+}
+
 pub fn write(plan: Plan) -> List<u8> {
+  proved require format.is_readable(plan)
+
   claim result == plan_bytes(plan)
+  claim never panics except [likely_size]
+  claim terminates
 
   var groups = Output(0)
   for at, group in plan.groups {
@@ -37,6 +49,10 @@ pub simd fn assemble(
   groups: [[u8]],
   leftovers: [List<Fare>],
 ) -> List<u8> {
+  proved require every fares in leftovers { flights_are_below(fares, max_flight_count) }
+
+  claim never panics except [likely_size]
+  claim terminates
   claim every plan: Plan {
     if are_same(outbound_flights, plan.outbound_flights)
         and are_same(return_flights, plan.return_flights)
@@ -46,14 +62,7 @@ pub simd fn assemble(
     }
   }
 
-  // This is a little high for ordinary prices, so that the output seldom has to grow.
-  likely_size = 32
-    + outbound_flights.sum(description => description.size + 3)
-    + return_flights.sum(description => description.size + 2)
-    + groups.sum(piece => piece.size)
-    + leftovers.sum(fares => 5 * fares.size)
-
-  var out = Output(likely_size)
+  var out = Output(likely_size(outbound_flights, return_flights, groups, leftovers))
   out.put(format_version)
   out.put_flights(outbound_flights)
   out.put_flights(return_flights)
@@ -77,6 +86,22 @@ pub simd fn assemble(
   take out.bytes
 }
 
+// This is a little high for ordinary prices, so that the output seldom has to grow. It could only
+// overflow for a payload of petabytes.
+pub inline fn likely_size(
+  outbound_flights: [Str],
+  return_flights: [Str],
+  groups: [[u8]],
+  leftovers: [List<Fare>],
+) -> Size {
+  var size: Size = 32
+  for description in outbound_flights { size += description.size + 3 }
+  for description in return_flights { size += description.size + 2 }
+  for piece in groups { size += piece.size }
+  for fares in leftovers { size += 5 * fares.size }
+  size
+}
+
 pub spec fn are_same(borrowed: [Str], descriptions: [Text]) -> Bool {
   borrowed.size == descriptions.size
     and every at in 0..borrowed.size { borrowed[at] == descriptions[at] }
@@ -84,7 +109,11 @@ pub spec fn are_same(borrowed: [Str], descriptions: [Text]) -> Bool {
 
 // Whether a group takes fewer bytes than listing its offers would.
 pub simd fn saves_bytes(group: Group) -> Bool {
+  proved require is_writable(group)
+
   claim result == is_worthwhile(group)
+  claim never panics
+  claim terminates
 
   grouped = side_size(group.outbound) + side_size(group.inbound) + corrections_size(group)
   prove grouped == group_bytes(group).size
@@ -228,7 +257,11 @@ pub fn Output.new(room: Size) -> Output { Output { bytes: List.filled(room, 0), 
 pub fn Output.written(self) -> [u8] { @bytes[..@size] }
 
 pub simd fn Output.put_group(edit self, group: Group) {
+  proved require is_writable(group)
+
   claim @written() == (old self).written() + group_bytes(group)
+  claim never panics
+  claim terminates
 
   @put_side(group.outbound)
   @put_side(group.inbound)

@@ -62,6 +62,8 @@ pub inline fn Table.price(self, row: u8, column: u8) -> Price {
 pub fn lay_out(numbering: Numbering) -> List<Table>? {
   proved require numbering.is_valid()
 
+  claim never panics
+  claim terminates
   claim if result is some(tables) {
     every table in tables { table.is_valid() and table.is_shaped_for(numbering) }
   }
