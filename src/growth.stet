@@ -5,6 +5,7 @@
 // for each offer is set by the exact block, which shows what groups cost around here.
 
 import leb128
+import ./grid { max_columns, max_rows }
 import ./window { Block, Line, Window, absent, commonest }
 
 // Roughly what a flight and its part take in a group.
@@ -15,7 +16,7 @@ const later_cost_ratio = 3.0
 
 // About half of what a listed offer takes. With more, a seed whose prices are all odd would draw
 // every other row into a group that's nothing but corrections.
-const max_bytes_per_offer = 2.0
+pub const max_bytes_per_offer = 2.0
 
 pub fn grow(exact: Block, window: Window) -> Block {
   height = exact.rows.size
@@ -39,6 +40,11 @@ pub fn grow(exact: Block, window: Window) -> Block {
 
 // Returns how many bytes a new line may take for each offer, given the exact block's shape.
 pub fn allowance_for(height: Size, width: Size) -> F64 {
+  require 1 <= height <= max_rows, 1 <= width <= max_columns
+
+  claim 0.0 <= result <= max_bytes_per_offer
+  claim never panics
+
   exact_cost = F64(line_bytes * (height + width)) / F64(height * width)
   min(later_cost_ratio * exact_cost, max_bytes_per_offer)
 }
@@ -72,5 +78,7 @@ inline fn add_lines(
 
 // An estimate, which allows one byte for the position.
 pub fn correction_bytes(difference: Int) -> Int {
+  claim 0 <= result <= 11
+
   Int(difference != 0) + (leb128.zigzag(difference).bit_width() + 6) / 7
 }

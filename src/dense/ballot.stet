@@ -7,6 +7,11 @@ type Lead = u32 where it < 1 << 16
 
 pub type Ballot { leaders: [i32; 16] = [0; 16], leads: [Lead; 16] = [0; 16] }
 
+// Whether there have been at most this many votes, and each leader is in a range.
+pub spec fn Ballot.is_within(self, votes: Int, low: Int, high: Int) -> Bool {
+  every k in 0..16 { @leads[k] <= votes and low <= @leaders[k] <= high }
+}
+
 pub inline fn Ballot.new() -> Ballot { Ballot {} }
 
 // Both sides of the `if` are ready beforehand, so that it doesn't become a branch.
@@ -30,7 +35,20 @@ pub inline fn Ballot.take_winner(edit self) -> i32 {
 
 // Returns just what `commonest` in ../window does.
 pub inline fn commonest(values: [i32]) -> i32 {
+  proved require values.size <= 256
+
+  claim result == 0 or values.has(result)
+  claim never panics
+  claim terminates
+
   var ballot = Ballot()
-  for value in values { ballot.cast(value) }
+  for done, value in values {
+    invariant every k in 0..16 {
+      ballot.leads[k] <= done and (ballot.leaders[k] == 0 or values.has(ballot.leaders[k]))
+    }
+
+    ballot.cast(value)
+  }
+
   ballot.take_winner()
 }

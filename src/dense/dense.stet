@@ -6,7 +6,7 @@ import ../format { group_bytes }
 import ../plan { Correction, Fare, Group, Offer, Plan, corrections_fit, is_grouped, is_listed }
 import ../proposal
 import ../writer { Output }
-import ./exact { Block, Finder, adds_up }
+import ./exact { Block, Finder, adds_up, are_ascending }
 import ./growing
 import ./layer { Layer, Line }
 import ./numbering { Numbering }
@@ -16,6 +16,8 @@ import ./tables { Table, absent, is_trip }
 // Returns none if the offers don't suit dense tables.
 pub fn encode(offers: [Offer]) -> List<u8>? {
   claim if result is some(payload) { format.is_payload_for(payload, offers) }
+  claim never panics except [writer.likely_size]
+  claim terminates
 
   numbered = try numbering.number_flights(offers)
   var output = Output(offers.size), groups = List<Found>()
@@ -23,6 +25,7 @@ pub fn encode(offers: [Offer]) -> List<u8>? {
   var layers = try tables.lay_out(numbered)
   spec laid_out = layers
   for done, table in take layers {
+    invariant leftovers.size == numbered.outbound.descriptions.size
     invariant are_written(groups, output.written())
     invariant every outbound: Size {
       every fare: Fare {
@@ -31,6 +34,7 @@ pub fn encode(offers: [Offer]) -> List<u8>? {
       }
     }
 
+    prove table.has_rows_below(leftovers.size) by { rows_are_flights(table, numbered) }
     var remaining = Layer(table)
     search(edit remaining, edit output, edit groups)
     add_leftovers(remaining.table, edit leftovers)
@@ -38,7 +42,9 @@ pub fn encode(offers: [Offer]) -> List<u8>? {
 
   // The general search takes all the layers' seeds from one queue.
   groups.sort_by_int(group => group.turn)
-  pieces = groups.map(group => output.written()[group.start..group.end])
+  written = output.written()
+  prove every group in groups { group.start <= group.end <= written.size }
+  pieces = groups.map(group => written[group.start..group.end])
   spec whole = plan_of(numbered, groups, leftovers)
   prove pieces.flat_map(piece => piece) == whole.groups.flat_map(group_bytes) by {
     flat_map_same(pieces, piece => piece, whole.groups, group_bytes)
@@ -84,6 +90,23 @@ spec fn are_written(groups: [Found], bytes: [u8]) -> Bool {
   }
 }
 
+proof fn rows_are_flights(table: Table, numbered: Numbering) {
+  require numbered.is_valid()
+  require every outbound: Size {
+    every fare: Fare {
+      if table.has(outbound, fare) { is_trip(numbered, outbound, fare) }
+    }
+  }
+
+  claim table.has_rows_below(numbered.outbound.descriptions.size)
+
+  prove every row in numbered.outbound.descriptions.size..256 {
+    every column in 0..256 { table.price_at(row, column) == absent }
+  } by {
+    prove not table.has(Size(row), Fare { flight: column, cents: table.price_at(row, column) })
+  }
+}
+
 proof fn holds_trips(whole: Plan, numbered: Numbering, offers: [Offer]) {
   require numbered.stands_for(offers)
   require writer.are_same(numbered.outbound.descriptions, whole.outbound_flights)
@@ -110,6 +133,12 @@ simd fn search(edit remaining: Layer, edit output: Output, edit groups: List<Fou
   proved require are_written(groups, output.written())
 
   claim are_written(groups, output.written())
+  claim every count in 0..256 {
+    if (old remaining.table).has_rows_below(count) { remaining.table.has_rows_below(count) }
+  }
+
+  claim never panics
+  claim terminates
 
   // It only moves offers.
   claim every outbound: Size {
@@ -121,6 +150,15 @@ simd fn search(edit remaining: Layer, edit output: Output, edit groups: List<Fou
 
   var finder = Finder(), columns = List<u8>(), block = Block {}
   while remaining.longest_row() is some(seed) {
+    decreases remaining.offers_left()
+    invariant every row in 0..256 {
+      every column in 0..256 {
+        if (old remaining.table).price_at(row, column) == absent {
+          remaining.table.price_at(row, column) == absent
+        }
+      }
+    }
+
     invariant are_written(groups, output.written())
     invariant every outbound: Size {
       every fare: Fare {
@@ -134,17 +172,23 @@ simd fn search(edit remaining: Layer, edit output: Output, edit groups: List<Fou
     finder.find(remaining, neighbors, columns, edit block)
 
     (height, width) = (block.rows.size, block.columns.size)
+    spec exact = block
     growing.grow(edit block, remaining, neighbors, columns)
 
     // An exact block's sums are real prices. Near 0, a corrected one may not be.
     if Int(lowest_part(block.rows)) + lowest_part(block.columns) < 0 {
       block.rows.truncate(height)
       block.columns.truncate(width)
+      prove block.rows == exact.rows and block.columns == exact.columns
     }
 
+    prove remaining.has_block(block.rows, block.columns) and sums_are_prices(block)
     is_exact = block.rows.size == height and block.columns.size == width
-    if block.rows.size > height { block.rows.sort_with((a, b) => a.at < b.at) }
-    if block.columns.size > width { block.columns.sort_with((a, b) => a.at < b.at) }
+    if block.rows.size > height { put_in_order(edit block.rows) }
+    if block.columns.size > width { put_in_order(edit block.columns) }
+    prove remaining.has_block(block.rows, block.columns) and sums_are_prices(block)
+    proof growing.few_lines(block.rows)
+    proof growing.few_lines(block.columns)
     group = to_group(block, is_exact, remaining.table)
     if writer.saves_bytes(group) {
       start = output.size
@@ -170,9 +214,29 @@ simd fn search(edit remaining: Layer, edit output: Output, edit groups: List<Fou
   }
 }
 
-simd fn add_leftovers(table: Table, edit leftovers: [List<Fare>]) {
-  proved require table.is_valid()
+spec fn sums_are_prices(block: Block) -> Bool {
+  every row in block.rows {
+    every column in block.columns { row.part + column.part >= 0 }
+  }
+}
 
+spec fn is_side(lines: [Line]) -> Bool { 0 < lines.size <= 256 and are_ascending(lines) }
+
+inline fn put_in_order(edit lines: [Line]) {
+  proved require layer.are_distinct(lines)
+
+  claim are_ascending(lines) and every line in lines { (old lines).has(line) }
+  claim never panics
+  claim terminates
+
+  lines.sort_with((a, b) => a.at < b.at)
+}
+
+simd fn add_leftovers(table: Table, edit leftovers: [List<Fare>]) {
+  proved require table.is_valid() and table.has_rows_below(leftovers.size)
+
+  claim never panics
+  claim terminates
   claim every outbound: Size {
     every fare: Fare {
       is_listed(leftovers, outbound, fare)
@@ -197,6 +261,9 @@ simd fn add_leftovers(table: Table, edit leftovers: [List<Fare>]) {
 
     spec before = copy leftovers
     for row in offered.rows() {
+      spec from = _rest.from
+
+      decreases 256 - from
       invariant _rest.set == offered
       invariant every outbound: Size {
         every fare: Fare {
@@ -212,8 +279,21 @@ simd fn add_leftovers(table: Table, edit leftovers: [List<Fare>]) {
 }
 
 inline fn lowest_part(lines: [Line]) -> i32 {
+  claim every line in lines { result <= line.part }
+  claim lines.size == 0 or any line in lines { result == line.part }
+
   var lowest = i32.max_value()
-  for line in lines { lowest = min(lowest, line.part) }
+  for done, line in lines {
+    invariant every i in 0..done { lowest <= lines[i].part }
+    invariant if done == 0 {
+      lowest == i32.max_value()
+    } else {
+      any i in 0..done { lowest == lines[i].part }
+    }
+
+    lowest = min(lowest, line.part)
+  }
+
   lowest
 }
 
@@ -222,8 +302,16 @@ inline fn lowest_part(lines: [Line]) -> i32 {
 inline fn to_group(block: Block, is_exact: Bool, table: Table) -> Group {
   proved require table.is_valid()
   proved require if is_exact { adds_up(table, block.rows, block.columns) }
+  proved require is_side(block.rows) and is_side(block.columns)
+  proved require every row in block.rows {
+    every column in block.columns {
+      table.price_at(row.at, column.at) != absent and row.part + column.part >= 0
+    }
+  }
 
   claim is_cut_from(result, block, table) and format.is_countable(result)
+  claim never panics
+  claim terminates
 
   var corrections = List<Correction>()
   if not is_exact {

@@ -33,7 +33,7 @@ test "a layer has the grid's neighbors in the grid's order, as offers leave it" 
 
     neighbors = layer.neighbors(longest, columns)
     var ordered = List<u8>(), others = copy neighbors.rows
-    layer.each_in_order(neighbors, neighbors.rows, row => ordered.push(row))
+    layer.add_in_order(neighbors, neighbors.rows, edit ordered)
     expect ordered == plain.neighbors(longest).map(row => u8(row))
     others.remove(longest)
     if ordered.size > 1 { expect layer.first_of(neighbors, others) == ordered[1] }

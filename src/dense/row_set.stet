@@ -14,6 +14,15 @@ pub spec fn RowSet.contains(self, row: Int) -> Bool {
   0 <= row < 256 and has_bit(@words[row / 64], row % 64)
 }
 
+pub spec fn RowSet.size(self) -> Int {
+  opaque
+
+  range_list(0, 256).count(row => @contains(row))
+}
+
+// How often a row is in a list.
+pub spec fn times(rows: [u8], row: Int) -> Int { rows.count(each => each == row) }
+
 pub inline fn RowSet.empty() -> RowSet {
   claim every row in 0..256 { not result.contains(row) }
 
@@ -64,14 +73,34 @@ pub inline fn RowSet.has(self, row: u8) -> Bool {
 // Returns the positions in a padded list of the rows that are in the set. Looking the rows up in
 // small arrays of bytes becomes a few vector shuffles.
 pub inline fn RowSet.positions_in(self, rows: [u8]) -> RowSet {
+  claim if rows.size % band == 0 {
+    every at in 0..256 {
+      result.contains(at) == (at < rows.size and @contains(rows[at]))
+    }
+  }
+
   var bytes = [u8(0); 32]
   for k in 0..4 { bytes.store_le64(8 * k, @words[k]) }
   bits: [u8; 8] = [1, 2, 4, 8, 16, 32, 64, 128]
+  prove every k in 0..32 { bytes[k] == (@words[k / 8] >> (k % 8 * 8)) & 255 }
+  prove every row: u8 { (bytes[row >> 3] & bits[row & 7] != 0) == @contains(row) } by {
+    bit_of_byte(@words[row / 64], row, bytes[row >> 3], bits[row & 7])
+  }
+
   RowSet.matching(rows, row => bytes[row >> 3] & bits[row & 7] != 0)
+}
+
+proof fn bit_of_byte(word: u64, row: u8, byte: u8, bit: u8) {
+  require byte == (word >> (Int(row) / 8 % 8 * 8)) & 255, bit == 1 << Int(row % 8)
+
+  claim (byte & bit != 0) == has_bit(word, row % 64) by bits
 }
 
 // Returns the lowest row, or 256 if there's none.
 pub inline fn RowSet.first(self) -> Int {
+  claim result == 256 or @contains(result)
+  claim every row in 0..result { not @contains(row) }
+
   var first = 0
   for k in 0..4 {
     first += masks.first_set_bit(@words[k]) * Int(first == 64 * k)
@@ -97,14 +126,22 @@ pub inline fn RowSet.remove(edit self, row: u8) {
 }
 
 pub inline fn RowSet.is_empty(self) -> Bool {
-  claim if result {
-    every row in 0..256 { not @contains(row) }
+  claim result == every row in 0..256 { not @contains(row) }
+
+  prove every k in 0..4 {
+    @words[k] == 0 or @contains(64 * k + masks.first_set_bit(@words[k]))
   }
 
   (@words[0] | @words[1] | @words[2] | @words[3]) == 0
 }
 
 pub inline fn RowSet.count(self) -> Int {
+  claim result == @size()
+
+  proof ones_in_word(self, 0)
+  proof ones_in_word(self, 1)
+  proof ones_in_word(self, 2)
+  proof ones_in_word(self, 3)
   @words[0].count_ones() + @words[1].count_ones() + @words[2].count_ones() + @words[3].count_ones()
 }
 
@@ -181,10 +218,83 @@ pub Rows is Iterator {
   }
 }
 
-pub inline fn each_bit(word: u64, visit: fn(masks.Lane64)) {
-  var bits = word
-  while bits != 0 {
-    visit(masks.first_set_bit(bits))
-    bits = masks.clear_first_set_bit(bits)
+proof fn ones_in_word(set: RowSet, word: Int) {
+  require 0 <= word < 4
+
+  claim set.words[word].count_ones()
+    == range_list(64 * word, 64 * word + 64).count(row => set.contains(row))
+
+  ones_from(set, word, 0)
+}
+
+proof fn ones_from(set: RowSet, word: Int, bit: Int) {
+  require 0 <= word < 4, 0 <= bit < 64
+  decreases 64 - bit
+
+  claim (set.words[word] >> bit).count_ones()
+    == range_list(64 * word + bit, 64 * word + 64).count(row => set.contains(row))
+
+  lowest_one(set.words[word] >> bit)
+  prove set.contains(64 * word + bit) == has_bit(set.words[word], bit)
+  if bit < 63 {
+    prove (set.words[word] >> bit) >> 1 == set.words[word] >> (bit + 1) by bits
+    ones_from(set, word, bit + 1)
   }
+}
+
+proof fn lowest_one(word: u64) {
+  claim word.count_ones() == (word >> 1).count_ones() + Int(word & 1 == 1) by bits
+}
+
+// A list with no repeats has as many of a set's rows as the set does, if it has them all.
+pub proof fn has_each_once(rows: [u8], set: RowSet) {
+  require every row in 0..256 {
+    if set.contains(row) { times(rows, row) == 1 }
+  }
+
+  claim rows.count(row => set.contains(row)) == set.size()
+
+  count_by_rows(rows, set)
+}
+
+// A list of a set's rows, with no repeats, is no longer than the set.
+pub proof fn fits_in(rows: [u8], set: RowSet) {
+  require every row in 0..256 { times(rows, row) <= Int(set.contains(row)) }
+
+  claim rows.size <= set.size() and every row in rows { set.contains(row) }
+
+  prove every row in rows { times(rows, row) > 0 }
+
+  count_by_rows(rows, set)
+}
+
+proof fn count_by_rows(rows: [u8], set: RowSet) {
+  decreases rows.size
+
+  claim rows.count(row => set.contains(row))
+    == range_list(0, 256).sum(row => if set.contains(row) { times(rows, row) } else { 0 })
+
+  if rows.last() is some(last) {
+    earlier = rows[..rows.size - 1]
+    count_by_rows(earlier, set)
+    one_more_row(earlier, last, set, 256)
+    prove earlier + [last] == rows
+  }
+}
+
+proof fn one_more_row(rows: [u8], last: u8, set: RowSet, end: Int) {
+  require 0 <= end
+  decreases end
+
+  claim range_list(0, end).sum(row => if set.contains(row) { times(rows + [last], row) } else { 0 })
+    == range_list(0, end).sum(row => if set.contains(row) { times(rows, row) } else { 0 })
+      + Int(last < end and set.contains(last))
+
+  if end > 0 { one_more_row(rows, last, set, end - 1) }
+}
+
+pub proof fn is_not_empty(set: RowSet, row: Int) {
+  require set.contains(row)
+
+  claim set.size() > 0
 }

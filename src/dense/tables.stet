@@ -39,6 +39,12 @@ pub spec fn Table.price_at(self, row: Int, column: Int) -> Int {
   @prices.get(column * @height + row) else absent
 }
 
+pub spec fn Table.has_rows_below(self, count: Int) -> Bool {
+  every row in count..256 {
+    every column in 0..256 { @price_at(row, column) == absent }
+  }
+}
+
 // Whether an offer is in the table.
 pub spec fn Table.has(self, outbound: Int, fare: Fare) -> Bool {
   fare.cents != absent and @price_at(outbound, fare.flight) == fare.cents
