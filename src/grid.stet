@@ -3,7 +3,7 @@
 // A cell has one price. So a flight has one row or column for its pairings' cheapest fares, another
 // for their second cheapest, and so on. Those layers share no cells, and so no groups.
 
-import ./plan { Cents, Fare, is_by_flight, is_listed }
+import ./plan { Cents, Fare, flights_are_below, is_by_flight, is_listed }
 
 // These bound the work of finding one group. Offers that would fill a larger group are split among
 // several, which costs a few hundredths of a byte for each.
@@ -28,17 +28,62 @@ pub type Grid {
   // Scratch space with an entry for each row, which is all false between calls.
   is_listed: List<Bool>,
 }
-  claim every row in @rows { row.fits(@columns.size) }
+  claim every row in @rows { row.fits(@columns) }
+  claim are_apart(@rows) and list_rows_below(@columns, @rows.size)
+  claim @is_listed.size == @rows.size and every flag in @is_listed { not flag }
 
-// A row has at most one price in each column.
-pub spec fn Row.fits(self, column_count: Int) -> Bool {
-  have_own_columns(@cells) and every cell in @cells { cell.column < column_count }
+// A row has at most one price for each return, and they're in order.
+pub spec fn Row.fits(self, columns: [Column]) -> Bool {
+  @cells.size <= max_columns
+    and are_in_order(@cells)
+    and (every cell in @cells { cell.column < columns.size })
+    and every j in 0..@cells.size {
+      every i in 0..j {
+        columns[@cells[i].column].flight < columns[@cells[j].column].flight
+      }
+    }
 }
 
-pub spec fn have_own_columns(cells: [Cell]) -> Bool {
+pub spec fn are_in_order(cells: [Cell]) -> Bool {
   every j in 0..cells.size {
-    every i in 0..j { cells[i].column != cells[j].column }
+    every i in 0..j { cells[i].column < cells[j].column }
   }
+}
+
+// One flight's rows share no column, so a group can have only one of them.
+pub spec fn are_apart(rows: [Row]) -> Bool {
+  every j in 0..rows.size {
+    every i in 0..j {
+      if rows[i].flight == rows[j].flight {
+        every a in rows[i].cells {
+          every b in rows[j].cells { a.column != b.column }
+        }
+      }
+    }
+  }
+}
+
+spec fn list_rows_below(columns: [Column], count: Int) -> Bool {
+  every column in columns {
+    every row in column.rows { row < count }
+  }
+}
+
+spec fn are_by_flight(columns: [Column]) -> Bool {
+  every j in 0..columns.size {
+    every i in 0..j { columns[i].flight <= columns[j].flight }
+  }
+}
+
+// Each group lowers this.
+pub spec fn Grid.offers_left(self) -> Int {
+  claim result >= 0
+
+  @rows.sum(row => row.cells.size)
+}
+
+pub spec fn Row.has_column(self, column: Int) -> Bool {
+  any cell in @cells { cell.column == column }
 }
 
 // Whether an offer is in the grid.
@@ -76,8 +121,12 @@ pub spec fn Grid.has_lines_of(self, other: Grid) -> Bool {
 
 // Takes each outbound flight's offers, which are in ascending order of return and then of price.
 pub fn Grid.new(offers: [List<Fare>], return_count: Size) -> Grid {
-  proved require every fares in offers { is_by_flight(fares) }
+  proved require every fares in offers {
+    is_by_flight(fares) and flights_are_below(fares, return_count)
+  }
 
+  claim never panics
+  claim terminates
   claim result.has_flights_below(offers.size, return_count)
   claim every outbound: Size {
     every fare: Fare {
@@ -90,6 +139,7 @@ pub fn Grid.new(offers: [List<Fare>], return_count: Size) -> Grid {
   for flight, count in layer_counts {
     invariant first_columns.size == flight and every column in columns { column.flight < flight }
     invariant are_laid_out(columns, first_columns, layer_counts)
+    invariant are_by_flight(columns) and list_rows_below(columns, 0)
 
     first_columns.push(columns.size)
     columns.grow_by(count, Column { flight })
@@ -98,7 +148,8 @@ pub fn Grid.new(offers: [List<Fare>], return_count: Size) -> Grid {
   var rows = List<Row>()
   for flight, fares in offers {
     invariant are_laid_out(columns, first_columns, layer_counts)
-    invariant every row in rows { row.fits(columns.size) and row.flight < flight }
+    invariant every row in rows { row.fits(columns) and row.flight < flight }
+    invariant are_by_flight(columns) and list_rows_below(columns, rows.size) and are_apart(rows)
     invariant every column in columns { column.flight < return_count }
     invariant every outbound: Size {
       every fare: Fare {
@@ -116,6 +167,10 @@ pub fn Grid.new(offers: [List<Fare>], return_count: Size) -> Grid {
 
 // Returns the most prices that any pairing with each return has.
 fn count_layers(offers: [List<Fare>], return_count: Size) -> List<Size> {
+  proved require every fares in offers { flights_are_below(fares, return_count) }
+
+  claim never panics
+  claim terminates
   claim result.size == return_count
   claim every fares in offers { has_layers(fares, fares.size, result) }
 
@@ -146,10 +201,14 @@ inline fn add_rows(
 ) {
   proved require is_by_flight(fares)
   proved require every at in 0..fares.size { has_column(columns, first_columns, fares, at) }
-  proved require every row in rows { row.fits(columns.size) and row.flight < flight }
+  proved require every row in rows { row.fits(columns) and row.flight < flight }
+  proved require are_by_flight(columns) and list_rows_below(columns, rows.size) and are_apart(rows)
 
+  claim never panics
+  claim terminates
+  claim list_rows_below(columns, rows.size) and are_apart(rows)
   claim every at, column in columns { column.flight == (old columns)[at].flight }
-  claim every row in rows { row.fits(columns.size) and row.flight <= flight }
+  claim every row in rows { row.fits(old columns) and row.flight <= flight }
   claim every outbound: Size {
     every fare: Fare {
       rows_have(rows, old columns, outbound, fare)
@@ -163,7 +222,15 @@ inline fn add_rows(
   for at, fare in fares {
     invariant every i, column in columns { column.flight == (old columns)[i].flight }
     invariant layer == layer_of(fares, at - 1) and (at == 0 or layer < open_rows.size)
-    invariant every row in rows { row.fits(columns.size) and row.flight <= flight }
+    invariant every row in rows { row.fits(old columns) and row.flight <= flight }
+    invariant list_rows_below(columns, rows.size) and are_apart(rows)
+    invariant every row in rows {
+      if row.flight == flight {
+        at > 0
+          and every cell in row.cells { cell.column <= column_of(first_columns, fares, at - 1) }
+      }
+    }
+
     invariant every row in open_rows { row < rows.size and rows[row].flight == flight }
     invariant every j in 0..open_rows.size {
       every i in 0..j { open_rows[i] != open_rows[j] }
@@ -201,6 +268,15 @@ inline fn add_rows(
 
     column = first_columns[fare.flight] + layer
     prove has_column(old columns, first_columns, fares, at)
+    prove at == 0
+      or (has_column(old columns, first_columns, fares, at - 1)
+        and column_of(first_columns, fares, at - 1) < column)
+    prove every row in rows { row.fits(old columns) }
+    prove are_apart(rows)
+    prove every cell in rows[open_rows[layer]].cells {
+      cell.column < column and (old columns)[cell.column].flight < fare.flight
+    }
+
     add_cell(
       edit rows,
       open_rows[layer],
@@ -262,16 +338,25 @@ spec fn are_laid_out(columns: [Column], first_columns: [Size], counts: [Size]) -
   }
 }
 
+spec fn column_of(first_columns: [Size], fares: [Fare], at: Int) -> Int {
+  fare = fares.get(at) else return -1
+  first = first_columns.get(fare.flight) else return -1
+  first + layer_of(fares, at)
+}
+
 spec fn has_column(columns: [Column], first_columns: [Size], fares: [Fare], at: Int) -> Bool {
-  fare = fares.get(at) else return false
-  first = first_columns.get(fare.flight) else return false
-  first + layer_of(fares, at) < columns.size
-    and columns[first + layer_of(fares, at)].flight == fare.flight
+  column = column_of(first_columns, fares, at)
+  0 <= column < columns.size and columns[column].flight == fares[at].flight
 }
 
 // Returns the seed, and then up to `max_rows` in all of the rows that share a column with it.
 pub fn Grid.neighbors(edit self, seed: Size) -> List<Size> {
+  proved require seed < @rows.size
+
   claim @has_lines_of(old self) and @rows == old @rows
+  claim @are_rows(result) and result[0] == seed
+  claim never panics
+  claim terminates
 
   // The shortest columns go first, so that a return that everyone has can't crowd out the rest.
   size = @rows[seed].cells.size
@@ -282,9 +367,22 @@ pub fn Grid.neighbors(edit self, seed: Size) -> List<Size> {
   var found: List<Size> = [seed]
   @is_listed[seed] = true
   for column in sample {
+    invariant @columns.size == old @columns.size
+    invariant every i, each in @columns { each.flight == (old @columns)[i].flight }
+    invariant list_rows_below(@columns, @rows.size)
+    invariant are_rows_below(found, @rows.size)
+      and found[0] == seed
+      and are_flagged(@is_listed, found)
+
     edit members = @columns[column].rows
     var at = 0
     while at < members.size and found.size < max_rows {
+      decreases members.size - at
+      invariant every row in members { row < @rows.size }
+      invariant are_rows_below(found, @rows.size)
+        and found[0] == seed
+        and are_flagged(@is_listed, found)
+
       row = members[at]
       if @is_listed[row] {
         at += 1
@@ -298,8 +396,26 @@ pub fn Grid.neighbors(edit self, seed: Size) -> List<Size> {
     }
   }
 
-  for row in found { @is_listed[row] = false }
+  for done, row in found {
+    invariant are_flagged(@is_listed, found[done..])
+
+    @is_listed[row] = false
+  }
+
   found
+}
+
+// Whether these could be a window's rows.
+pub spec fn Grid.are_rows(self, rows: [Size]) -> Bool { are_rows_below(rows, @rows.size) }
+
+pub spec fn are_rows_below(rows: [Size], count: Int) -> Bool {
+  0 < rows.size <= max_rows and every j in 0..rows.size {
+    rows[j] < count and every i in 0..j { rows[i] != rows[j] }
+  }
+}
+
+spec fn are_flagged(flags: [Bool], rows: [Size]) -> Bool {
+  every row, flag in flags { flag == rows.has(row) }
 }
 
 fn Row.is_available_in(self, column: Size) -> Bool {
@@ -310,7 +426,12 @@ fn Row.is_available_in(self, column: Size) -> Bool {
 // Removes a row's cells in the given columns, which are in ascending order.
 pub fn Grid.remove(edit self, row: Size, columns: [Size]) {
   require row < @rows.size
+  proved require are_ascending(columns)
+    and every column in columns { @rows[row].has_column(column) }
 
+  claim never panics
+  claim terminates
+  claim @offers_left() == (old self).offers_left() - columns.size
   claim @has_lines_of(old self)
   claim every at, other in @rows { at == row or other == (old @rows)[at] }
   claim every cell in @rows[row].cells { (old @rows)[row].cells.has(cell) }
@@ -321,10 +442,21 @@ pub fn Grid.remove(edit self, row: Size, columns: [Size]) {
   remove_cells(edit @rows[row].cells, columns)
 }
 
-inline fn remove_cells(edit cells: List<Cell>, columns: [Size]) {
-  proved require have_own_columns(cells)
+pub spec fn are_ascending(columns: [Size]) -> Bool {
+  every j in 0..columns.size {
+    every i in 0..j { columns[i] < columns[j] }
+  }
+}
 
-  claim have_own_columns(cells)
+inline fn remove_cells(edit cells: List<Cell>, columns: [Size]) {
+  proved require are_in_order(cells) and are_ascending(columns)
+  proved require every column in columns {
+    any cell in cells { cell.column == column }
+  }
+
+  claim never panics
+  claim terminates
+  claim are_in_order(cells) and cells.size == old cells.size - columns.size
   claim every cell in cells { (old cells).has(cell) }
   claim every cell in old cells { cells.has(cell) or columns.has(cell.column) }
 
@@ -332,7 +464,11 @@ inline fn remove_cells(edit cells: List<Cell>, columns: [Size]) {
   for i in 0..cells.size {
     invariant 0 <= removed <= i and cells.size == old cells.size
     invariant every k in i..cells.size { cells[k] == (old cells)[k] }
-    invariant have_own_columns(cells[..i - removed])
+    invariant are_in_order(cells[..i - removed]) and removed <= columns.size
+    invariant every later in removed..columns.size {
+      any j in i..cells.size { (old cells)[j].column == columns[later] }
+    }
+
     invariant every k in 0..i - removed {
       any j in 0..i { cells[k] == (old cells)[j] }
     }
@@ -352,6 +488,11 @@ inline fn remove_cells(edit cells: List<Cell>, columns: [Size]) {
 
 // Leaves a row out of all later groups.
 pub fn Grid.retire(edit self, row: Size) {
+  proved require row < @rows.size
+
+  claim never panics
+  claim terminates
+  claim @offers_left() == (old self).offers_left()
   claim @has_lines_of(old self) and every at, each in @rows { each.cells == (old @rows)[at].cells }
 
   @rows[row].is_retired = true
@@ -359,6 +500,10 @@ pub fn Grid.retire(edit self, row: Size) {
 
 // Returns the offers that remain for each outbound flight.
 pub fn Grid.leftovers(self, outbound_count: Size) -> List<List<Fare>> {
+  proved require every row in @rows { row.flight < outbound_count }
+
+  claim never panics
+  claim terminates
   claim result.size == outbound_count
   claim every outbound: Size {
     every fare: Fare { is_listed(result, outbound, fare) == @has(outbound, fare) }

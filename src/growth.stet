@@ -6,7 +6,8 @@
 
 import leb128
 import ./grid { max_columns, max_rows }
-import ./window { Block, Line, Window, absent, commonest }
+import ./plan { max_cents }
+import ./window { Block, Line, Window, absent, are_lines, commonest, few_lines, parts_are_within }
 
 // Roughly what a flight and its part take in a group.
 pub const line_bytes = 3
@@ -19,22 +20,27 @@ const later_cost_ratio = 3.0
 pub const max_bytes_per_offer = 2.0
 
 pub fn grow(exact: Block, window: Window) -> Block {
+  proved require window.has_block(exact)
+  proved require parts_are_within(exact.rows, 1) and parts_are_within(exact.columns, 1)
+
+  claim window.has_block(result)
+  claim parts_are_within(result.rows, 3) and parts_are_within(result.columns, 2)
+  claim never panics
+  claim terminates
+
   height = exact.rows.size
   width = exact.columns.size
 
   // No other row agrees with the seed in even two columns.
   if height == 1 { return exact }
+  proof few_lines(exact.rows, window.rows.size)
+  proof few_lines(exact.columns, window.columns.size)
   allowance = allowance_for(height, width)
 
   var grown = copy exact
-  add_lines(edit grown.columns, window.columns.size, grown.rows, allowance, (column, row) => {
-    window.price(row, column)
-  })
-
-  add_lines(edit grown.rows, window.rows.size, grown.columns, allowance, (row, column) => {
-    window.price(row, column)
-  })
-
+  add_lines(edit grown.columns, :columns, grown.rows, allowance, window)
+  proof few_lines(grown.columns, window.columns.size)
+  add_lines(edit grown.rows, :rows, grown.columns, allowance, window)
   grown
 }
 
@@ -49,29 +55,83 @@ pub fn allowance_for(height: Size, width: Size) -> F64 {
   min(later_cost_ratio * exact_cost, max_bytes_per_offer)
 }
 
-// Adds each of the window's `count` lines that's offered with all of those `across` it, and takes
-// at most `allowance` bytes for each offer. `price` takes a line, and then one across it.
+type Side = rows | columns
+
+inline fn Side.count(self, window: Window) -> Size {
+  if self is :rows { window.rows.size } else { window.columns.size }
+}
+
+// The price where a line on this side meets one across it.
+spec fn Side.price_at(self, window: Window, at: Int, across: Int) -> Int {
+  if self is :rows { window.price_at(at, across) } else { window.price_at(across, at) }
+}
+
+spec fn Side.is_offered(self, window: Window, lines: [Line], across: [Line]) -> Bool {
+  every line in lines {
+    every other in across { @price_at(window, line.at, other.at) != absent }
+  }
+}
+
+// Adds each of the window's lines on one side that's offered with all of those `across` it, and
+// takes at most `allowance` bytes for each offer.
 inline fn add_lines(
   edit lines: List<Line>,
-  count: Size,
+  side: Side,
   across: [Line],
   allowance: F64,
-  price: fn(Size, Size) -> Int,
+  window: Window,
 ) {
+  spec reach = if side is :rows { 2 } else { 1 }
+  proved require are_lines(lines, side.count(window)) and side.is_offered(window, lines, across)
+  proved require are_lines(
+    across,
+    if side is :rows { window.columns.size } else { window.rows.size },
+  )
+  proved require across.size <= max_columns
+    and parts_are_within(lines, 1)
+    and parts_are_within(across, reach)
+
+  claim are_lines(lines, side.count(window)) and side.is_offered(window, lines, across)
+  claim parts_are_within(lines, reach + 1)
+  claim never panics
+  claim terminates
+
+  count = side.count(window)
   var is_in_block = List.filled(count, false), shares = List<Int>()
-  for line in lines { is_in_block[line.at] = true }
+  for done, line in lines {
+    invariant every i in 0..done { is_in_block[lines[i].at] }
+
+    is_in_block[line.at] = true
+  }
+
   for at in 0..count {
+    invariant are_lines(lines, count) and side.is_offered(window, lines, across)
+    invariant parts_are_within(lines, reach + 1)
+    invariant every line in lines { line.at < at or is_in_block[line.at] }
+
     if is_in_block[at] { continue }
     shares.clear()
-    for other in across {
-      cents = price(at, other.at)
+    for done, other in across {
+      invariant shares.size == done
+      invariant every i in 0..done { side.price_at(window, at, across[i].at) != absent }
+      invariant every share in shares {
+        -(reach + 1) * max_cents <= share <= (reach + 1) * max_cents
+      }
+
+      cents = if side is :rows { window.price(at, other.at) } else { window.price(other.at, at) }
       if cents == absent { break }
       shares.push(cents - other.part)
     }
 
     if shares.size < across.size { continue }
     part = commonest(shares)
-    bytes = line_bytes + shares.sum(share => correction_bytes(share - part))
+    var bytes = line_bytes
+    for done, share in shares {
+      invariant 0 <= bytes <= line_bytes + 11 * done
+
+      bytes += correction_bytes(share - part)
+    }
+
     if F64(bytes) <= allowance * F64(across.size) { lines.push(Line { at, part }) }
   }
 }

@@ -12,7 +12,7 @@ import ./plan {
   max_cents,
 }
 import ./proposal
-import ./window { Block, Window }
+import ./window { Block, Line, Window, few_lines, parts_are_within }
 import ./writer
 
 // Takes a plan from `share_flights`.
@@ -24,6 +24,9 @@ pub fn factorize(take listed: Plan) -> Plan {
   claim every group in result.groups { format.is_worthwhile(group) }
   claim format.is_readable(result)
 
+  claim never panics
+  claim terminates
+
   // It only moves offers.
   claim result.outbound_flights == (old listed).outbound_flights
   claim every offer: Offer { result.has(offer) == (old listed).has(offer) }
@@ -32,6 +35,9 @@ pub fn factorize(take listed: Plan) -> Plan {
   var window = Window(grid), groups = List<Group>()
   var seeds = Heap.of(List.filled_by(grid.rows.size, row => seed_for(grid, row)), is_longer)
   while seeds.pop(is_longer) is some(seed) {
+    decreases (grid.offers_left(), seeds.items().sum(queued => queued.size + 1))
+    invariant window.is_made_for(grid)
+      and every queued in seeds.items() { queued.row < grid.rows.size }
     invariant grid.has_flights_below(listed.leftovers.size, listed.return_flights.size)
     invariant every group in groups { format.is_worthwhile(group) and format.is_countable(group) }
     invariant every outbound: Size {
@@ -71,8 +77,13 @@ pub fn factorize(take listed: Plan) -> Plan {
 // Removes a block's offers, which are those of `group`.
 fn take_out(edit grid: Grid, block: Block, window: Window, group: ProofOnly<Group>) {
   proved require is_cut_from(group, block, window, grid)
+  proved require window.has_block(block)
+    and window.is_around_seed(grid)
+    and is_in_order(block, window, grid)
 
-  claim grid.has_lines_of(old grid)
+  claim never panics
+  claim terminates
+  claim grid.has_lines_of(old grid) and grid.offers_left() < (old grid).offers_left()
   claim every outbound: Size {
     every fare: Fare {
       (old grid).has(outbound, fare) == (grid.has(outbound, fare) or group.has(outbound, fare))
@@ -82,6 +93,12 @@ fn take_out(edit grid: Grid, block: Block, window: Window, group: ProofOnly<Grou
   columns = block.columns.map(column => window.columns[column.at])
   for done, row in block.rows {
     invariant grid.has_lines_of(old grid)
+    invariant grid.offers_left() <= (old grid).offers_left() - done
+    invariant every later in done..block.rows.size {
+      grid.rows[window.rows[block.rows[later].at]]
+        == (old grid).rows[window.rows[block.rows[later].at]]
+    }
+
     invariant every at, each in grid.rows {
       every cell in each.cells { (old grid).rows[at].cells.has(cell) }
     }
@@ -91,6 +108,10 @@ fn take_out(edit grid: Grid, block: Block, window: Window, group: ProofOnly<Grou
         grid.rows[at].cells.has(cell)
           or (columns.has(cell.column) and any i in 0..done { window.rows[block.rows[i].at] == at })
       }
+    }
+
+    prove every at, column in columns {
+      (old grid).has_cell(window.rows[row.at], column, group.price(done, at))
     }
 
     grid.remove(window.rows[row.at], columns)
@@ -142,6 +163,14 @@ fn is_longer(a: Seed, b: Seed) -> Bool { a.size > b.size or (a.size == b.size an
 
 // Returns a block in the form that a group needs.
 fn best_block(window: Window, grid: Grid) -> Block {
+  proved require window.has_seed() and window.is_copied_from(grid) and window.is_around_seed(grid)
+
+  claim window.has_block(result)
+    and is_in_order(result, window, grid)
+    and has_prices_as_parts(result)
+  claim never panics
+  claim terminates
+
   exact = core.exact_block(window)
   grown = tidy(growth.grow(exact, window), window, grid)
 
@@ -149,27 +178,102 @@ fn best_block(window: Window, grid: Grid) -> Block {
   if sums_are_prices(grown) { grown } else { tidy(exact, window, grid) }
 }
 
+spec fn is_in_order(block: Block, window: Window, grid: Grid) -> Bool {
+  (every j in 0..block.rows.size {
+    every i in 0..j {
+      flight_of(block.rows[i].at, window, grid) < flight_of(block.rows[j].at, window, grid)
+    }
+  })
+    and every j in 0..block.columns.size {
+      every i in 0..j { block.columns[i].at < block.columns[j].at }
+    }
+}
+
+spec fn flight_of(row: Int, window: Window, grid: Grid) -> Int {
+  grid.rows.get(window.rows.get(row) else -1)?.flight else -1
+}
+
+spec fn has_prices_as_parts(block: Block) -> Bool {
+  every row in block.rows {
+    every column in block.columns {
+      row.part >= 0 and column.part >= 0 and row.part + column.part <= max_cents
+    }
+  }
+}
+
+spec fn starts_at_zero(columns: [Line]) -> Bool {
+  (every column in columns { column.part >= 0 }) and any column in columns { column.part == 0 }
+}
+
 // Puts the lines in order of flight, and moves money between the sides to make the lowest of the
 // columns' parts 0.
 fn tidy(take block: Block, window: Window, grid: Grid) -> Block {
+  proved require window.has_block(block)
+    and window.is_copied_from(grid)
+    and window.is_around_seed(grid)
+  proved require parts_are_within(block.rows, 3) and parts_are_within(block.columns, 3)
+
+  claim window.has_block(result)
+    and is_in_order(result, window, grid)
+    and starts_at_zero(result.columns)
+  claim parts_are_within(result.columns, 6)
+  claim if window.adds_up(old block) { has_prices_as_parts(result) }
+  claim never panics
+  claim terminates
+
   block.rows.sort_by_int(row => grid.rows[window.rows[row.at]].flight)
   block.columns.sort_by_int(column => column.at)
+  prove window.has_block(block)
+  prove every row in block.rows {
+    grid.rows[window.rows[row.at]].has_column(window.columns[block.columns[0].at])
+  }
+
+  prove is_in_order(block, window, grid)
+  prove if window.adds_up(old block) { window.adds_up(block) }
   lowest = block.columns.min_by(column => column.part)?.part else panic("a block has a column")
-  for edit column in block.columns { column.part -= lowest }
-  for edit row in block.rows { row.part += lowest }
+  prove every column in block.columns { lowest <= column.part }
+  prove any column in block.columns { lowest == column.part }
+  shift(edit block.columns, -lowest)
+  shift(edit block.rows, lowest)
+  prove starts_at_zero(block.columns)
+  prove if window.adds_up(old block) { window.adds_up(block) }
   block
+}
+
+inline fn shift(edit lines: [Line], amount: Int) {
+  proved require parts_are_within(lines, 3) and -3 * max_cents <= amount <= 3 * max_cents
+
+  claim every at, line in lines {
+    line.at == (old lines)[at].at and line.part == (old lines)[at].part + amount
+  }
+
+  claim never panics
+  claim terminates
+
+  for edit line in lines { line.part += amount }
 }
 
 // Takes a tidy block.
 fn sums_are_prices(block: Block) -> Bool {
+  proved require starts_at_zero(block.columns)
+
+  claim if result { has_prices_as_parts(block) }
+  claim never panics
+  claim terminates
+
   highest = block.columns.max_by(column => column.part)?.part else panic("a block has a column")
   block.rows.all(row => 0 <= row.part <= max_cents - highest)
 }
 
 // Corrects every price that differs from its sum, so a poor choice of parts can only cost bytes.
 fn to_group(block: Block, window: Window, grid: Grid) -> Group {
-  proved require window.is_copied_from(grid)
+  proved require window.is_copied_from(grid) and window.is_around_seed(grid)
+  proved require window.has_block(block)
+    and is_in_order(block, window, grid)
+    and has_prices_as_parts(block)
 
+  claim never panics
+  claim terminates
   claim is_cut_from(result, block, window, grid) and format.is_countable(result)
 
   var corrections = List<Correction>()
@@ -190,6 +294,8 @@ fn to_group(block: Block, window: Window, grid: Grid) -> Group {
     }
   }
 
+  proof few_lines(block.rows, window.rows.size)
+  proof few_lines(block.columns, window.columns.size)
   outbound = block.rows.map(row => {
     Fare { flight: grid.rows[window.rows[row.at]].flight, cents: row.part }
   })

@@ -1,6 +1,7 @@
 // A set of a table's rows, as a bit for each.
 
 import masks
+import ../core
 import ./tables { band }
 
 pub type RowSet { pub readonly words: [u64; 4] = [0; 4] }
@@ -234,16 +235,12 @@ proof fn ones_from(set: RowSet, word: Int, bit: Int) {
   claim (set.words[word] >> bit).count_ones()
     == range_list(64 * word + bit, 64 * word + 64).count(row => set.contains(row))
 
-  lowest_one(set.words[word] >> bit)
+  core.lowest_one(set.words[word] >> bit)
   prove set.contains(64 * word + bit) == has_bit(set.words[word], bit)
   if bit < 63 {
     prove (set.words[word] >> bit) >> 1 == set.words[word] >> (bit + 1) by bits
     ones_from(set, word, bit + 1)
   }
-}
-
-proof fn lowest_one(word: u64) {
-  claim word.count_ones() == (word >> 1).count_ones() + Int(word & 1 == 1) by bits
 }
 
 // A list with no repeats has as many of a set's rows as the set does, if it has them all.
