@@ -482,7 +482,6 @@ inline fn remove_cells(edit cells: List<Cell>, columns: [Size]) {
     removed += Int(removed < columns.size and columns[removed] == cell.column)
   }
 
-  if removed < columns.size { panic("a group has only pairings that were offered") }
   cells.truncate(cells.size - removed)
 }
 

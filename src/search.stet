@@ -11,7 +11,6 @@ import ./plan {
   Correction, Fare, Group, Offer, Plan, corrections_fit, is_by_flight, is_grouped, is_listed,
   max_cents,
 }
-import ./proposal
 import ./window { Block, Line, Window, few_lines, parts_are_within }
 import ./writer
 
@@ -304,7 +303,7 @@ fn to_group(block: Block, window: Window, grid: Grid) -> Group {
     Fare { flight: grid.columns[window.columns[column.at]].flight, cents: column.part }
   })
 
-  group = proposal.checked_group(outbound, inbound, corrections)
+  group = Group(outbound, inbound, corrections)
   prove every row, row_line in block.rows {
     every column, column_line in block.columns {
       group.price(row, column) == window.price_at(row_line.at, column_line.at)

@@ -4,7 +4,6 @@
 
 import ../format { group_bytes }
 import ../plan { Correction, Fare, Group, Offer, Plan, corrections_fit, is_grouped, is_listed }
-import ../proposal
 import ../writer { Output }
 import ./exact { Block, Finder, adds_up, are_ascending }
 import ./growing
@@ -335,7 +334,7 @@ inline fn to_group(block: Block, is_exact: Bool, table: Table) -> Group {
   lowest = Int(lowest_part(block.columns))
   outbound = block.rows.map(row => Fare { flight: row.at, cents: row.part + lowest })
   inbound = block.columns.map(column => Fare { flight: column.at, cents: column.part - lowest })
-  proposal.checked_group(outbound, inbound, corrections)
+  Group(outbound, inbound, corrections)
 }
 
 // Whether a group has a block's flights, and any price that the table has for their pairings.

@@ -144,13 +144,9 @@ spec fn Names.is_valid(self) -> Bool {
     and are_distinct(@seen)
     and (not @is_repeating or @latest < @seen.size)
     and (every slot in 0..slot_count { @slots[slot] <= @seen.size })
-    and every number, description in @seen { @is_found(number, home_of(description)) }
-}
-
-spec fn home_of(description: Str) -> Slot {
-  opaque
-
-  hash(description)
+    and every number, description in @seen {
+      if hash(description) returns home { @is_found(number, home) }
+    }
 }
 
 // Whether probing from `home` reaches a number before any empty slot.
@@ -190,7 +186,10 @@ inline fn Names.next(edit self, description: Str) -> u8? {
 inline fn Names.number(edit self, description: Str, home: Slot) -> u8? {
   from description
 
-  claim if (old self).is_valid() and home == home_of(description) and result is some(number) {
+  claim if (old self).is_valid()
+      and hash(description) returns usual
+      and home == usual
+      and result is some(number) {
     @follows(old self, description) and @has_named(number, description)
   }
 
