@@ -24,6 +24,17 @@ fn main() {
 
   check("the largest table", markets.offers(:regular, 255))
   check("the largest table, with discounts", markets.offers(:discounts, 255))
+  check("the most offers that the fast path takes", fullest_tables())
+}
+
+// Returns 16 fares for each of 255 by 255 pairings, from 0 up to the highest price that's taken.
+fn fullest_tables() -> List<Offer> {
+  highest = (1 << 30) - 1
+  List.filled_by(255 * 255 * 16, at => {
+    (fare, row, column) = (at % 16, at / 16 % 255, at / 16 / 255)
+    cents = highest * fare / 15 + 7 * row - 7 * column + Int(at % 97 == 0)
+    Offer { outbound: "out {row}", inbound: "back {column}", cents: cents.clamp(0, highest) }
+  })
 }
 
 fn check(name: Str, offers: [Offer]) {
