@@ -50,6 +50,9 @@ fn general_encode(offers: [Offer]) -> List<u8> {
 // Returns every offer in a payload, as `Catalog.offers` does. To list only some, open a Catalog.
 export fn decode(payload: [u8], max_bytes: Size = system.default_decode_limit) -> List<Offer>
     fails Damaged | TooLarge {
+  claim never panics
+  claim terminates
+
   Catalog(payload).offers(max_bytes)
 }
 

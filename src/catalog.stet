@@ -71,6 +71,8 @@ const usual_places = 16
 // Checks the whole payload, so no later call can find it damaged.
 export fn Catalog.new(payload: [u8]) -> Catalog fails Damaged {
   claim if reader.read_plan(payload) returns stored { succeeds and result.plan == stored }
+  claim never panics
+  claim terminates
 
   plan = reader.read_plan(payload)
   var places = List.filled_by(plan.outbound_flights.size, _ => {
@@ -117,6 +119,14 @@ export fn Catalog.returns_for(self, outbound: Str) -> List<Return> {
 
   claim if not @plan.outbound_flights.has(outbound) { result.is_empty() }
 
+  // It expands no other flight's row.
+  claim before Group.expand_row(group, row, _) {
+    @plan.outbound_flights[group.outbound[row].flight] == outbound
+  }
+
+  claim never panics
+  claim terminates
+
   flights = @plan.outbound_flights
   position = flights.partition_point(flight => flight < outbound)
   if position == flights.size or flights[position] != outbound { return [] }
@@ -142,6 +152,9 @@ export fn Catalog.offers(self, max_bytes: Size = system.default_decode_limit) ->
   claim every all: List<Offer> {
     if @is_covered_by(all) and all.sum(size_in_memory) <= max_bytes { succeeds }
   }
+
+  claim never panics
+  claim terminates
 
   var offers = List<Offer>(), room: Int = max_bytes
   for position, outbound in @plan.outbound_flights {

@@ -141,7 +141,7 @@ pub spec fn listed_row_size(group: Group, row: Int) -> Int {
 
 pub spec fn listed_offer_size(group: Group, row: Int, column: Int) -> Int {
   if not (0 <= row < group.outbound.size and 0 <= column < group.inbound.size) { return 0 }
-  varint(group.inbound[column].flight).size + varint(group.price(row, column)).size
+  fare_bytes(Fare { flight: group.inbound[column].flight, cents: group.price(row, column) }).size
 }
 
 // ## Lemmas for the reader
