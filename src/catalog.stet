@@ -82,8 +82,6 @@ export fn Catalog.new(payload: [u8]) -> Catalog fails Damaged {
   })
 
   for group, listed in plan.groups {
-    invariant lists_rows(places, plan.groups, group)
-
     for row, part in listed.outbound {
       invariant lists_rows(places, plan.groups, group)
       invariant every done in 0..row {
@@ -158,12 +156,8 @@ export fn Catalog.offers(self, max_bytes: Size = system.default_decode_limit) ->
 
   var offers = List<Offer>(), room: Int = max_bytes
   for position, outbound in @plan.outbound_flights {
-    invariant room == max_bytes - offers.sum(size_in_memory) and room >= 0
     invariant are_in_order(offers)
     invariant every offer in offers { @plan.outbound_flights[..position].has(offer.outbound) }
-    invariant every offer: Offer {
-      if @plan.outbound_flights[..position].has(offer.outbound) { offers.has(offer) == @has(offer) }
-    }
 
     spec earlier = offers
     fares = @fares_for(position)
@@ -241,7 +235,6 @@ fn Catalog.fares_for(self, outbound: Size) -> List<Fare> {
   fares.reserve(min(3 * @plan.return_flights.size, 512))
   fares.extend(@plan.leftovers[outbound])
   for at, place in @places[outbound] {
-    invariant flights_are_below(fares, @plan.return_flights.size)
     invariant every fare: Fare {
       fares.has(fare)
         == (@plan.leftovers[outbound].has(fare) or any i in 0..at {

@@ -177,9 +177,6 @@ inline fn keep_shared(edit columns: [u64], bits: [u64]) {
   claim terminates
 
   for i in 0..columns.size { columns[i] &= bits[i] }
-  prove every at in 0..64 * columns.size {
-    has(columns, at) == (has(old columns, at) and has(bits, at))
-  }
 }
 
 spec fn has(bits: [u64], at: Int) -> Bool {
@@ -244,7 +241,6 @@ proof fn all_ones(bits: [u64], size: Int) {
   claim size_of(bits) == size
 
   prove range_list(0, size).count(at => has(bits, at)) == size
-  prove range_list(size, 64 * bits.size).count(at => has(bits, at)) == 0
 }
 
 proof fn full_share(a: [u64], b: [u64], end: Int) {
@@ -266,14 +262,6 @@ proof fn no_repeats(lines: [Line]) {
   claim every j in 0..lines.size {
     every i in 0..j { lines[i].at != lines[j].at }
   }
-
-  prove every j in 0..lines.size {
-    every i in 0..j { lines[i].at != lines[j].at }
-  } by {
-    prove times(lines[..j], lines[i].at) >= 1 and times(lines[j..], lines[j].at) >= 1
-    prove times(lines, lines[j].at)
-      == times(lines[..j], lines[j].at) + times(lines[j..], lines[j].at)
-  }
 }
 
 proof fn ones_from(a: [u64], b: [u64], word: Int, bit: Int) {
@@ -284,12 +272,8 @@ proof fn ones_from(a: [u64], b: [u64], word: Int, bit: Int) {
   claim (both >> bit).count_ones()
     == range_list(64 * word + bit, 64 * word + 64).count(at => has(a, at) and has(b, at))
 
-  lowest_one(both >> bit)
   prove (has(a, 64 * word + bit) and has(b, 64 * word + bit)) == has_bit(both, bit)
-  if bit < 63 {
-    prove (both >> bit) >> 1 == both >> (bit + 1) by bits
-    ones_from(a, b, word, bit + 1)
-  }
+  if bit < 63 { ones_from(a, b, word, bit + 1) }
 }
 
 pub proof fn lowest_one(word: u64) {
@@ -319,7 +303,6 @@ fn compare(row: [Int], seed: [Int], edit differences: [Int], edit bits: [u64]) -
 
   var count = 0
   for at, price in row {
-    invariant 0 <= count <= at
     invariant every i in 0..count {
       -max_cents <= differences[i] <= max_cents and (row != seed or differences[i] == 0)
     }

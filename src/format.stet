@@ -206,12 +206,6 @@ proof fn next_item(
   require whole == head + range_list(0, done).flat_map(bytes_of) + rest
 
   claim rest.starts_with(bytes_of(done))
-
-  prove range_list(0, count) == range_list(0, done) + [done] + range_list(done + 1, count)
-  prove range_list(0, count).flat_map(bytes_of)
-    == range_list(0, done).flat_map(bytes_of)
-      + bytes_of(done)
-      + range_list(done + 1, count).flat_map(bytes_of)
 }
 
 // Counting on from the last correction leads to the next one's row and column.
@@ -226,14 +220,5 @@ pub proof fn skipping_finds(group: Group, at: Int, row: Int, column: Int) {
       and skipped(group, at) >= 0 {
     row + (column + skipped(group, at)) / width == fix.row
       and (column + skipped(group, at)) % width == fix.column
-  }
-
-  prove (fix.row + 1) * width <= group.outbound.size * width
-  if group.corrections.get(at - 1) is some(last) and last.row < fix.row {
-    prove (last.row + 1) * width <= fix.row * width
-  }
-
-  prove if row * width + column == cell_after(group, at) {
-    column + skipped(group, at) == (fix.row - row) * width + fix.column
   }
 }

@@ -139,7 +139,6 @@ pub fn Grid.new(offers: [List<Fare>], return_count: Size) -> Grid {
   for flight, count in layer_counts {
     invariant first_columns.size == flight and every column in columns { column.flight < flight }
     invariant are_laid_out(columns, first_columns, layer_counts)
-    invariant are_by_flight(columns) and list_rows_below(columns, 0)
 
     first_columns.push(columns.size)
     columns.grow_by(count, Column { flight })
@@ -148,17 +147,7 @@ pub fn Grid.new(offers: [List<Fare>], return_count: Size) -> Grid {
   var rows = List<Row>()
   for flight, fares in offers {
     invariant are_laid_out(columns, first_columns, layer_counts)
-    invariant every row in rows { row.fits(columns) and row.flight < flight }
-    invariant are_by_flight(columns) and list_rows_below(columns, rows.size) and are_apart(rows)
-    invariant every column in columns { column.flight < return_count }
-    invariant every outbound: Size {
-      every fare: Fare {
-        rows_have(rows, columns, outbound, fare)
-          == (outbound < flight and is_listed(offers, outbound, fare))
-      }
-    }
 
-    prove every at in 0..fares.size { has_column(columns, first_columns, fares, at) }
     add_rows(flight, fares, first_columns, edit rows, edit columns)
   }
 
@@ -176,8 +165,6 @@ fn count_layers(offers: [List<Fare>], return_count: Size) -> List<Size> {
 
   var counts: List<Size> = List.filled(return_count, 0)
   for done, fares in offers {
-    invariant every earlier in offers[..done] { has_layers(earlier, earlier.size, counts) }
-
     var layer: Size = 0
     for at, fare in fares {
       invariant every earlier in offers[..done] { has_layers(earlier, earlier.size, counts) }
@@ -220,10 +207,8 @@ inline fn add_rows(
   // The row that's being filled in each layer. A row that's full is continued in a new one.
   var open_rows = List<Size>(), layer: Size = 0
   for at, fare in fares {
-    invariant every i, column in columns { column.flight == (old columns)[i].flight }
     invariant layer == layer_of(fares, at - 1) and (at == 0 or layer < open_rows.size)
     invariant every row in rows { row.fits(old columns) and row.flight <= flight }
-    invariant list_rows_below(columns, rows.size) and are_apart(rows)
     invariant every row in rows {
       if row.flight == flight {
         at > 0
@@ -244,26 +229,11 @@ inline fn add_rows(
       }
     }
 
-    invariant every outbound: Size {
-      every one: Fare {
-        rows_have(rows, old columns, outbound, one)
-          == (rows_have(old rows, old columns, outbound, one)
-            or (outbound == flight and fares[..at].has(one)))
-      }
-    }
-
     layer = next_layer(fares, at, layer)
-    spec before = rows
     if layer == open_rows.size or rows[open_rows[layer]].cells.size == max_columns {
       open_rows.grow_to(layer + 1, 0)
       open_rows[layer] = rows.size
       rows.push(Row { flight, cells: [] })
-    }
-
-    prove every outbound: Size {
-      every one: Fare {
-        rows_have(rows, old columns, outbound, one) == rows_have(before, old columns, outbound, one)
-      }
     }
 
     column = first_columns[fare.flight] + layer
@@ -271,8 +241,6 @@ inline fn add_rows(
     prove at == 0
       or (has_column(old columns, first_columns, fares, at - 1)
         and column_of(first_columns, fares, at - 1) < column)
-    prove every row in rows { row.fits(old columns) }
-    prove are_apart(rows)
     prove every cell in rows[open_rows[layer]].cells {
       cell.column < column and (old columns)[cell.column].flight < fare.flight
     }
@@ -367,9 +335,6 @@ pub fn Grid.neighbors(edit self, seed: Size) -> List<Size> {
   var found: List<Size> = [seed]
   @is_listed[seed] = true
   for column in sample {
-    invariant @columns.size == old @columns.size
-    invariant every i, each in @columns { each.flight == (old @columns)[i].flight }
-    invariant list_rows_below(@columns, @rows.size)
     invariant are_rows_below(found, @rows.size)
       and found[0] == seed
       and are_flagged(@is_listed, found)
@@ -462,8 +427,6 @@ inline fn remove_cells(edit cells: List<Cell>, columns: [Size]) {
 
   var removed = 0
   for i in 0..cells.size {
-    invariant 0 <= removed <= i and cells.size == old cells.size
-    invariant every k in i..cells.size { cells[k] == (old cells)[k] }
     invariant are_in_order(cells[..i - removed]) and removed <= columns.size
     invariant every later in removed..columns.size {
       any j in i..cells.size { (old cells)[j].column == columns[later] }

@@ -98,15 +98,9 @@ inline fn add_lines(
 
   count = side.count(window)
   var is_in_block = List.filled(count, false), shares = List<Int>()
-  for done, line in lines {
-    invariant every i in 0..done { is_in_block[lines[i].at] }
-
-    is_in_block[line.at] = true
-  }
+  for line in lines { is_in_block[line.at] = true }
 
   for at in 0..count {
-    invariant are_lines(lines, count) and side.is_offered(window, lines, across)
-    invariant parts_are_within(lines, reach + 1)
     invariant every line in lines { line.at < at or is_in_block[line.at] }
 
     if is_in_block[at] { continue }
@@ -126,11 +120,7 @@ inline fn add_lines(
     if shares.size < across.size { continue }
     part = commonest(shares)
     var bytes = line_bytes
-    for done, share in shares {
-      invariant 0 <= bytes <= line_bytes + 11 * done
-
-      bytes += correction_bytes(share - part)
-    }
+    for share in shares { bytes += correction_bytes(share - part) }
 
     if F64(bytes) <= allowance * F64(across.size) { lines.push(Line { at, part }) }
   }

@@ -38,7 +38,12 @@ pub simd fn sort_and_dedup(edit fares: List<Fare>, flight_count: Size) {
   var keys = fares.map(fare => pack(fare, lowest))
   numbers.sort_u32s(edit keys)
   keys.dedup()
-  prove every fare in fares { keys.has(pack(fare, lowest)) }
+
+  // Packing loses nothing, so the keys stand for the same fares.
+  prove every fare in fares {
+    keys.has(pack(fare, lowest)) and unpack(pack(fare, lowest), lowest) == fare
+  }
+
   prove every key in keys {
     any fare in fares { key == pack(fare, lowest) }
   }

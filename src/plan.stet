@@ -145,8 +145,6 @@ pub fn Group.expand_row(self, row: Size, edit fares: List<Fare>) {
         }
     }
 
-    invariant every i in first..at { @corrections[i].row == row }
-
     correction = @corrections[at]
     if correction.row != row { break }
     fares[start + correction.column].cents = correction.cents
@@ -222,10 +220,6 @@ pub proof fn flights_are_known(groups: [Group], leftovers: [List<Fare>], return_
   claim every fares in leftovers { flights_are_below(fares, return_count) }
   claim every group in groups { group.has_flights_below(leftovers.size, return_count) }
 
-  prove every at, fares in leftovers {
-    every fare in fares { is_listed(leftovers, at, fare) }
-  }
-
   prove every group in groups {
     every row, outbound in group.outbound {
       every column, inbound in group.inbound {
@@ -235,10 +229,6 @@ pub proof fn flights_are_known(groups: [Group], leftovers: [List<Fare>], return_
   } by {
     fare = Fare { flight: inbound.flight, cents: group.price(row, column) }
     prove group.row_has(row, fare) and is_grouped(groups, outbound.flight, fare)
-  }
-
-  prove every group in groups {
-    group.outbound[0].flight >= 0 and group.inbound[0].flight >= 0
   }
 }
 

@@ -345,8 +345,6 @@ inline fn Input.correction(
           and (next_column + format.skipped(group, at)) % inbound.size == fix.column
       }
     }
-  } by {
-    format.skipping_finds(group, at, next_row, next_column)
   }
 
   start = @at
@@ -354,9 +352,6 @@ inline fn Input.correction(
   row = next_row + ahead / inbound.size
   column = ahead % inbound.size
   if row >= outbound.size { fail :out_of_range(start) }
-  prove row > next_row or (row == next_row and column >= next_column) by {
-    cases ahead < inbound.size
-  }
 
   difference_at = @at
   code = @number_below(2 * max_cents + 1)

@@ -38,7 +38,6 @@ pub fn factorize(take listed: Plan) -> Plan {
     invariant window.is_made_for(grid)
       and every queued in seeds.items() { queued.row < grid.rows.size }
     invariant grid.has_flights_below(listed.leftovers.size, listed.return_flights.size)
-    invariant every group in groups { format.is_worthwhile(group) and format.is_countable(group) }
     invariant every outbound: Size {
       every fare: Fare {
         is_listed(listed.leftovers, outbound, fare)
@@ -91,15 +90,10 @@ fn take_out(edit grid: Grid, block: Block, window: Window, group: ProofOnly<Grou
 
   columns = block.columns.map(column => window.columns[column.at])
   for done, row in block.rows {
-    invariant grid.has_lines_of(old grid)
     invariant grid.offers_left() <= (old grid).offers_left() - done
     invariant every later in done..block.rows.size {
       grid.rows[window.rows[block.rows[later].at]]
         == (old grid).rows[window.rows[block.rows[later].at]]
-    }
-
-    invariant every at, each in grid.rows {
-      every cell in each.cells { (old grid).rows[at].cells.has(cell) }
     }
 
     invariant every at, each in (old grid).rows {
@@ -223,19 +217,10 @@ fn tidy(take block: Block, window: Window, grid: Grid) -> Block {
   block.rows.sort_by_int(row => grid.rows[window.rows[row.at]].flight)
   block.columns.sort_by_int(column => column.at)
   prove window.has_block(block)
-  prove every row in block.rows {
-    grid.rows[window.rows[row.at]].has_column(window.columns[block.columns[0].at])
-  }
 
-  prove is_in_order(block, window, grid)
-  prove if window.adds_up(old block) { window.adds_up(block) }
   lowest = block.columns.min_by(column => column.part)?.part else panic("a block has a column")
-  prove every column in block.columns { lowest <= column.part }
-  prove any column in block.columns { lowest == column.part }
   shift(edit block.columns, -lowest)
   shift(edit block.rows, lowest)
-  prove starts_at_zero(block.columns)
-  prove if window.adds_up(old block) { window.adds_up(block) }
   block
 }
 

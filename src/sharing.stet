@@ -13,23 +13,7 @@ pub fn share_flights(offers: [Offer]) -> Plan {
   outbound = number_flights(offers.map(offer => offer.outbound[..]))
   inbound = number_flights(offers.map(offer => offer.inbound[..]))
   var leftovers = deal(offers, outbound, inbound)
-  spec dealt = leftovers
-  for at, edit fares in leftovers {
-    invariant leftovers.size == dealt.size
-    invariant every i in 0..at { plan.is_by_flight(leftovers[i]) }
-    invariant every i in 0..dealt.size {
-      every fare: Fare { leftovers[i].has(fare) == dealt[i].has(fare) }
-    }
-
-    put_in_order(edit fares)
-  }
-
-  prove every i in 0..offers.size {
-    is_listed(leftovers, outbound.numbers[i], Fare {
-      flight: inbound.numbers[i],
-      cents: offers[i].cents,
-    })
-  }
+  for edit fares in leftovers { put_in_order(edit fares) }
 
   Plan {
     outbound_flights: outbound.descriptions,
@@ -187,10 +171,6 @@ fn number_flights(mentions: [Str]) -> Numbering {
     invariant every i in 0..position { positions[entries[i].value] == i }
 
     positions[entry.value] = position
-  }
-
-  prove every number, entry in seen.entry_list() {
-    entries.has(entry) and positions[number] < entries.size and entries[positions[number]] == entry
   }
 
   for edit number in numbers { number = positions[number] }

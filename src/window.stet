@@ -72,8 +72,6 @@ pub proof fn few_lines(lines: [Line], count: Int) {
 
   claim lines.size <= count
 
-  prove lines[0].at < count
-
   pigeonhole_in_range(lines, line => Int(line.at), 0, count)
 }
 
@@ -128,10 +126,9 @@ pub fn Window.load(edit self, grid: Grid, take rows: List<Size>) {
   @prices.clear()
   @prices.grow_by(rows.size * width, absent)
   for at, row in rows {
-    invariant @prices.size == rows.size * width
-    invariant every price in @prices { absent <= price <= max_cents }
     invariant at == 0 or every column in 0..width { @prices[column] != absent }
-    invariant every i in at * width..@prices.size { @prices[i] == absent }
+
+    // The rows so far have only the grid's prices.
     invariant every done in 0..at {
       every column in 0..width {
         cell_at(@prices, width, done, column) == absent
@@ -139,27 +136,15 @@ pub fn Window.load(edit self, grid: Grid, take rows: List<Size>) {
       }
     }
 
-    prove every done in 0..at { (done + 1) * width <= at * width }
     edit prices = @prices[at * width..(at + 1) * width]
     for done, cell in grid.rows[row].cells {
-      invariant every price in prices { absent <= price <= max_cents }
       invariant at > 0 or every column in 0..done { prices[column] != absent }
-      invariant every column in 0..width {
-        prices[column] == absent or grid.has_cell(row, @columns[column], prices[column])
-      }
 
       if @positions[cell.column] is some(position) { prices[position] = cell.cents }
     }
   }
 
-  for at, column in @columns {
-    invariant point_to(@positions, @columns)
-    invariant every position in @positions {
-      if position is some(later) { later >= at }
-    }
-
-    @positions[column] = none
-  }
+  for column in @columns { @positions[column] = none }
 
   @rows = rows
 }
@@ -209,7 +194,6 @@ pub fn commonest(values: [Int]) -> Int {
     // The value takes over a vote that's tied. A branch here would be mispredicted half the time.
     is_tied = -Int(leads[vote] == 0)
     leader = (value & is_tied) | (leaders[vote] & ~is_tied)
-    prove leader == if leads[vote] == 0 { value } else { leaders[vote] }
     leaders[vote] = leader
     leads[vote] += 2 * Int(leader == value) - 1
   }

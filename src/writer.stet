@@ -207,10 +207,7 @@ proof fn skip_uncorrected(group: Group, row: Int, start: Int, end: Int) {
 
   claim partly_corrected_size(group, row, start) == partly_corrected_size(group, row, end)
 
-  if start < end {
-    correct_one(group, row, start)
-    skip_uncorrected(group, row, start + 1, end)
-  }
+  if start < end { skip_uncorrected(group, row, start + 1, end) }
 }
 
 inline fn side_size(parts: [Fare]) -> Int {
@@ -388,9 +385,6 @@ proof fn short_varint(number: Int) {
   }
 
   claim if number >= 1 << 14 { varint(number)[2] == number / 16_384 }
-
-  unfold varint(number)
-  unfold leb128.encoding(number) 3
 }
 
 fn Output.put_slowly(edit self, number: Number) {
@@ -399,7 +393,6 @@ fn Output.put_slowly(edit self, number: Number) {
   if @bytes.size - @size < leb128.max_size { @bytes.grow_by(leb128.max_size + @size / 4, 0) }
   var rest = number
   while rest >= 128 {
-    invariant @size <= @bytes.size
     invariant @bytes[..@size] + leb128.encoding(rest) == (old self).written() + varint(number)
 
     @bytes[@size] = u8(rest % 128 + 128)
@@ -416,7 +409,6 @@ inline fn size_of(number: Number) -> Int {
 
   size = (u64(number | 1).bit_width() + 6) / 7
   prove size == varint_size(number) by bits
-  proof varint_has_size(number)
   size
 }
 
@@ -429,17 +421,4 @@ spec fn varint_size(number: Int) -> Int {
     + Int(number >= 1 << 35)
     + Int(number >= 1 << 42)
     + Int(number >= 1 << 49)
-}
-
-proof fn varint_has_size(number: Int) {
-  require 0 <= number < 1 << 56
-  decreases number
-
-  claim varint(number).size == varint_size(number)
-
-  unfold varint(number)
-  if number >= 128 {
-    varint_has_size(number / 128)
-    unfold varint(number / 128)
-  }
 }

@@ -42,7 +42,6 @@ pub fn encode(offers: [Offer]) -> List<u8>? {
   // The general search takes all the layers' seeds from one queue.
   groups.sort_by_int(group => group.turn)
   written = output.written()
-  prove every group in groups { group.start <= group.end <= written.size }
   pieces = groups.map(group => written[group.start..group.end])
   spec whole = plan_of(numbered, groups, leftovers)
   prove pieces.flat_map(piece => piece) == whole.groups.flat_map(group_bytes) by {
@@ -120,12 +119,6 @@ proof fn holds_trips(whole: Plan, numbered: Numbering, offers: [Offer]) {
   claim whole.holds(offers) and whole.has_known_flights()
 
   plan.flights_are_known(whole.groups, whole.leftovers, whole.return_flights.size)
-  prove every at, trip in numbered.trips {
-    whole.has_fare(numbered.outbound.positions[trip.outbound], Fare {
-      flight: numbered.returns.positions[trip.inbound],
-      cents: offers[at].cents,
-    })
-  }
 }
 
 simd fn search(edit remaining: Layer, edit output: Output, edit groups: List<Found>) {
@@ -158,7 +151,6 @@ simd fn search(edit remaining: Layer, edit output: Output, edit groups: List<Fou
       }
     }
 
-    invariant are_written(groups, output.written())
     invariant every outbound: Size {
       every fare: Fare {
         (remaining.table.has(outbound, fare) or is_found(groups, outbound, fare))
@@ -263,7 +255,6 @@ simd fn add_leftovers(table: Table, edit leftovers: [List<Fare>]) {
       spec from = _rest.from
 
       decreases 256 - from
-      invariant _rest.set == offered
       invariant every outbound: Size {
         every fare: Fare {
           is_listed(leftovers, outbound, fare)

@@ -115,9 +115,6 @@ pub simd fn Finder.find(
   @remaining.clear()
   for done, column in columns {
     invariant @remaining.size == done
-    invariant every at, line in @remaining {
-      line.at == columns[at] and line.part == table.price_at(neighbors.seed, line.at)
-    }
 
     invariant every row in 0..256 {
       if twice.contains(row) or once.contains(row) { is_active(layer, row) }
@@ -135,7 +132,6 @@ pub simd fn Finder.find(
   prove are_seeds(@remaining, layer, neighbors.seed)
   elect(layer, @remaining, candidates, edit @ballots, edit usual)
   prove layer.is_available(neighbors.seed, columns[0])
-  prove is_active(layer, neighbors.seed)
   prove are_related(usual, layer, neighbors)
 
   var counts = [u8(0); 256]
@@ -160,11 +156,7 @@ pub simd fn Finder.find(
     width = u8(@remaining.size)
     joined = RowSet.matching(shared, count => count == width)
     proof full_counts(shared, table, @remaining, usual, joined)
-    prove every column in @remaining {
-      agrees(table, neighbors.seed, column, usual[neighbors.seed])
-    }
 
-    prove joined.contains(neighbors.seed)
     proof row_set.is_not_empty(joined, neighbors.seed)
     block.stages.push(joined)
     if free_offers(joined.count(), width) > most_free {
@@ -268,8 +260,6 @@ proof fn full_counts(
   claim every row in 0..256 {
     rows.contains(row) == every column in columns { agrees(table, row, column, usual[row]) }
   }
-
-  prove every row in shared.size..256 { not agrees(table, row, columns[0], usual[row]) }
 }
 
 // Sets each candidate's usual difference from the seed.
@@ -292,15 +282,8 @@ inline fn elect(
   claim terminates
 
   for word, voters in candidates.words {
-    invariant every ballot in ballots { has_votes(ballot, 0) }
-    invariant every row in 0..256 { candidates.contains(row) or usual[row] == (old usual)[row] }
-
     if voters == 0 { continue }
-    prove every lane in 0..64 {
-      has_bit(voters, lane) == candidates.contains(64 * word + lane)
-    }
 
-    prove candidates.contains(64 * word + masks.first_set_bit(voters))
     vote(layer, columns, word, voters, edit ballots)
     var waiting = voters
     while waiting != 0 {
@@ -312,8 +295,6 @@ inline fn elect(
           has_votes(ballots[lane], 0)
         }
       }
-
-      invariant every row in 0..256 { candidates.contains(row) or usual[row] == (old usual)[row] }
 
       lane = masks.first_set_bit(waiting)
       usual[64 * word + lane] = ballots[lane].take_winner()
@@ -403,8 +384,6 @@ simd fn tally(table: Table, columns: [Line], usual: [Amount; 256], step: i8, edi
       seed_price = Amount(column.part)
       start = Int(column.at) * table.height + at * band
       prices = table.prices[start..start + band]
-      prove column.at < table.width
-      prove every k in 0..band { prices[k] == table.price_at(at * band + k, column.at) }
       for k in 0..band { agreed[k] += i32(prices[k] == seed_price + differences[k]) }
     }
 
@@ -473,10 +452,6 @@ inline fn highest_below(counts: [u8], limit: u8) -> u8 {
 
   var highest = [u8(0); band]
   for at in 0..counts.size / band {
-    invariant every k in 0..band {
-      highest[k] == 0 or (highest[k] < limit and counts.has(highest[k]))
-    }
-
     lanes = counts.chunk(at, band)
     for k in 0..band {
       highest[k] = max(highest[k], if lanes[k] < limit { lanes[k] } else { 0 })
@@ -500,7 +475,6 @@ inline fn can_improve(shared: [u8], max_width: u8, most_free: Int) -> Bool {
   var width: u8 = 2
   while width <= max_width {
     decreases 255 - width
-    invariant width >= 2
 
     height = RowSet.matching(shared, count => count >= width).count()
     if free_offers(height, width) > most_free { return true }

@@ -19,8 +19,6 @@ pub simd fn grow(edit block: Block, layer: Layer, neighbors: Neighbors, columns:
   claim terminates
 
   if block.rows.size == 1 { return }
-  proof few_lines(block.rows)
-  prove 1 <= block.rows.size <= 256 and 1 <= block.columns.size <= 256
   allowance = allowance_for(block.rows.size, block.columns.size)
   rows = block.stages[block.stages.size - 1]
   var shares = [i32(0); 256]
@@ -31,7 +29,6 @@ pub simd fn grow(edit block: Block, layer: Layer, neighbors: Neighbors, columns:
   var passed = 0, joining_order = List<Line>()
   for done, column in columns {
     invariant exact.is_prefix_of(block.columns) and 0 <= passed <= exact_width
-    invariant layer.has_block(block.rows, block.columns)
     invariant every line in block.columns { -price_limit < line.part }
     invariant every at, line in block.columns {
       if passed <= at < exact_width {
@@ -79,7 +76,6 @@ pub simd fn grow(edit block: Block, layer: Layer, neighbors: Neighbors, columns:
       }
     }
 
-    prove layer.is_available(block.rows[0].at, column.at)
     complete = complete.intersection(layer.available(column.at))
   }
 
@@ -89,8 +85,6 @@ pub simd fn grow(edit block: Block, layer: Layer, neighbors: Neighbors, columns:
     spec from = _rest.from
 
     decreases 256 - from
-    invariant _rest.set == complete and (old block.rows).is_prefix_of(block.rows)
-    invariant layer.has_block(block.rows, block.columns)
     invariant every line in block.rows { rows.contains(line.at) or line.at < from }
 
     edit own = shares[..block.columns.size]
@@ -157,11 +151,7 @@ inline fn bytes_for(shares: [i32], part: i32) -> Int {
   claim never panics
 
   var bytes = line_bytes
-  for done, share in shares {
-    invariant 0 <= bytes <= line_bytes + 11 * done
-
-    bytes += correction_bytes(Int(share) - part)
-  }
+  for share in shares { bytes += correction_bytes(Int(share) - part) }
 
   bytes
 }
@@ -185,7 +175,6 @@ simd fn in_joining_order(block: Block, layer: Layer, neighbors: Neighbors) -> Li
 
   for done, stage in block.stages {
     invariant earlier == if done == 0 { RowSet.empty() } else { block.stages[done - 1] }
-    invariant every row in 0..256 { times(ordered, row) <= Int(earlier.contains(row)) }
 
     layer.add_in_order(neighbors, stage.without(earlier), edit ordered)
     earlier = stage

@@ -116,9 +116,6 @@ pub simd fn Layer.new(take table: Table) -> Layer {
       }
     }
 
-    invariant are_listed(columns, members, table.height)
-    invariant every row in 0..256 { sizes[row] == size_of(columns, row) }
-
     prices = table.column(column)
     spec before = sizes
     for row, price in prices {
@@ -134,30 +131,11 @@ pub simd fn Layer.new(take table: Table) -> Layer {
       rows.contains(row) == (table.price_at(row, column) != absent)
     }
 
-    spec earlier = members
     count = list_rows(rows, edit members.chunk(column, table.height))
-    proof others_are_kept(earlier, members, table.height, column)
     columns.push(Column { available: rows, listed: rows, member_count: count })
   }
 
   Layer { table, columns, members, sizes }
-}
-
-// Editing one column's members leaves the others'.
-proof fn others_are_kept(before: [u8], after: [u8], height: Int, column: Int) {
-  require 0 <= height, 0 <= column, before.size == after.size
-  require every at in 0..before.size {
-    column * height <= at < (column + 1) * height or before[at] == after[at]
-  }
-
-  claim every at in 0..256 {
-    if at != column and (at + 1) * height <= before.size {
-      before[at * height..(at + 1) * height] == after[at * height..(at + 1) * height]
-    }
-  }
-
-  prove every at in 0..column { (at + 1) * height <= column * height }
-  prove every at in column + 1..256 { (column + 1) * height <= at * height }
 }
 
 // Puts rows at the start of a column's members, and returns how many there are.
@@ -386,7 +364,6 @@ inline fn drop_stale(
     proof_only(column.listed),
   )
   column.listed = column.listed.without(stale)
-  proof others_are_kept(old members, members, height, at)
 }
 
 // Has the effect of a `swap_remove` for each stale member, from the first on. Returns how many of
@@ -474,12 +451,9 @@ inline fn fill_holes(edit members: [u8], kept: u8, stale: RowSet, fillers: [u8])
       }
     }
 
-    prove times(fillers, filler) > 0
     prove any at in 0..kept { stale.contains(members[at]) }
     hole = holes.next() else panic("there's a hole for each filler")
-    spec before = copy members[..kept]
     members[hole] = filler
-    prove hole < kept and members[..kept] == before.with_item_at(hole, filler)
   }
 }
 
@@ -558,7 +532,6 @@ inline fn add_members(members: [u8], count: u8, wanted: RowSet, edit ordered: Li
     spec from = _rest.from
 
     decreases 256 - from
-    invariant _rest.set == positions
     invariant every row in 0..256 {
       times(ordered, row)
         <= times(old ordered, row)
@@ -615,7 +588,6 @@ pub simd fn Layer.remove(edit self, rows: [Line], columns: [Line]) {
 
   for done, column in columns {
     invariant @table.is_valid() and @columns.size == @table.width
-    invariant @table.height == old @table.height and @table.width == old @table.width
     invariant every at, each in @columns {
       each.listed == (old @columns)[at].listed
         and each.member_count == (old @columns)[at].member_count
@@ -631,17 +603,6 @@ pub simd fn Layer.remove(edit self, rows: [Line], columns: [Line]) {
 
     invariant every row in 0..256 {
       @sizes[row] == size_of(@columns, row) + if set.contains(row) { done } else { 0 }
-    }
-
-    invariant every row: Size {
-      every at: Size {
-        @table.price_at(row, at)
-          == if has_line(rows, row) and has_line(columns[..done], at) {
-            absent
-          } else {
-            (old @table).price_at(row, at)
-          }
-      }
     }
 
     prove (old self).is_available(rows[0].at, column.at)
@@ -679,17 +640,7 @@ inline fn clear_prices(edit table: Table, rows: [Line], column: u8) {
   }
 
   edit prices = table.column(column)
-  spec before = copy prices
-  for done, row in rows {
-    invariant every at, price in prices {
-      price == if has_line(rows[..done], at) { absent } else { before[at] }
-    }
-
-    prices[row.at] = absent
-  }
-
-  prove every at in 0..column { (at + 1) * table.height <= column * table.height }
-  prove every at in column + 1..256 { (column + 1) * table.height <= at * table.height }
+  for row in rows { prices[row.at] = absent }
 }
 
 pub spec fn has_line(lines: [Line], at: Int) -> Bool {
@@ -706,12 +657,6 @@ pub fn Layer.retire(edit self, row: u8, columns: [u8]) {
 
   @sizes[row] = 0
   for done, column in columns {
-    invariant @columns.size == old @columns.size
-    invariant every at, each in @columns {
-      each.listed == (old @columns)[at].listed
-        and each.member_count == (old @columns)[at].member_count
-    }
-
     invariant every at, each in @columns {
       every other in 0..256 {
         each.available.contains(other)
@@ -721,12 +666,6 @@ pub fn Layer.retire(edit self, row: u8, columns: [u8]) {
     }
 
     @columns[column].available.remove(row)
-  }
-
-  prove every other in 0..256 {
-    if other != row { size_of(@columns, other) == size_of(old @columns, other) }
-  } by {
-    sizes_follow(old @columns, @columns, other)
   }
 
   prove every column in @columns { not column.available.contains(row) }

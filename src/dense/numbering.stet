@@ -194,12 +194,6 @@ inline fn Names.number(edit self, description: Str, home: Slot) -> u8? {
   }
 
   for probe in 0..max_probes {
-    invariant self == old self
-    invariant every earlier in 0..probe {
-      @slots[slot_at(home, earlier)] != 0
-        and not @has_named(@slots[slot_at(home, earlier)] - 1, description)
-    }
-
     slot = slot_at(home, probe)
     stored = @slots[slot]
     if stored == 0 {

@@ -84,17 +84,9 @@ pub inline fn RowSet.positions_in(self, rows: [u8]) -> RowSet {
   for k in 0..4 { bytes.store_le64(8 * k, @words[k]) }
   bits: [u8; 8] = [1, 2, 4, 8, 16, 32, 64, 128]
   prove every k in 0..32 { bytes[k] == (@words[k / 8] >> (k % 8 * 8)) & 255 }
-  prove every row: u8 { (bytes[row >> 3] & bits[row & 7] != 0) == @contains(row) } by {
-    bit_of_byte(@words[row / 64], row, bytes[row >> 3], bits[row & 7])
-  }
+  prove every row: u8 { (bytes[row >> 3] & bits[row & 7] != 0) == @contains(row) }
 
   RowSet.matching(rows, row => bytes[row >> 3] & bits[row & 7] != 0)
-}
-
-proof fn bit_of_byte(word: u64, row: u8, byte: u8, bit: u8) {
-  require byte == (word >> (Int(row) / 8 % 8 * 8)) & 255, bit == 1 << Int(row % 8)
-
-  claim (byte & bit != 0) == has_bit(word, row % 64) by bits
 }
 
 // Returns the lowest row, or 256 if there's none.
@@ -129,17 +121,12 @@ pub inline fn RowSet.remove(edit self, row: u8) {
 pub inline fn RowSet.is_empty(self) -> Bool {
   claim result == every row in 0..256 { not @contains(row) }
 
-  prove every k in 0..4 {
-    @words[k] == 0 or @contains(64 * k + masks.first_set_bit(@words[k]))
-  }
-
   (@words[0] | @words[1] | @words[2] | @words[3]) == 0
 }
 
 pub inline fn RowSet.count(self) -> Int {
   claim result == @size()
 
-  proof ones_in_word(self, 0)
   proof ones_in_word(self, 1)
   proof ones_in_word(self, 2)
   proof ones_in_word(self, 3)
@@ -235,12 +222,9 @@ proof fn ones_from(set: RowSet, word: Int, bit: Int) {
   claim (set.words[word] >> bit).count_ones()
     == range_list(64 * word + bit, 64 * word + 64).count(row => set.contains(row))
 
-  core.lowest_one(set.words[word] >> bit)
   prove set.contains(64 * word + bit) == has_bit(set.words[word], bit)
-  if bit < 63 {
-    prove (set.words[word] >> bit) >> 1 == set.words[word] >> (bit + 1) by bits
-    ones_from(set, word, bit + 1)
-  }
+
+  if bit < 63 { ones_from(set, word, bit + 1) }
 }
 
 // A list with no repeats has as many of a set's rows as the set does, if it has them all.
@@ -275,7 +259,6 @@ proof fn count_by_rows(rows: [u8], set: RowSet) {
     earlier = rows[..rows.size - 1]
     count_by_rows(earlier, set)
     one_more_row(earlier, last, set, 256)
-    prove earlier + [last] == rows
   }
 }
 

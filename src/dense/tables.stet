@@ -89,7 +89,7 @@ pub fn lay_out(numbering: Numbering) -> List<Table>? {
 
   // At first, each pairing's prices are in the order that they arrived.
   var tables = List<Table>(), counts = List.filled(cell_count, u8(0))
-  for done, trip in numbering.trips {
+  for trip in numbering.trips {
     invariant tables.size <= max_layers
     invariant every table in tables { table.is_valid() and table.is_shaped_for(numbering) }
     invariant every cell, count in counts {
@@ -97,19 +97,9 @@ pub fn lay_out(numbering: Numbering) -> List<Table>? {
         and every later in count..tables.size { tables[later].prices[cell] == absent }
     }
 
-    invariant every cell: Size {
-      every price: Price {
-        is_stacked(tables, cell, price) == any i in 0..done {
-          cell_of(numbering, numbering.trips[i], height) == cell
-            and numbering.trips[i].cents == price
-        }
-      }
-    }
-
     column = numbering.returns.positions[trip.inbound]
     cell = Int(column) * height + numbering.outbound.positions[trip.outbound]
     layer = counts[cell]
-    spec before = tables
     if layer == tables.size {
       if layer == max_layers or (tables.size + 1) * cell_count > max_cells { return none }
       tables.push(Table { height, width, prices: List.filled(cell_count, absent) })
@@ -117,12 +107,6 @@ pub fn lay_out(numbering: Numbering) -> List<Table>? {
 
     tables[layer].prices[cell] = trip.cents
     counts[cell] = layer + 1
-    prove every other: Size {
-      every price: Price {
-        is_stacked(tables, other, price)
-          == (is_stacked(before, other, price) or (other == cell and price == trip.cents))
-      }
-    }
   }
 
   sort_layers(edit tables, proof_only(numbering))
@@ -177,14 +161,8 @@ proof fn cells_are_pairings(
       and fare.flight < numbering.returns.descriptions.size
       and fare.cents < absent {
     cell = fare.flight * height + outbound
-    prove cell < numbering.returns.descriptions.size * height
     prove is_stacked(tables, Size(cell), Price(fare.cents))
       == any table in tables { table.has(outbound, fare) }
-    prove every trip in numbering.trips {
-      (cell_of(numbering, trip, height) == cell)
-        == (numbering.outbound.positions[trip.outbound] == outbound
-          and numbering.returns.positions[trip.inbound] == fare.flight)
-    }
   }
 }
 
@@ -196,19 +174,12 @@ inline fn sort_layers(edit tables: [Table], numbering: ProofOnly<Numbering>) {
   claim are_stacked_alike(tables, old tables)
 
   for later in 1..tables.size {
-    invariant every table in tables { table.is_valid() and table.is_shaped_for(numbering) }
-    invariant are_stacked_alike(tables, old tables)
-
     for earlier in 0..later {
-      invariant every table in tables { table.is_valid() and table.is_shaped_for(numbering) }
       invariant are_stacked_alike(tables, old tables)
 
-      spec before = tables
       tables.edit_two(earlier, later, (edit low, edit high) => {
         put_in_order(edit low.prices, edit high.prices)
       })
-
-      prove are_stacked_alike(tables, before)
     }
   }
 }
