@@ -1,7 +1,7 @@
 // The package's promises, each as a claim on a function that makes a user's calls. Nothing calls
 // these, but `stet prove` proves them for all offers.
 
-import ./factorizer { Catalog, Cents, Damaged, Offer, TooLarge, decode, encode }
+import ./factorizer { Catalog, Damaged, Offer, TooLarge, decode, encode }
 import ./src/catalog { size_in_memory }
 
 pub fn round_trip(offers: [Offer], max_bytes: Size) -> List<Offer> fails Damaged | TooLarge {

@@ -4,8 +4,10 @@
 // the seed, and a bit set records the columns where that difference holds. The rows then join one
 // at a time, each time the one that keeps the most columns, and the best stage of that is kept.
 
+part lemmas/core
+
 import ./plan { max_cents }
-import ./window { Block, Line, Window, absent, are_lines, commonest, parts_are_within }
+import ./window { Block, Line, Window, absent, commonest, parts_are_within }
 
 // The block has the seed, and is just the seed if no other row agrees with it in two columns.
 pub fn exact_block(window: Window) -> Block {
@@ -232,52 +234,6 @@ spec fn is_next(row: Size, width: Size, columns: [u64], agreements: [u64]) -> Bo
     or (2 <= width < size_of(columns)
       and (row + 1) * words <= agreements.size
       and width == shared_below(columns, agreements[row * words..(row + 1) * words], 64 * words))
-}
-
-proof fn all_ones(bits: [u64], size: Int) {
-  require 0 <= size <= 64 * bits.size,
-    every at in 0..64 * bits.size { has(bits, at) == (at < size) }
-
-  claim size_of(bits) == size
-
-  prove range_list(0, size).count(at => has(bits, at)) == size
-}
-
-proof fn full_share(a: [u64], b: [u64], end: Int) {
-  require end >= 0
-  decreases end
-
-  claim shared_below(a, b, end) <= range_list(0, end).count(at => has(a, at))
-  claim (shared_below(a, b, end) == range_list(0, end).count(at => has(a, at)))
-    == every at in 0..end {
-      if has(a, at) { has(b, at) }
-    }
-
-  if end > 0 { full_share(a, b, end - 1) }
-}
-
-proof fn no_repeats(lines: [Line]) {
-  require every at: Size { times(lines, at) <= 1 }
-
-  claim every j in 0..lines.size {
-    every i in 0..j { lines[i].at != lines[j].at }
-  }
-}
-
-proof fn ones_from(a: [u64], b: [u64], word: Int, bit: Int) {
-  require 0 <= word < a.size, a.size == b.size, 0 <= bit < 64
-  decreases 64 - bit
-
-  spec both = a[word] & b[word]
-  claim (both >> bit).count_ones()
-    == range_list(64 * word + bit, 64 * word + 64).count(at => has(a, at) and has(b, at))
-
-  prove (has(a, 64 * word + bit) and has(b, 64 * word + bit)) == has_bit(both, bit)
-  if bit < 63 { ones_from(a, b, word, bit + 1) }
-}
-
-pub proof fn lowest_one(word: u64) {
-  claim word.count_ones() == (word >> 1).count_ones() + Int(word & 1 == 1) by bits
 }
 
 // The first `height` rows to join, and a bit set of the `width` columns where they all agree.

@@ -1,6 +1,8 @@
 // FORMAT.md as spec functions, which give the bytes of each part of a plan. The writer is proved to
 // write these, and the reader is proved to turn them back into the same plan.
 
+part lemmas/format
+
 import leb128
 import ./plan { Fare, Group, Offer, Plan, format_version, is_ascending, max_cents }
 
@@ -142,83 +144,4 @@ pub spec fn listed_row_size(group: Group, row: Int) -> Int {
 pub spec fn listed_offer_size(group: Group, row: Int, column: Int) -> Int {
   if not (0 <= row < group.outbound.size and 0 <= column < group.inbound.size) { return 0 }
   fare_bytes(Fare { flight: group.inbound[column].flight, cents: group.price(row, column) }).size
-}
-
-// ## Lemmas for the reader
-
-// A count is never more than the bytes of its items.
-pub proof fn each_takes_a_byte<T: Exact>(items: [T], bytes_of: fn(T) -> List<u8>) {
-  require every item in items { bytes_of(item).size >= 1 }
-  decreases items.size
-
-  claim items.flat_map(bytes_of).size >= items.size
-
-  if items.size > 0 { each_takes_a_byte(items[..items.size - 1], bytes_of) }
-}
-
-pub proof fn sides_take_bytes(parts: [Fare]) {
-  claim first_parts_bytes(parts, parts.size).size >= parts.size
-
-  each_takes_a_byte(range_list(0, parts.size), at => part_bytes(parts, at))
-}
-
-pub proof fn corrections_take_bytes(group: Group) {
-  claim first_corrections_bytes(group, group.corrections.size).size >= group.corrections.size
-
-  each_takes_a_byte(range_list(0, group.corrections.size), at => correction_bytes(group, at))
-}
-
-// What follows the first items of a list is the next item.
-pub proof fn next_part(parts: [Fare], done: Int, whole: [u8], head: [u8], rest: [u8]) {
-  require 0 <= done < parts.size
-  require whole.starts_with(head + first_parts_bytes(parts, parts.size))
-  require whole == head + first_parts_bytes(parts, done) + rest
-
-  claim rest.starts_with(part_bytes(parts, done))
-  claim first_parts_bytes(parts, done + 1)
-    == first_parts_bytes(parts, done) + part_bytes(parts, done)
-
-  next_item(parts.size, at => part_bytes(parts, at), done, whole, head, rest)
-}
-
-pub proof fn next_correction(group: Group, done: Int, whole: [u8], head: [u8], rest: [u8]) {
-  require 0 <= done < group.corrections.size
-  require whole.starts_with(head + first_corrections_bytes(group, group.corrections.size))
-  require whole == head + first_corrections_bytes(group, done) + rest
-
-  claim rest.starts_with(correction_bytes(group, done))
-  claim first_corrections_bytes(group, done + 1)
-    == first_corrections_bytes(group, done) + correction_bytes(group, done)
-
-  next_item(group.corrections.size, at => correction_bytes(group, at), done, whole, head, rest)
-}
-
-proof fn next_item(
-  count: Int,
-  bytes_of: fn(Int) -> List<u8>,
-  done: Int,
-  whole: [u8],
-  head: [u8],
-  rest: [u8],
-) {
-  require 0 <= done < count
-  require whole.starts_with(head + range_list(0, count).flat_map(bytes_of))
-  require whole == head + range_list(0, done).flat_map(bytes_of) + rest
-
-  claim rest.starts_with(bytes_of(done))
-}
-
-// Counting on from the last correction leads to the next one's row and column.
-pub proof fn skipping_finds(group: Group, at: Int, row: Int, column: Int) {
-  require 0 <= at < group.corrections.size
-
-  spec fix = group.corrections[at]
-  spec width = group.inbound.size
-  claim if is_countable(group) { 0 <= skipped(group, at) <= max_cents }
-  claim if row * width + column == cell_after(group, at)
-      and column >= 0
-      and skipped(group, at) >= 0 {
-    row + (column + skipped(group, at)) / width == fix.row
-      and (column + skipped(group, at)) % width == fix.column
-  }
 }

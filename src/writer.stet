@@ -1,5 +1,7 @@
 // Writes a plan as a payload. FORMAT.md describes the bytes.
 
+part lemmas/writer
+
 import leb128
 import ./format {
   cell_after, corrections_bytes, description_bytes, fare_bytes, fares_bytes,
@@ -138,12 +140,6 @@ spec fn has_reached(group: Group, next: Int, row: Int) -> Bool {
     and every at, fix in group.corrections { (at < next) == (fix.row < row) }
 }
 
-proof fn listing_grows(group: Group, fewer: Int, rows: Int) {
-  require 0 <= fewer <= rows
-
-  claim listed_size(group, fewer) <= listed_size(group, rows)
-}
-
 // Returns what a row's offers would take as leftovers, and moves `next` past its corrections.
 inline fn row_size(group: Group, row: Size, edit next: Int) -> Int {
   require row < group.outbound.size
@@ -189,25 +185,6 @@ spec fn uncorrected_size(group: Group, row: Int, column: Int) -> Int {
 spec fn partly_corrected_size(group: Group, row: Int, done: Int) -> Int {
   range_list(0, done).sum(column => listed_offer_size(group, row, column))
     + range_list(done, group.inbound.size).sum(column => uncorrected_size(group, row, column))
-}
-
-proof fn correct_one(group: Group, row: Int, column: Int) {
-  require 0 <= column < group.inbound.size
-
-  claim partly_corrected_size(group, row, column + 1)
-    == partly_corrected_size(group, row, column)
-      - uncorrected_size(group, row, column)
-      + listed_offer_size(group, row, column)
-}
-
-proof fn skip_uncorrected(group: Group, row: Int, start: Int, end: Int) {
-  require 0 <= row < group.outbound.size, 0 <= start <= end <= group.inbound.size
-  require every fix in group.corrections { fix.row != row or not start <= fix.column < end }
-  decreases end - start
-
-  claim partly_corrected_size(group, row, start) == partly_corrected_size(group, row, end)
-
-  if start < end { skip_uncorrected(group, row, start + 1, end) }
 }
 
 inline fn side_size(parts: [Fare]) -> Int {
@@ -373,18 +350,6 @@ inline fn Output.put(edit self, number: Number) {
   proof short_varint(number)
   @bytes.store_le32(@size, word)
   @size += 1 + has_second + has_third
-}
-
-proof fn short_varint(number: Int) {
-  require 0 <= number < 1 << 21
-
-  claim varint(number).size == 1 + Int(number >= 1 << 7) + Int(number >= 1 << 14)
-  claim varint(number)[0] == number % 128 + 128 * Int(number >= 1 << 7)
-  claim if number >= 1 << 7 {
-    varint(number)[1] == number / 128 % 128 + 128 * Int(number >= 1 << 14)
-  }
-
-  claim if number >= 1 << 14 { varint(number)[2] == number / 16_384 }
 }
 
 fn Output.put_slowly(edit self, number: Number) {

@@ -9,7 +9,7 @@ import ./ballot { Ballot }
 import ./layer { Layer, Line, Neighbors, has_line }
 import ./numbering { Price, price_limit }
 import ./row_set { RowSet }
-import ./tables { Table, absent, band }
+import ./tables { Table, band }
 
 // A draft of a group. It's kept from one seed to the next, so that its lists are reused.
 pub data Block {

@@ -5,7 +5,7 @@ import ./ballot { commonest }
 import ./exact { Block, are_stages_of }
 import ./layer { Layer, Line, Neighbors, are_distinct, has_line }
 import ./numbering { Price, price_limit }
-import ./row_set { RowSet, times }
+import ./row_set { RowSet }
 
 // Takes the seed's columns. The new rows and columns go after the exact ones.
 pub simd fn grow(edit block: Block, layer: Layer, neighbors: Neighbors, columns: [u8]) {
