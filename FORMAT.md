@@ -9,7 +9,7 @@ Every number is an unsigned LEB128 varint: seven bits in each byte, lowest first
 | Groups | Any number of groups, and then a 0 |
 | Leftovers | For each outbound flight in turn: a count, and then each offer as a return flight's number and a price |
 
-Nothing may follow. There's no checksum.
+Nothing may follow. There's no checksum. src/format.stet says all this again for the proofs, so change the two together.
 
 ## A group
 A group is its outbound side, its return side and its corrections. It stands for every pairing of the two sides, priced at the sum of their parts. Each side has:
