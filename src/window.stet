@@ -128,7 +128,9 @@ pub fn Window.load(edit self, grid: Grid, take rows: List<Size>) {
   for at, row in rows {
     invariant at == 0 or every column in 0..width { @prices[column] != absent }
 
-    // The rows so far have only the grid's prices.
+    // The rows so far have only the grid's prices, and the rest have none.
+    invariant @prices.size == rows.size * width
+    invariant every i in at * width..@prices.size { @prices[i] == absent }
     invariant every done in 0..at {
       every column in 0..width {
         cell_at(@prices, width, done, column) == absent
@@ -136,9 +138,16 @@ pub fn Window.load(edit self, grid: Grid, take rows: List<Size>) {
       }
     }
 
+    // The earlier rows end before this one begins.
+    prove every done in 0..at { (done + 1) * width <= at * width }
     edit prices = @prices[at * width..(at + 1) * width]
     for done, cell in grid.rows[row].cells {
       invariant at > 0 or every column in 0..done { prices[column] != absent }
+
+      // This row has only the grid's prices too.
+      invariant every column in 0..width {
+        prices[column] == absent or grid.has_cell(row, @columns[column], prices[column])
+      }
 
       if @positions[cell.column] is some(position) { prices[position] = cell.cents }
     }
