@@ -373,3 +373,25 @@ test "megabytes of long descriptions come back in order" {
   expect decode(encode(offers), max_bytes: 4_000_000) fails TooLarge { .. }
   expect_holds(encode(offers), offers)
 }
+
+// Returns what another writer might send: a group for each size, which pairs the first flights
+// each way at no cost. So the groups overlap.
+fn overlapping_groups(sizes: [Size]) -> List<u8> {
+  flights = List.filled_by(sizes.max() else 0, number => number.zero_pad(2))
+  groups = sizes.map(size => {
+    parts = List.filled_by(size, flight => plan.Fare { flight, cents: 0 })
+    plan.Group(parts, parts, [])
+  })
+
+  writer.write(plan.Plan {
+    outbound_flights: flights,
+    return_flights: flights,
+    groups,
+    leftovers: List.filled(flights.size, []),
+  })
+}
+
+test "a payload can't get around the limit by repeating a group" {
+  // Its 400 offers would just fit, but it takes 40,000 to find that out.
+  expect decode(overlapping_groups(List.filled(100, 20)), max_bytes: 24_000) fails TooLarge { .. }
+}
