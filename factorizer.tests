@@ -395,3 +395,13 @@ test "a payload can't get around the limit by repeating a group" {
   // Its 400 offers would just fit, but it takes 40,000 to find that out.
   expect decode(overlapping_groups(List.filled(100, 20)), max_bytes: 24_000) fails TooLarge { .. }
 }
+
+test "the limit allows 56 bytes for each offer that's stored, repeat or not" (drawn: [Side; 4]) {
+  sizes: List<Size> = drawn.map(side => side + 1)
+  largest = sizes.max() else panic("there are four")
+  needed = max(60 * largest * largest, 56 * sizes.sum(size => size * size))
+
+  payload = overlapping_groups(sizes)
+  expect decode(payload, max_bytes: needed).size == largest * largest
+  expect decode(payload, max_bytes: needed - 1) fails TooLarge { .. }
+}

@@ -145,6 +145,9 @@ export fn Catalog.offers(self, max_bytes: Size = system.default_decode_limit) ->
 
   claim if succeeds { are_in_order(result) }
 
+  // The limit bounds the work too, however few of the stored offers are distinct.
+  claim before Group.expand_row(_, _, _) { 56 * @plan.stored_count() <= max_bytes }
+
   // Only the caller's limit stops it.
   claim if succeeds { result.sum(size_in_memory) <= max_bytes }
   claim every all: List<Offer> {

@@ -193,6 +193,13 @@ pub spec fn is_grouped(groups: [Group], outbound: Int, fare: Fare) -> Bool {
   any group in groups { group.has(outbound, fare) }
 }
 
+// How many offers a plan stores. One that it stores twice counts twice.
+pub spec fn Plan.stored_count(self) -> Int { @groups.sum(pairing_count) + listed_count(@leftovers) }
+
+pub spec fn pairing_count(group: Group) -> Int { group.outbound.size * group.inbound.size }
+
+pub spec fn listed_count(lists: [List<Fare>]) -> Int { lists.sum(fares => fares.size) }
+
 // Whether every flight that a plan mentions has a description.
 pub spec fn Plan.has_known_flights(self) -> Bool {
   @leftovers.size == @outbound_flights.size
