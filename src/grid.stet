@@ -3,7 +3,7 @@
 // A cell has one price. So a flight has one row or column for its pairings' cheapest fares, another
 // for their second cheapest, and so on. Those layers share no cells, and so no groups.
 
-import ./plan { Cents, Fare, flights_are_below, is_by_flight, is_listed }
+import ./plan { Cents, Fare, flights_are_below, is_by_flight, is_listed, listed_count }
 
 // These bound the work of finding one group. Offers that would fill a larger group are split among
 // several, which costs a few hundredths of a byte for each.
@@ -79,8 +79,10 @@ spec fn are_by_flight(columns: [Column]) -> Bool {
 pub spec fn Grid.offers_left(self) -> Int {
   claim result >= 0
 
-  @rows.sum(row => row.cells.size)
+  cell_count(@rows)
 }
+
+spec fn cell_count(rows: [Row]) -> Int { rows.sum(row => row.cells.size) }
 
 pub spec fn Row.has_column(self, column: Int) -> Bool {
   any cell in @cells { cell.column == column }
@@ -128,6 +130,7 @@ pub fn Grid.new(offers: [List<Fare>], return_count: Size) -> Grid {
   claim never panics
   claim terminates
   claim result.has_flights_below(offers.size, return_count)
+  claim result.offers_left() == listed_count(offers)
   claim every outbound: Size {
     every fare: Fare {
       result.has(outbound, fare) == is_listed(offers, outbound, fare)
@@ -194,6 +197,7 @@ inline fn add_rows(
   claim never panics
   claim terminates
   claim list_rows_below(columns, rows.size) and are_apart(rows)
+  claim cell_count(rows) == cell_count(old rows) + fares.size
   claim every at, column in columns { column.flight == (old columns)[at].flight }
   claim every row in rows { row.fits(old columns) and row.flight <= flight }
   claim every outbound: Size {
@@ -466,13 +470,14 @@ pub fn Grid.leftovers(self, outbound_count: Size) -> List<List<Fare>> {
 
   claim never panics
   claim terminates
-  claim result.size == outbound_count
+  claim result.size == outbound_count and listed_count(result) == @offers_left()
   claim every outbound: Size {
     every fare: Fare { is_listed(result, outbound, fare) == @has(outbound, fare) }
   }
 
   var offers = List.filled(outbound_count, List<Fare>())
   for done, row in @rows {
+    invariant listed_count(offers) == cell_count(@rows[..done])
     invariant every outbound: Size {
       every fare: Fare {
         is_listed(offers, outbound, fare) == rows_have(@rows[..done], @columns, outbound, fare)
@@ -481,6 +486,7 @@ pub fn Grid.leftovers(self, outbound_count: Size) -> List<List<Fare>> {
 
     spec before = offers
     for at, cell in row.cells {
+      invariant listed_count(offers) == listed_count(before) + at
       invariant every outbound: Size {
         every fare: Fare {
           is_listed(offers, outbound, fare)

@@ -9,7 +9,7 @@ import ./grid { Grid }
 import ./growth
 import ./plan {
   Correction, Fare, Group, Offer, Plan, corrections_fit, is_by_flight, is_grouped, is_listed,
-  max_cents,
+  listed_count, max_cents, pairing_count,
 }
 import ./window { Block, Line, Window, few_lines, parts_are_within }
 import ./writer
@@ -29,6 +29,7 @@ pub fn factorize(take listed: Plan) -> Plan {
   // It only moves offers.
   claim result.outbound_flights == (old listed).outbound_flights
   claim every offer: Offer { result.has(offer) == (old listed).has(offer) }
+  claim result.stored_count() == (old listed).stored_count()
 
   var grid = Grid(listed.leftovers, listed.return_flights.size)
   var window = Window(grid), groups = List<Group>()
@@ -37,6 +38,7 @@ pub fn factorize(take listed: Plan) -> Plan {
     decreases (grid.offers_left(), seeds.items().sum(queued => queued.size + 1))
     invariant window.is_made_for(grid)
       and every queued in seeds.items() { queued.row < grid.rows.size }
+    invariant groups.sum(pairing_count) + grid.offers_left() == listed_count(listed.leftovers)
     invariant grid.has_flights_below(listed.leftovers.size, listed.return_flights.size)
     invariant every outbound: Size {
       every fare: Fare {
@@ -82,6 +84,7 @@ fn take_out(edit grid: Grid, block: Block, window: Window, group: ProofOnly<Grou
   claim never panics
   claim terminates
   claim grid.has_lines_of(old grid) and grid.offers_left() < (old grid).offers_left()
+  claim grid.offers_left() == (old grid).offers_left() - pairing_count(group)
   claim every outbound: Size {
     every fare: Fare {
       (old grid).has(outbound, fare) == (grid.has(outbound, fare) or group.has(outbound, fare))
@@ -90,7 +93,7 @@ fn take_out(edit grid: Grid, block: Block, window: Window, group: ProofOnly<Grou
 
   columns = block.columns.map(column => window.columns[column.at])
   for done, row in block.rows {
-    invariant grid.offers_left() <= (old grid).offers_left() - done
+    invariant grid.offers_left() == (old grid).offers_left() - done * columns.size
     invariant every later in done..block.rows.size {
       grid.rows[window.rows[block.rows[later].at]]
         == (old grid).rows[window.rows[block.rows[later].at]]

@@ -1,12 +1,13 @@
 // Turns offers into a plan that has each description once, and each offer once.
 
 import ./format
-import ./plan { Fare, Offer, Plan, is_ascending, is_listed }
+import ./plan { Fare, Offer, Plan, is_ascending, is_listed, listed_count }
 
 // Returns a plan that lists every offer, with each outbound flight's in order of return and price.
 pub fn share_flights(offers: [Offer]) -> Plan {
   claim result.holds(offers) and format.is_readable(result) and result.groups.is_empty()
   claim every fares in result.leftovers { plan.is_by_flight(fares) }
+  claim result.stored_count() <= offers.size
   claim never panics
   claim terminates
 
@@ -30,7 +31,7 @@ fn deal(offers: [Offer], outbound: Numbering, inbound: Numbering) -> List<List<F
   proved require outbound.is_valid() and inbound.is_valid()
 
   claim never panics
-  claim result.size == outbound.descriptions.size
+  claim result.size == outbound.descriptions.size and listed_count(result) == offers.size
   claim every flight: Size {
     every fare: Fare {
       is_listed(result, flight, fare) == any i in 0..offers.size {
@@ -43,6 +44,7 @@ fn deal(offers: [Offer], outbound: Numbering, inbound: Numbering) -> List<List<F
 
   var by_return = lists_for(inbound), leftovers = lists_for(outbound)
   for i, offer in offers {
+    invariant listed_count(by_return) == i
     invariant every flight: Size {
       every fare: Fare {
         is_listed(by_return, flight, fare) == any k in 0..i {
@@ -57,6 +59,7 @@ fn deal(offers: [Offer], outbound: Numbering, inbound: Numbering) -> List<List<F
   }
 
   for flight, fares in by_return {
+    invariant listed_count(leftovers) == listed_count(by_return[..flight])
     invariant every there: Size {
       every fare: Fare {
         is_listed(leftovers, there, fare)
@@ -67,6 +70,7 @@ fn deal(offers: [Offer], outbound: Numbering, inbound: Numbering) -> List<List<F
 
     spec before = leftovers
     for at, fare in fares {
+      invariant listed_count(leftovers) == listed_count(before) + at
       invariant every there: Size {
         every one: Fare {
           is_listed(leftovers, there, one)
@@ -85,7 +89,7 @@ fn deal(offers: [Offer], outbound: Numbering, inbound: Numbering) -> List<List<F
 
 fn put_in_order(edit fares: List<Fare>) {
   claim every fare: Fare { fares.has(fare) == (old fares).has(fare) }
-  claim plan.is_by_flight(fares)
+  claim plan.is_by_flight(fares) and fares.size <= old fares.size
 
   if every i in 1..fares.size { is_before(fares[i - 1], fares[i]) } { return }
   fares.sort_with(is_before)
