@@ -24,6 +24,9 @@ export fn encode(offers: [Offer]) -> List<u8> {
   // The payload opens, and stands for these offers and no others.
   claim Catalog(result).holds(offers)
 
+  // It stores no more offers than it was given.
+  claim reader.read_plan(result).stored_count() <= offers.size
+
   // A group is formed only when it takes fewer bytes than listing its offers.
   claim every group in reader.read_plan(result).groups { format.is_worthwhile(group) }
 

@@ -21,7 +21,10 @@ pub spec fn is_payload_for(payload: [u8], offers: [Offer]) -> Bool {
 }
 
 pub spec fn is_plan_for(plan: Plan, offers: [Offer]) -> Bool {
-  is_readable(plan) and plan.holds(offers) and every group in plan.groups { is_worthwhile(group) }
+  is_readable(plan)
+    and plan.holds(offers)
+    and plan.stored_count() <= offers.size
+    and every group in plan.groups { is_worthwhile(group) }
 }
 
 // Whether the reader accepts a plan's bytes.

@@ -3,14 +3,17 @@
 // The layers share no offers, so each is searched by itself, and their groups are merged.
 
 import ../format { group_bytes }
-import ../plan { Correction, Fare, Group, Offer, Plan, corrections_fit, is_grouped, is_listed }
+import ../plan {
+  Correction, Fare, Group, Offer, Plan, corrections_fit, is_grouped, is_listed, listed_count,
+  pairing_count,
+}
 import ../writer { Output }
 import ./exact { Block, Finder, adds_up, are_ascending }
 import ./growing
 import ./layer { Layer, Line }
 import ./numbering { Numbering }
 import ./row_set { RowSet }
-import ./tables { Table, absent, is_trip }
+import ./tables { Table, absent, is_trip, offer_count, price_count }
 
 // Returns none if the offers don't suit dense tables.
 pub fn encode(offers: [Offer]) -> List<u8>? {
@@ -26,6 +29,7 @@ pub fn encode(offers: [Offer]) -> List<u8>? {
   for done, table in take layers {
     invariant leftovers.size == numbered.outbound.descriptions.size
     invariant are_written(groups, output.written())
+    invariant found_count(groups) + listed_count(leftovers) == laid_out[..done].sum(offer_count)
     invariant every outbound: Size {
       every fare: Fare {
         (is_listed(leftovers, outbound, fare) or is_found(groups, outbound, fare))
@@ -78,6 +82,8 @@ spec fn plan_of(numbered: Numbering, groups: List<Found>, leftovers: List<List<F
 spec fn is_found(groups: [Found], outbound: Int, fare: Fare) -> Bool {
   any found in groups { found.group.has(outbound, fare) }
 }
+
+spec fn found_count(groups: [Found]) -> Int { groups.sum(found => pairing_count(found.group)) }
 
 spec fn are_written(groups: [Found], bytes: [u8]) -> Bool {
   every found in groups {
@@ -133,6 +139,8 @@ simd fn search(edit remaining: Layer, edit output: Output, edit groups: List<Fou
   claim terminates
 
   // It only moves offers.
+  claim offer_count(remaining.table) + found_count(groups)
+    == offer_count(old remaining.table) + found_count(old groups)
   claim every outbound: Size {
     every fare: Fare {
       (remaining.table.has(outbound, fare) or is_found(groups, outbound, fare))
@@ -143,6 +151,8 @@ simd fn search(edit remaining: Layer, edit output: Output, edit groups: List<Fou
   var finder = Finder(), columns = List<u8>(), block = Block {}
   while remaining.longest_row() is some(seed) {
     decreases remaining.offers_left()
+    invariant offer_count(remaining.table) + found_count(groups)
+      == offer_count(old remaining.table) + found_count(old groups)
     invariant every row in 0..256 {
       every column in 0..256 {
         if (old remaining.table).price_at(row, column) == absent {
@@ -228,6 +238,7 @@ simd fn add_leftovers(table: Table, edit leftovers: [List<Fare>]) {
 
   claim never panics
   claim terminates
+  claim listed_count(leftovers) == listed_count(old leftovers) + offer_count(table)
   claim every outbound: Size {
     every fare: Fare {
       is_listed(leftovers, outbound, fare)
@@ -236,6 +247,8 @@ simd fn add_leftovers(table: Table, edit leftovers: [List<Fare>]) {
   }
 
   for column in 0..table.width {
+    invariant listed_count(leftovers)
+      == listed_count(old leftovers) + price_count(table.prices[..column * table.height])
     invariant every outbound: Size {
       every fare: Fare {
         is_listed(leftovers, outbound, fare)
@@ -255,6 +268,8 @@ simd fn add_leftovers(table: Table, edit leftovers: [List<Fare>]) {
       spec from = _rest.from
 
       decreases 256 - from
+      invariant listed_count(leftovers)
+        == listed_count(before) + price_count(prices[..min(_rest.from, prices.size)])
       invariant every outbound: Size {
         every fare: Fare {
           is_listed(leftovers, outbound, fare)

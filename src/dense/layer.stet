@@ -2,7 +2,7 @@
 
 import ../grid { sampled_columns }
 import ./row_set { RowSet, times }
-import ./tables { Table, absent, band }
+import ./tables { Table, absent, band, offer_count, price_count }
 
 pub type Layer {
   // A price is made absent when it joins a group, so those that remain at the end are leftovers.
@@ -575,6 +575,7 @@ pub simd fn Layer.remove(edit self, rows: [Line], columns: [Line]) {
     }
   }
 
+  claim offer_count(@table) == offer_count(old @table) - rows.size * columns.size
   claim 0 <= @offers_left() < (old self).offers_left()
   claim never panics
   claim terminates
@@ -588,6 +589,7 @@ pub simd fn Layer.remove(edit self, rows: [Line], columns: [Line]) {
 
   for done, column in columns {
     invariant @table.is_valid() and @columns.size == @table.width
+    invariant offer_count(@table) == offer_count(old @table) - rows.size * done
     invariant every at, each in @columns {
       each.listed == (old @columns)[at].listed
         and each.member_count == (old @columns)[at].member_count
@@ -628,9 +630,11 @@ pub simd fn Layer.remove(edit self, rows: [Line], columns: [Line]) {
 
 inline fn clear_prices(edit table: Table, rows: [Line], column: u8) {
   proved require table.is_valid() and column < table.width
-  proved require every row in rows { row.at < table.height }
+  proved require are_distinct(rows)
+    and every row in rows { table.price_at(row.at, column) != absent }
 
   claim never panics
+  claim offer_count(table) == offer_count(old table) - rows.size
   claim table.is_valid() and table.height == old table.height and table.width == old table.width
   claim every row: Size {
     every at: Size {

@@ -50,6 +50,10 @@ pub spec fn Table.has(self, outbound: Int, fare: Fare) -> Bool {
   fare.cents != absent and @price_at(outbound, fare.flight) == fare.cents
 }
 
+pub spec fn offer_count(table: Table) -> Int { price_count(table.prices) }
+
+pub spec fn price_count(prices: [Price]) -> Int { prices.count(price => price != absent) }
+
 pub spec fn is_trip(numbering: Numbering, outbound: Int, fare: Fare) -> Bool {
   any trip in numbering.trips {
     numbering.outbound.positions[trip.outbound] == outbound
@@ -70,6 +74,7 @@ pub fn lay_out(numbering: Numbering) -> List<Table>? {
 
   claim never panics
   claim terminates
+  claim if result is some(tables) { tables.sum(offer_count) <= numbering.trips.size }
   claim if result is some(tables) {
     every table in tables { table.is_valid() and table.is_shaped_for(numbering) }
   }
@@ -89,7 +94,8 @@ pub fn lay_out(numbering: Numbering) -> List<Table>? {
 
   // At first, each pairing's prices are in the order that they arrived.
   var tables = List<Table>(), counts = List.filled(cell_count, u8(0))
-  for trip in numbering.trips {
+  for done, trip in numbering.trips {
+    invariant tables.sum(offer_count) <= done
     invariant tables.size <= max_layers
     invariant every table in tables { table.is_valid() and table.is_shaped_for(numbering) }
     invariant every cell, count in counts {
@@ -172,10 +178,12 @@ inline fn sort_layers(edit tables: [Table], numbering: ProofOnly<Numbering>) {
 
   claim every table in tables { table.is_valid() and table.is_shaped_for(numbering) }
   claim are_stacked_alike(tables, old tables)
+  claim tables.sum(offer_count) <= (old tables).sum(offer_count)
 
   for later in 1..tables.size {
     for earlier in 0..later {
       invariant are_stacked_alike(tables, old tables)
+      invariant tables.sum(offer_count) <= (old tables).sum(offer_count)
 
       tables.edit_two(earlier, later, (edit low, edit high) => {
         put_in_order(edit low.prices, edit high.prices)
@@ -194,6 +202,7 @@ spec fn are_stacked_alike(a: [Table], b: [Table]) -> Bool {
 simd fn put_in_order(edit lows: [Price], edit highs: [Price]) {
   require lows.size == highs.size
 
+  claim price_count(lows) + price_count(highs) <= price_count(old lows) + price_count(old highs)
   claim every at in 0..lows.size {
     lows[at] == min((old lows)[at], (old highs)[at])
       and highs[at]
