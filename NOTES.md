@@ -17,4 +17,4 @@
 - Outbound flights are listed in ascending order of their descriptions' bytes, and so are returns that cost the same. Decoding lists the offers by outbound flight, and then cheapest first.
 - All of a payload's prices are in one currency, which it doesn't record.
 - A group's corrections count among its bytes. "Listing its offers" means as this format's leftovers, with the descriptions already shared. A tie is listed.
-- `max_bytes` counts each decoded offer as its two descriptions and 56 bytes.
+- `max_bytes` counts each decoded offer as its two descriptions and 56 bytes. Decoding also needs it to allow 56 bytes for each offer that's stored, which only matters if another writer stored repeats.

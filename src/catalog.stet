@@ -135,7 +135,8 @@ export fn Catalog.returns_for(self, outbound: Str) -> List<Return> {
 
 // Returns every offer, by outbound flight and then in the order of `returns_for`. A small payload
 // can stand for a great many, so set `max_bytes` if you don't trust it. That limits the result's
-// memory, counting each offer as its two descriptions and 56 bytes.
+// memory, counting each offer as its two descriptions and 56 bytes. It limits the work too, since
+// it has to allow 56 bytes for each offer that the payload stores, even a repeat.
 export fn Catalog.offers(self, max_bytes: Size = system.default_decode_limit) -> List<Offer>
     fails TooLarge {
   // It lists every offer once, and nothing else.
@@ -151,11 +152,18 @@ export fn Catalog.offers(self, max_bytes: Size = system.default_decode_limit) ->
   // Only the caller's limit stops it.
   claim if succeeds { result.sum(size_in_memory) <= max_bytes }
   claim every all: List<Offer> {
-    if @is_covered_by(all) and all.sum(size_in_memory) <= max_bytes { succeeds }
+    if @is_covered_by(all)
+        and all.sum(size_in_memory) <= max_bytes
+        and 56 * @plan.stored_count() <= max_bytes {
+      succeeds
+    }
   }
 
   claim never panics
   claim terminates
+
+  // A repeat is only dropped after it's been expanded and sorted.
+  if @plan.stores_more_than(max_bytes / offer_overhead) { fail TooLarge { max_bytes } }
 
   var offers = List<Offer>(), room: Int = max_bytes
   for position, outbound in @plan.outbound_flights {

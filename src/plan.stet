@@ -200,6 +200,24 @@ pub spec fn pairing_count(group: Group) -> Int { group.outbound.size * group.inb
 
 pub spec fn listed_count(lists: [List<Fare>]) -> Int { lists.sum(fares => fares.size) }
 
+// The count itself could overflow, so this stops once it's past the limit.
+pub fn Plan.stores_more_than(self, limit: Size) -> Bool {
+  claim result == (@stored_count() > limit)
+
+  var room: i128 = limit
+  for group in @groups {
+    room -= i128(group.outbound.size) * group.inbound.size
+    if room < 0 { return true }
+  }
+
+  for fares in @leftovers {
+    room -= fares.size
+    if room < 0 { return true }
+  }
+
+  false
+}
+
 // Whether every flight that a plan mentions has a description.
 pub spec fn Plan.has_known_flights(self) -> Bool {
   @leftovers.size == @outbound_flights.size
