@@ -55,3 +55,15 @@ assert.throws(() => decode(payload, 1_000), TooLarge);
 for (const cents of [-1, 199.99]) {
   assert.throws(() => encode([{ outbound: "a", inbound: "b", cents }]), InvalidArgument);
 }
+
+// One pairing at 50,000 prices, whose return has a description of 100 kB. The payload takes 283 kB,
+// but JavaScript would get a copy of the description for each price.
+const varint = (n) => (n < 128 ? [n] : [(n % 128) + 128, ...varint(n >> 7)]);
+const described = (text) => [...varint(Buffer.byteLength(text)), ...Buffer.from(text)];
+const fares = Array.from({ length: 50_000 }, (_, cents) => [0, ...varint(cents)]);
+const flights = [1, ...described("A"), 1, ...described("Zürich".padEnd(100_000))];
+const hostile = new Catalog(
+  Uint8Array.from([1, ...flights, 0, ...varint(fares.length), ...fares.flat()]),
+);
+assert.throws(() => hostile.returnsFor("A", 1_000_000), TooLarge);
+hostile.free();
