@@ -100,7 +100,11 @@ export fn Catalog.outbound_flights(self) -> [Text] { @plan.outbound_flights }
 
 // Returns what's offered with one outbound flight, cheapest first, and then by description. It's
 // empty for a flight that isn't in the payload.
-export fn Catalog.returns_for(self, outbound: Str) -> List<Return> {
+export fn Catalog.returns_for(
+  self,
+  outbound: Str,
+  max_bytes: Size = system.default_decode_limit,
+) -> List<Return> {
   // It lists all of that flight's offers, each at its price, and nothing else.
   claim every offer: Offer {
     if offer.outbound == outbound {
@@ -116,6 +120,9 @@ export fn Catalog.returns_for(self, outbound: Str) -> List<Return> {
   }
 
   claim if not @plan.outbound_flights.has(outbound) { result.is_empty() }
+
+  // It fits the limit even once a host has copied each description.
+  claim result.sum(one => outbound.size + one.flight.size + 56) <= max_bytes
 
   // It expands no other flight's row.
   claim before Group.expand_row(group, row, _) {
