@@ -89,6 +89,13 @@ test "decoding stops at the caller's limit" {
   expect decode(payload, max_bytes: 116) fails TooLarge { max_bytes: 116 }
 }
 
+test "a lookup stops at the caller's limit, which counts only that flight's offers" {
+  opened = Catalog(encode([offer("A", "x", 7), offer("A", "yz", 7), offer("B", "x", 7)]))
+  expect opened.returns_for("A", max_bytes: 117).size == 2
+  expect opened.returns_for("A", max_bytes: 116) fails TooLarge { max_bytes: 116 }
+  expect opened.returns_for("C", max_bytes: 0).is_empty()
+}
+
 // The version, the outbound flights A, B and C, and the returns x and y. It takes 13 bytes.
 const header: List<u8> = [1, 3, 1, 'A', 1, 'B', 1, 'C', 2, 1, 'x', 1, 'y']
 

@@ -30,12 +30,17 @@ pub fn round_trip(offers: [Offer], max_bytes: Size) -> List<Offer> fails Damaged
 }
 
 // Whether a lookup of an offer's outbound flight lists its return at its price.
-pub fn is_looked_up(offers: [Offer], offer: Offer) -> Bool fails Damaged {
+pub fn is_looked_up(offers: [Offer], offer: Offer, max_bytes: Size) -> Bool
+    fails Damaged | TooLarge {
+  // Only too low a limit can stop it.
+  claim never fails Damaged(_)
+  claim if offers.sum(size_in_memory) <= max_bytes { succeeds }
+
   // A lookup gives all of that flight's offers, and only those.
-  claim succeeds and result == offers.has(offer)
+  claim if succeeds { result == offers.has(offer) }
 
   opened = Catalog(encode(offers))
-  opened.returns_for(offer.outbound)
+  opened.returns_for(offer.outbound, max_bytes)
     .any(one => one.flight == offer.inbound and one.cents == offer.cents)
 }
 

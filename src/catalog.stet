@@ -63,6 +63,12 @@ pub spec fn Catalog.is_covered_by(self, offers: [Offer]) -> Bool {
   }
 }
 
+spec fn Catalog.has_flight_covered_by(self, outbound: Str, offers: [Offer]) -> Bool {
+  every offer: Offer {
+    if @has(offer) and offer.outbound == outbound { offers.has(offer) }
+  }
+}
+
 data Place { group: Size, row: Size }
 
 // A flight is seldom in more groups than this.
@@ -99,30 +105,41 @@ export fn Catalog.new(payload: [u8]) -> Catalog fails Damaged {
 export fn Catalog.outbound_flights(self) -> [Text] { @plan.outbound_flights }
 
 // Returns what's offered with one outbound flight, cheapest first, and then by description. It's
-// empty for a flight that isn't in the payload.
+// empty for a flight that isn't in the payload. A caller in another language gets a copy of a
+// description for each of its prices, so set `max_bytes` if you don't trust the payload. That
+// counts each offer as its two descriptions and 56 bytes.
 export fn Catalog.returns_for(
   self,
   outbound: Str,
   max_bytes: Size = system.default_decode_limit,
-) -> List<Return> {
+) -> List<Return> fails TooLarge {
   // It lists all of that flight's offers, each at its price, and nothing else.
   claim every offer: Offer {
-    if offer.outbound == outbound {
+    if succeeds and offer.outbound == outbound {
       @has(offer) == any one in result { one.flight == offer.inbound and one.cents == offer.cents }
     }
   }
 
   // No offer appears twice, and the cheapest comes first.
-  claim every j in 0..result.size {
-    every i in 0..j {
-      result[i] != result[j] and result[i].cents <= result[j].cents
+  claim if succeeds {
+    every j in 0..result.size {
+      every i in 0..j {
+        result[i] != result[j] and result[i].cents <= result[j].cents
+      }
     }
   }
 
-  claim if not @plan.outbound_flights.has(outbound) { result.is_empty() }
+  claim if not @plan.outbound_flights.has(outbound) { succeeds and result.is_empty() }
 
   // It fits the limit even once a host has copied each description.
-  claim result.sum(one => outbound.size + one.flight.size + 56) <= max_bytes
+  claim if succeeds {
+    result.sum(one => outbound.size + one.flight.size + 56) <= max_bytes
+  }
+
+  // Only too low a limit for this one flight's offers stops it.
+  claim every all: List<Offer> {
+    if @has_flight_covered_by(outbound, all) and all.sum(size_in_memory) <= max_bytes { succeeds }
+  }
 
   // It expands no other flight's row.
   claim before Group.expand_row(group, row, _) {
@@ -135,9 +152,29 @@ export fn Catalog.returns_for(
   flights = @plan.outbound_flights
   position = flights.partition_point(flight => flight < outbound)
   if position == flights.size or flights[position] != outbound { return [] }
-  @fares_for(position).map(fare => {
+  listed = @fares_for(position).map(fare => {
     Return { flight: @plan.return_flights[fare.flight], cents: fare.cents }
   })
+
+  spec offers = listed.map(one => Offer { outbound, inbound: one.flight, cents: one.cents })
+  prove are_in_order(offers) and every offer in offers { @has(offer) }
+  prove every all: List<Offer> {
+    if @has_flight_covered_by(outbound, all) {
+      offers.sum(size_in_memory) <= all.sum(size_in_memory)
+    }
+  } by {
+    subset_is_smaller(offers, all)
+  }
+
+  var room: Int = max_bytes
+  for done, one in listed {
+    invariant room == max_bytes - offers[..done].sum(size_in_memory) and room >= 0
+
+    room -= outbound.size + one.flight.size + offer_overhead
+    if room < 0 { fail TooLarge { max_bytes } }
+  }
+
+  listed
 }
 
 // Returns every offer, by outbound flight and then in the order of `returns_for`. A small payload
