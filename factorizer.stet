@@ -30,8 +30,7 @@ export fn encode(offers: [Offer]) -> List<u8> {
   // A group is formed only when it takes fewer bytes than listing its offers.
   claim every group in reader.read_plan(result).groups { format.is_worthwhile(group) }
 
-  // The one exception is an overflow in the estimate of a payload of petabytes.
-  claim never panics except [writer.likely_size]
+  claim never panics
   claim terminates
 
   // This tries the whole round trip on each call that a test makes, with no spec function in it.
@@ -44,7 +43,7 @@ export fn encode(offers: [Offer]) -> List<u8> {
 // This takes any offers at all. An ordinary search has a faster way to the same payload.
 fn general_encode(offers: [Offer]) -> List<u8> {
   claim format.is_payload_for(result, offers)
-  claim never panics except [writer.likely_size]
+  claim never panics
   claim terminates
 
   writer.write(search.factorize(sharing.share_flights(offers)))

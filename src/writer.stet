@@ -26,7 +26,7 @@ pub fn write(plan: Plan) -> List<u8> {
   proved require format.is_readable(plan)
 
   claim result == plan_bytes(plan)
-  claim never panics except [likely_size]
+  claim never panics
   claim terminates
 
   var groups = Output(0)
@@ -53,7 +53,7 @@ pub simd fn assemble(
 ) -> List<u8> {
   proved require every fares in leftovers { flights_are_below(fares, max_flight_count) }
 
-  claim never panics except [likely_size]
+  claim never panics
   claim terminates
   claim every plan: Plan {
     if are_same(outbound_flights, plan.outbound_flights)
@@ -88,20 +88,19 @@ pub simd fn assemble(
   take out.bytes
 }
 
-// This is a little high for ordinary prices, so that the output seldom has to grow. It could only
-// overflow for a payload of petabytes.
-pub inline fn likely_size(
+// This is a little high for ordinary prices, so that the output seldom has to grow.
+inline fn likely_size(
   outbound_flights: [Str],
   return_flights: [Str],
   groups: [[u8]],
   leftovers: [List<Fare>],
 ) -> Size {
-  var size: Size = 32
+  var size: i128 = 32
   for description in outbound_flights { size += description.size + 3 }
   for description in return_flights { size += description.size + 2 }
   for piece in groups { size += piece.size }
   for fares in leftovers { size += 5 * fares.size }
-  size
+  Size(min(size, Size.largest()))
 }
 
 pub spec fn are_same(borrowed: [Str], descriptions: [Text]) -> Bool {

@@ -18,7 +18,7 @@ import ./tables { Table, absent, is_trip, offer_count, price_count }
 // Returns none if the offers don't suit dense tables.
 pub fn encode(offers: [Offer]) -> List<u8>? {
   claim if result is some(payload) { format.is_payload_for(payload, offers) }
-  claim never panics except [writer.likely_size]
+  claim never panics
   claim terminates
 
   numbered = try numbering.number_flights(offers)
