@@ -52,6 +52,10 @@ fn general_encode(offers: [Offer]) -> List<u8> {
 // Returns every offer in a payload, as `Catalog.offers` does. To list only some, open a Catalog.
 export fn decode(payload: [u8], max_bytes: Size = system.default_decode_limit) -> List<Offer>
     fails Damaged | TooLarge {
+  // These hold for any bytes, and not only for what `encode` writes.
+  claim if succeeds { catalog.are_in_order(result) }
+  claim if succeeds { result.sum(catalog.size_in_memory) <= max_bytes }
+
   claim never panics
   claim terminates
 

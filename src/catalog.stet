@@ -77,6 +77,7 @@ const usual_places = 16
 // Checks the whole payload, so no later call can find it damaged.
 export fn Catalog.new(payload: [u8]) -> Catalog fails Damaged {
   claim if reader.read_plan(payload) returns stored { succeeds and result.plan == stored }
+  claim Group.expand_row never called
   claim never panics
   claim terminates
 
@@ -102,7 +103,11 @@ export fn Catalog.new(payload: [u8]) -> Catalog fails Damaged {
 }
 
 // Returns the outbound flights' descriptions, in ascending order.
-export fn Catalog.outbound_flights(self) -> [Text] { @plan.outbound_flights }
+export fn Catalog.outbound_flights(self) -> [Text] {
+  claim is_ascending(result)
+
+  @plan.outbound_flights
+}
 
 // Returns what's offered with one outbound flight, cheapest first, and then by description. It's
 // empty for a flight that isn't in the payload. A caller in another language gets a copy of a
@@ -120,11 +125,13 @@ export fn Catalog.returns_for(
     }
   }
 
-  // No offer appears twice, and the cheapest comes first.
+  // No offer appears twice. The cheapest comes first, and ties go by description.
   claim if succeeds {
     every j in 0..result.size {
       every i in 0..j {
-        result[i] != result[j] and result[i].cents <= result[j].cents
+        result[i] != result[j]
+          and (result[i].cents < result[j].cents
+            or (result[i].cents == result[j].cents and result[i].flight < result[j].flight))
       }
     }
   }
@@ -249,9 +256,8 @@ export fn Catalog.offers(self, max_bytes: Size = system.default_decode_limit) ->
   offers
 }
 
-pub spec fn size_in_memory(offer: Offer) -> Int {
-  offer.outbound.size + offer.inbound.size + offer_overhead
-}
+// The 56 is written out, so that a change to the code's constant doesn't change the claims too.
+pub spec fn size_in_memory(offer: Offer) -> Int { offer.outbound.size + offer.inbound.size + 56 }
 
 // By outbound flight, then by price, and then by return. That leaves no room for a repeat.
 pub spec fn are_in_order(offers: [Offer]) -> Bool {
