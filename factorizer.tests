@@ -412,3 +412,22 @@ test "the limit allows 56 bytes for each offer that's stored, repeat or not" (dr
   expect decode(payload, max_bytes: needed).size == largest * largest
   expect decode(payload, max_bytes: needed - 1) fails TooLarge { .. }
 }
+
+test "repeats and order change nothing, even when they change the search" (seed: Int, side: Side) {
+  var rng = random.new(seed)
+  offers = markets.noisy_offers(edit rng, side + 1, rng.between(1, 16))
+
+  // The fast path doesn't take 17 offers for one pairing.
+  var repeated = offers + offers + List.filled(each(0, 16), offers[0])
+  rng.shuffle(edit repeated)
+  expect encode(repeated) == encode(offers)
+  _ = checked_plan(repeated)
+}
+
+test "any payload that's cut short, or has more after it, is refused" (seed: Int, extra: u8) {
+  var rng = random.new(seed)
+  payload = encode(markets.noisy_offers(edit rng, 8, 8))
+  for size in 0..payload.size { expect Catalog(payload[..size]) fails _ }
+
+  expect Catalog(payload + [extra]) fails :trailing_bytes(_)
+}
