@@ -1,6 +1,8 @@
 import ./plan
 
 fn flat_group(rows: Size, columns: Size, cents: u16) -> Group {
+  require rows > 0, columns > 0
+
   outbound = List.filled_by(rows, flight => Fare { flight, cents })
   Group(outbound, List.filled_by(columns, flight => Fare { flight, cents: 0 }), [])
 }

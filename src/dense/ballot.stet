@@ -35,7 +35,7 @@ pub inline fn Ballot.take_winner(edit self) -> i32 {
 
 // Returns just what `commonest` in ../window does.
 pub inline fn commonest(values: [i32]) -> i32 {
-  proved require values.size <= 256
+  proved require values.size < 1 << 16
 
   claim result == 0 or values.has(result)
   claim never panics

@@ -47,6 +47,7 @@ test "a layer has the grid's neighbors in the grid's order, as offers leave it" 
         taken.all(column => layer.available(column).has(row)) and rng.chance(0.5)
       })
 
+      if rows.is_empty() { continue }
       layer.remove(lines(rows), lines(taken))
       for row in rows { plain.remove(row, taken.map(column => Size(column))) }
     }
