@@ -431,3 +431,9 @@ test "any payload that's cut short, or has more after it, is refused" (seed: Int
 
   expect Catalog(payload + [extra]) fails :trailing_bytes(_)
 }
+
+test "a repeated leftover counts against the limit too" {
+  payload: List<u8> = [1, 1, 1, 'A', 1, 1, 'x', 0, 2, 0, 7, 0, 7]
+  expect decode(payload, max_bytes: 112).size == 1
+  expect decode(payload, max_bytes: 111) fails TooLarge { .. }
+}
