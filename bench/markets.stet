@@ -22,7 +22,7 @@ pub type Market =
   | mixed
   // Every price is random.
   | unrelated
-  // Every price is one of eight, at random. That makes many small groups, so it's the slowest.
+  // Every price is one of eight, at random. That makes many small groups, which is slow.
   | coincidences
 
 data Flight { description: Text, airline: Size, class: Size, fares: [Int; 3] }
