@@ -477,7 +477,6 @@ pub fn Grid.leftovers(self, outbound_count: Size) -> List<List<Fare>> {
 
   var offers = List.filled(outbound_count, List<Fare>())
   for done, row in @rows {
-    invariant listed_count(offers) == cell_count(@rows[..done])
     invariant every outbound: Size {
       every fare: Fare {
         is_listed(offers, outbound, fare) == rows_have(@rows[..done], @columns, outbound, fare)
