@@ -2,7 +2,7 @@
 import assert from "node:assert/strict";
 import { pathToFileURL } from "node:url";
 
-const { Catalog, Damaged, InvalidArgument, TooLarge, decode, encode } = await import(
+const { Catalog, Damaged, Failed, InvalidArgument, TooLarge, decode, encode } = await import(
   pathToFileURL(process.argv[2])
 );
 const { fastEncode, generalEncode, ordinarySearches } = await import(
@@ -67,3 +67,9 @@ const hostile = new Catalog(
 );
 assert.throws(() => hostile.returnsFor("A", 1_000_000), TooLarge);
 hostile.free();
+
+const offer = (outbound, inbound, cents) => ({ outbound, inbound, cents });
+
+// Half of a surrogate pair reaches the package as U+FFFD, so these two flights would be merged.
+const halves = [offer("BA428 \ud83d", "BA441", 15_900), offer("BA428 \ud83c", "BA443", 14_250)];
+assert.throws(() => encode(halves), Failed);
