@@ -6,6 +6,7 @@ import system
 import ./src/catalog
 import ./src/dense/dense
 import ./src/format
+import ./src/garbled { are_intact }
 import ./src/plan
 import ./src/reader
 import ./src/search
@@ -21,6 +22,9 @@ pub type TooLarge = catalog.TooLarge
 
 // Returns the payload for a set of offers. Their order doesn't matter, and nor do repeats.
 export fn encode(offers: [Offer]) -> List<u8> {
+  // No payload is made from text that was lost on its way here.
+  claim if succeeds { are_intact(offers) }
+
   // The payload opens, and stands for these offers and no others.
   claim Catalog(result).holds(offers)
 

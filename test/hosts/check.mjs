@@ -73,3 +73,23 @@ const offer = (outbound, inbound, cents) => ({ outbound, inbound, cents });
 // Half of a surrogate pair reaches the package as U+FFFD, so these two flights would be merged.
 const halves = [offer("BA428 \ud83d", "BA441", 15_900), offer("BA428 \ud83c", "BA443", 14_250)];
 assert.throws(() => encode(halves), Failed);
+
+// Every string of up to three of these. Halves join up in some of them, and the rest are what a
+// conversion might drop or change.
+const units = [
+  "", "a", "\0", "é", "\ud83d", "\ud83c", "\ude00", "\ufeff", "\ufffc", "\ufffd", "\uffff",
+];
+const strings = new Set(units.flatMap((a) => units.flatMap((b) => units.map((c) => a + b + c))));
+
+// A description comes back just as it was written, unless it's garbled, and then it's refused. The
+// higher price is for the general search.
+for (const text of [...strings].flatMap((short) => [short, short + "x".repeat(300) + short])) {
+  const isIntact = text.isWellFormed() && !text.includes("\ufffd");
+  for (const cents of [100, Number.MAX_SAFE_INTEGER]) {
+    for (const odd of [offer(text, "X", cents), offer("A", text, cents)]) {
+      const search = [offer("A", "X", 200), odd];
+      if (isIntact) checkedPayload(search);
+      else assert.throws(() => encode(search), Failed, JSON.stringify(odd));
+    }
+  }
+}
