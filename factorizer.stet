@@ -6,7 +6,7 @@ import system
 import ./src/catalog
 import ./src/dense/dense
 import ./src/format
-import ./src/garbled { are_intact }
+import ./src/garbled { are_intact, is_garbled }
 import ./src/plan
 import ./src/reader
 import ./src/search
@@ -17,40 +17,53 @@ pub type Cents = plan.Cents
 pub type Offer = plan.Offer
 pub type Catalog = catalog.Catalog
 pub type Return = catalog.Return
+pub type Garbled = garbled.Garbled
+pub type Leg = garbled.Leg
 pub type Damaged = reader.Damaged
 pub type TooLarge = catalog.TooLarge
 
-// Returns the payload for a set of offers. Their order doesn't matter, and nor do repeats.
-export fn encode(offers: [Offer]) -> List<u8> {
-  // No payload is made from text that was lost on its way here.
-  claim if succeeds { are_intact(offers) }
+// Returns the payload for a set of offers. Their order doesn't matter, and nor do repeats. It fails
+// if a description has U+FFFD, or from JavaScript, half of a surrogate pair.
+export fn encode(offers: [Offer]) -> List<u8> fails Garbled {
+  // No payload is made from text that was lost on its way here, and nothing else is refused.
+  claim succeeds == are_intact(offers)
+  claim if fails Garbled(refusal) { refusal.is_first_in(offers) }
 
   // The payload opens, and stands for these offers and no others.
-  claim Catalog(result).holds(offers)
+  claim if succeeds { Catalog(result).holds(offers) }
 
   // It stores no more offers than it was given.
-  claim reader.read_plan(result).stored_count() <= offers.size
+  claim if succeeds { reader.read_plan(result).stored_count() <= offers.size }
 
   // A group is formed only when it takes fewer bytes than listing its offers.
-  claim every group in reader.read_plan(result).groups { format.is_worthwhile(group) }
+  claim if succeeds {
+    every group in reader.read_plan(result).groups { format.is_worthwhile(group) }
+  }
 
   claim never panics
   claim terminates
 
   // This tries the whole round trip on each call that a test makes, with no spec function in it.
-  tested claim holds_exactly(result, offers)
+  tested claim if succeeds { holds_exactly(result, offers) }
   tested claim same as general_encode
 
   dense.encode(offers) else general_encode(offers)
 }
 
 // This takes any offers at all. An ordinary search has a faster way to the same payload.
-fn general_encode(offers: [Offer]) -> List<u8> {
-  claim format.is_payload_for(result, offers)
+fn general_encode(offers: [Offer]) -> List<u8> fails Garbled {
+  claim succeeds == are_intact(offers)
+  claim if fails Garbled(refusal) { refusal.is_first_in(offers) }
+  claim if succeeds { format.is_payload_for(result, offers) }
   claim never panics
   claim terminates
 
-  writer.write(search.factorize(sharing.share_flights(offers)))
+  listed = sharing.share_flights(offers)
+  if listed.outbound_flights.any(is_garbled) or listed.return_flights.any(is_garbled) {
+    garbled.refuse_garbled(offers)
+  }
+
+  writer.write(search.factorize(listed))
 }
 
 // Returns every offer in a payload, as `Catalog.offers` does. To list only some, open a Catalog.

@@ -30,7 +30,32 @@ test "the format, worked by hand" {
   expect encode([]) == [1, 0, 0, 0]
 }
 
-test "any offers come back exactly" (offers: List<Offer>) { expect_holds(encode(offers), offers) }
+// The plain version: the refusal that's due, found a character at a time.
+fn first_garbled(offers: [Offer]) -> Garbled? {
+  for position, one in offers {
+    for (leg, description) in [(Leg.outbound, one.outbound[..]), (Leg.inbound, one.inbound[..])] {
+      if description.char_list().any(char => Int(char) == 0xfffd) {
+        return Garbled { position, leg }
+      }
+    }
+  }
+
+  none
+}
+
+fn refusal_of(offers: [Offer]) -> Garbled? {
+  _ = encode(offers) catch refusal { return refusal }
+  none
+}
+
+fn expect_held_or_refused(offers: [Offer]) {
+  due = first_garbled(offers)
+  if due is none { expect_holds(encode(offers), offers) } else { expect refusal_of(offers) == due }
+}
+
+test "any offers come back exactly, unless one is garbled" (offers: List<Offer>) {
+  expect_held_or_refused(offers)
+}
 
 test "a repeated offer is one offer, but a second price is another" {
   offers = [offer("A", "x", 9), offer("A", "x", 7), offer("A", "x", 9)]
@@ -43,7 +68,11 @@ test "odd descriptions and prices come back" {
 }
 
 test "the offers' order doesn't change the payload" (offers: List<Offer>) {
-  expect encode(offers.reversed()) == encode(offers)
+  if first_garbled(offers) is none {
+    expect encode(offers.reversed()) == encode(offers)
+  } else {
+    expect refusal_of(offers.reversed()) == first_garbled(offers.reversed())
+  }
 }
 
 test "a payload that's cut short anywhere is refused" {
@@ -357,6 +386,10 @@ test "thousands of offers take under half a byte each, apart from the descriptio
 test "failures explain themselves" {
   expect "{Damaged.out_of_range(7)}" == "the number at byte 7 is out of range"
   expect "{TooLarge { max_bytes: 9 }}" == "the offers take more than max_bytes, which is 9"
+  expect "{Garbled { position: 0, leg: :outbound }}"
+    == "the outbound description of offer 0 has U+FFFD or half of a surrogate pair"
+  expect "{Garbled { position: 12, leg: :inbound }}"
+    == "the return description of offer 12 has U+FFFD or half of a surrogate pair"
 }
 
 fn size_and_checksum(bytes: [u8]) -> (Size, u32) { (bytes.size, crc.crc32(0, bytes)) }
@@ -436,4 +469,49 @@ test "a repeated leftover counts against the limit too" {
   payload: List<u8> = [1, 1, 1, 'A', 1, 1, 'x', 0, 2, 0, 7, 0, 7]
   expect decode(payload, max_bytes: 112).size == 1
   expect decode(payload, max_bytes: 111) fails TooLarge { .. }
+}
+
+test "a real U+FFFD is refused, and the outbound is named if both have one" {
+  expect encode([offer("Z\u{fffd}rich", "Z\u{fffd}rich", 100)]) fails Garbled {
+    position: 0,
+    leg: :outbound,
+  }
+}
+
+test "a refusal counts the offers as they were passed, repeats and all" {
+  plain = offer("C", "X", each(100, plan.max_cents))
+  expect encode([
+    plain,
+    plain,
+    offer("B", "\u{fffd}Y", 200),
+    offer("A\u{fffd}", "X", 300),
+  ]) fails Garbled { position: 2, leg: :inbound }
+}
+
+test "an emoji, U+FFFD's neighbors and its escape are accepted" {
+  outbounds: List<Text> = ["\u{1f600}", "\u{fffe}", "\u{fffc}", `\ufffd`]
+  offers = outbounds.map(outbound => offer(outbound, "X", 100))
+  expect decode(encode(offers)) == offers.reversed()
+}
+
+test "a garbled return after 10,000 offers is refused, whichever search would take them" {
+  var offers = List.filled_by(10_000, i => offer("out {i / 100}", "back {i % 100}", 10_000 + i))
+  offers.push(offer("out 0", "back \u{fffd}", each(100, plan.max_cents)))
+  expect encode(offers) fails Garbled { position: 10_000, leg: :inbound }
+}
+
+test "the first garbled description is named, wherever it is" (marks: List<(u8, Leg, Bool)>) {
+  var offers = offer_table(5, 5, (row, column) => [additive(row, column)])
+  offers[24].cents = each(100, plan.max_cents)
+  for (cell, leg, is_lost) in marks {
+    edit one = offers[cell % 25]
+    edit description = if leg is :outbound { one.outbound } else { one.inbound }
+    description.insert(0, if is_lost { "\u{fffd}" } else { "\u{fffc}" })
+  }
+
+  expect_held_or_refused(offers)
+}
+
+test "an earlier payload with U+FFFD in it still reads" {
+  expect_holds([1, 1, 3, 0xef, 0xbf, 0xbd, 1, 1, 'X', 0, 1, 0, 100], [offer("\u{fffd}", "X", 100)])
 }

@@ -1,13 +1,16 @@
 // The package's promises, each as a claim on a function that makes a user's calls. Nothing calls
 // these, but `stet prove` proves them for all offers.
 
-import ./factorizer { Catalog, Damaged, Offer, TooLarge, decode, encode }
+import ./factorizer { Catalog, Damaged, Garbled, Offer, TooLarge, decode, encode }
 import ./src/catalog { size_in_memory }
+import ./src/garbled { are_intact }
 
-pub fn round_trip(offers: [Offer], max_bytes: Size) -> List<Offer> fails Damaged | TooLarge {
-  // Only too low a limit can stop it.
+pub fn round_trip(offers: [Offer], max_bytes: Size) -> List<Offer>
+    fails Garbled | Damaged | TooLarge {
+  // Only a garbled description or too low a limit can stop it.
   claim never fails Damaged(_)
-  claim if offers.sum(size_in_memory) <= max_bytes { succeeds }
+  claim if are_intact(offers) { never fails Garbled(_) }
+  claim if are_intact(offers) and offers.sum(size_in_memory) <= max_bytes { succeeds }
 
   // Every offer comes back, priced to the cent.
   claim if succeeds {
@@ -31,10 +34,11 @@ pub fn round_trip(offers: [Offer], max_bytes: Size) -> List<Offer> fails Damaged
 
 // Whether a lookup of an offer's outbound flight lists its return at its price.
 pub fn is_looked_up(offers: [Offer], offer: Offer, max_bytes: Size) -> Bool
-    fails Damaged | TooLarge {
-  // Only too low a limit can stop it.
+    fails Garbled | Damaged | TooLarge {
+  // Only a garbled description or too low a limit can stop it.
   claim never fails Damaged(_)
-  claim if offers.sum(size_in_memory) <= max_bytes { succeeds }
+  claim if are_intact(offers) { never fails Garbled(_) }
+  claim if are_intact(offers) and offers.sum(size_in_memory) <= max_bytes { succeeds }
 
   // A lookup gives all of that flight's offers, and only those.
   claim if succeeds { result == offers.has(offer) }
@@ -44,9 +48,13 @@ pub fn is_looked_up(offers: [Offer], offer: Offer, max_bytes: Size) -> Bool
     .any(one => one.flight == offer.inbound and one.cents == offer.cents)
 }
 
-pub fn is_listed_as_outbound(offers: [Offer], flight: Text) -> Bool fails Damaged {
+pub fn is_listed_as_outbound(offers: [Offer], flight: Text) -> Bool fails Garbled | Damaged {
+  claim succeeds == are_intact(offers)
+
   // The outbound flights that are listed are those of the offers.
-  claim succeeds and result == any offer in offers { offer.outbound == flight }
+  claim if succeeds {
+    result == any offer in offers { offer.outbound == flight }
+  }
 
   Catalog(encode(offers)).outbound_flights().has(flight)
 }

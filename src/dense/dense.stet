@@ -3,6 +3,7 @@
 // The layers share no offers, so each is searched by itself, and their groups are merged.
 
 import ../format { group_bytes }
+import ../garbled { are_intact, is_garbled }
 import ../plan {
   Correction, Fare, Group, Offer, Plan, corrections_fit, is_grouped, is_listed, listed_count,
   pairing_count,
@@ -15,13 +16,19 @@ import ./numbering { Numbering }
 import ./row_set { RowSet }
 import ./tables { Table, absent, is_trip, offer_count, price_count }
 
-// Returns none if the offers don't suit dense tables.
+// Returns none if the offers don't suit dense tables, or if a description is garbled.
 pub fn encode(offers: [Offer]) -> List<u8>? {
-  claim if result is some(payload) { format.is_payload_for(payload, offers) }
+  claim if result is some(payload) {
+    are_intact(offers) and format.is_payload_for(payload, offers)
+  }
+
   claim never panics
   claim terminates
 
   numbered = try numbering.number_flights(offers)
+  if numbered.outbound.descriptions.any(is_garbled) { return none }
+  if numbered.returns.descriptions.any(is_garbled) { return none }
+
   var output = Output(offers.size), groups = List<Found>()
   var leftovers = List.filled(numbered.outbound.descriptions.size, List<Fare>())
   var layers = try tables.lay_out(numbered)

@@ -2,7 +2,7 @@
 import assert from "node:assert/strict";
 import { pathToFileURL } from "node:url";
 
-const { Catalog, Damaged, Failed, InvalidArgument, TooLarge, decode, encode } = await import(
+const { Catalog, Damaged, Garbled, InvalidArgument, TooLarge, decode, encode } = await import(
   pathToFileURL(process.argv[2])
 );
 const { fastEncode, generalEncode, ordinarySearches } = await import(
@@ -70,9 +70,46 @@ hostile.free();
 
 const offer = (outbound, inbound, cents) => ({ outbound, inbound, cents });
 
+function checkRefusal(search, position, leg) {
+  const flight = leg === "outbound" ? "outbound" : "return";
+  assert.throws(() => encode(search), (error) => {
+    assert.ok(error instanceof Garbled);
+    assert.deepEqual(error.value, { position, leg });
+    assert.ok(error.message.startsWith(`the ${flight} description of offer ${position} `));
+    return true;
+  });
+}
+
 // Half of a surrogate pair reaches the package as U+FFFD, so these two flights would be merged.
 const halves = [offer("BA428 \ud83d", "BA441", 15_900), offer("BA428 \ud83c", "BA443", 14_250)];
-assert.throws(() => encode(halves), Failed);
+checkRefusal(halves, 0, "outbound");
+checkRefusal(
+  [offer("A", "X", 100), offer("B", "\ude00Y", 200), offer("A\ud83d", "X", 300)],
+  1,
+  "inbound",
+);
+checkRefusal([offer("Z\ufffdrich", "Z\ufffdrich", 100)], 0, "outbound");
+
+const table = Array.from({ length: 10_000 }, (_, i) =>
+  offer(`out ${Math.floor(i / 100)}`, `back ${i % 100}`, 10_000 + i),
+);
+for (const cents of [100, Number.MAX_SAFE_INTEGER]) {
+  checkRefusal([...table, offer("out 0", "back \ufffd", cents)], 10_000, "inbound");
+}
+
+const accepted = ["\u{1F600}", "\ufffe", "\ufffc", "\\ufffd"].map((text) => offer(text, "X", 100));
+assert.deepEqual(decode(encode(accepted)), [...accepted].reverse());
+
+// Reading refuses nothing for being garbled, in a lookup or in a payload.
+const whole = new Catalog(encode([offer("BA428 \u{1F600}", "BA441", 15_900)]));
+assert.deepEqual(whole.returnsFor("BA428 \ud83d"), []);
+whole.free();
+
+const earlierPayload = Uint8Array.from([1, 1, 3, 0xef, 0xbf, 0xbd, 1, 1, 0x58, 0, 1, 0, 100]);
+assert.deepEqual(decode(earlierPayload), [offer("\ufffd", "X", 100)]);
+const earlier = new Catalog(earlierPayload);
+assert.deepEqual(earlier.returnsFor("\ufffd"), [{ flight: "X", cents: 100 }]);
+earlier.free();
 
 // Every string of up to three of these. Halves join up in some of them, and the rest are what a
 // conversion might drop or change.
@@ -86,10 +123,10 @@ const strings = new Set(units.flatMap((a) => units.flatMap((b) => units.map((c) 
 for (const text of [...strings].flatMap((short) => [short, short + "x".repeat(300) + short])) {
   const isIntact = text.isWellFormed() && !text.includes("\ufffd");
   for (const cents of [100, Number.MAX_SAFE_INTEGER]) {
-    for (const odd of [offer(text, "X", cents), offer("A", text, cents)]) {
-      const search = [offer("A", "X", 200), odd];
+    for (const leg of ["outbound", "inbound"]) {
+      const search = [offer("A", "X", 200), { ...offer("A", "X", cents), [leg]: text }];
       if (isIntact) checkedPayload(search);
-      else assert.throws(() => encode(search), Failed, JSON.stringify(odd));
+      else checkRefusal(search, 1, leg);
     }
   }
 }
