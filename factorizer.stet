@@ -47,7 +47,7 @@ export fn encode(offers: [Offer]) -> List<u8> fails Garbled {
   tested claim if succeeds { holds_exactly(result, offers) }
   tested claim same as general_encode
 
-  dense.encode(offers) else general_encode(offers)
+  writer.write(dense.factorize(offers) else return general_encode(offers))
 }
 
 // This takes any offers at all. An ordinary search has a faster way to the same payload.

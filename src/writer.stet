@@ -22,64 +22,29 @@ pub spec fn is_writable(group: Group) -> Bool {
   format.is_countable(group) and group.has_flights_below(max_flight_count, max_flight_count)
 }
 
-pub fn write(plan: Plan) -> List<u8> {
+pub simd fn write(plan: Plan) -> List<u8> {
   proved require format.is_readable(plan)
 
   claim result == plan_bytes(plan)
   claim never panics
   claim terminates
 
-  var groups = Output(0)
-  for at, group in plan.groups {
-    invariant groups.written() == plan.groups[..at].flat_map(group_bytes)
-
-    groups.put_group(group)
-  }
-
-  assemble(
-    plan.outbound_flights.map(description => description[..]),
-    plan.return_flights.map(description => description[..]),
-    [groups.written()],
-    plan.leftovers,
-  )
-}
-
-// Returns a payload, given its groups as pieces that `put_group` has written.
-pub simd fn assemble(
-  outbound_flights: [Str],
-  return_flights: [Str],
-  groups: [[u8]],
-  leftovers: [List<Fare>],
-) -> List<u8> {
-  proved require every fares in leftovers { flights_are_below(fares, max_flight_count) }
-
-  claim never panics
-  claim terminates
-  claim every plan: Plan {
-    if are_same(outbound_flights, plan.outbound_flights)
-        and are_same(return_flights, plan.return_flights)
-        and groups.flat_map(piece => piece) == plan.groups.flat_map(group_bytes)
-        and leftovers == plan.leftovers {
-      result == plan_bytes(plan)
-    }
-  }
-
-  var out = Output(likely_size(outbound_flights, return_flights, groups, leftovers))
+  var out = Output(likely_size(plan))
   out.put(format_version)
-  out.put_flights(outbound_flights)
-  out.put_flights(return_flights)
+  out.put_flights(plan.outbound_flights)
+  out.put_flights(plan.return_flights)
   spec header = out.written()
-  for at, piece in groups {
-    invariant out.written() == header + groups[..at].flat_map(each => each)
+  for at, group in plan.groups {
+    invariant out.written() == header + plan.groups[..at].flat_map(group_bytes)
 
-    out.put_bytes(piece)
+    out.put_group(group)
   }
 
   // The groups end with a marker, and have no count, so each adds just its own bytes.
   out.put(0)
   spec grouped = out.written()
-  for at, fares in leftovers {
-    invariant out.written() == grouped + leftovers[..at].flat_map(fares_bytes)
+  for at, fares in plan.leftovers {
+    invariant out.written() == grouped + plan.leftovers[..at].flat_map(fares_bytes)
 
     out.put_leftovers(fares)
   }
@@ -89,23 +54,16 @@ pub simd fn assemble(
 }
 
 // This is a little high for ordinary prices, so that the output seldom has to grow.
-inline fn likely_size(
-  outbound_flights: [Str],
-  return_flights: [Str],
-  groups: [[u8]],
-  leftovers: [List<Fare>],
-) -> Size {
+inline fn likely_size(plan: Plan) -> Size {
   var size: i128 = 32
-  for description in outbound_flights { size += description.size + 3 }
-  for description in return_flights { size += description.size + 2 }
-  for piece in groups { size += piece.size }
-  for fares in leftovers { size += 5 * fares.size }
-  Size(min(size, Size.largest()))
-}
+  for description in plan.outbound_flights { size += description.size + 3 }
+  for description in plan.return_flights { size += description.size + 2 }
+  for group in plan.groups {
+    size += 8 + 4 * (group.outbound.size + group.inbound.size + group.corrections.size)
+  }
 
-pub spec fn are_same(borrowed: [Str], descriptions: [Text]) -> Bool {
-  borrowed.size == descriptions.size
-    and every at in 0..borrowed.size { borrowed[at] == descriptions[at] }
+  for fares in plan.leftovers { size += 5 * fares.size }
+  Size(min(size, Size.largest()))
 }
 
 // Whether a group takes fewer bytes than listing its offers would.
@@ -222,14 +180,14 @@ inline fn corrections_size(group: Group) -> Int {
 }
 
 // The bytes that are written so far, and room for more after them.
-pub type Output { bytes: List<u8>, pub readonly size: Size }
+type Output { bytes: List<u8>, size: Size }
   claim @size <= @bytes.size
 
-pub fn Output.new(room: Size) -> Output { Output { bytes: List.filled(room, 0), size: 0 } }
+fn Output.new(room: Size) -> Output { Output { bytes: List.filled(room, 0), size: 0 } }
 
-pub fn Output.written(self) -> [u8] { @bytes[..@size] }
+fn Output.written(self) -> [u8] { @bytes[..@size] }
 
-pub simd fn Output.put_group(edit self, group: Group) {
+simd fn Output.put_group(edit self, group: Group) {
   proved require is_writable(group)
 
   claim @written() == (old self).written() + group_bytes(group)
@@ -308,19 +266,13 @@ inline fn Output.put_leftovers(edit self, fares: List<Fare>) {
   }
 }
 
-fn Output.put_flights(edit self, descriptions: [Str]) {
-  claim every owned: List<Text> {
-    if are_same(descriptions, owned) { @written() == (old self).written() + flights_bytes(owned) }
-  }
+fn Output.put_flights(edit self, descriptions: [Text]) {
+  claim @written() == (old self).written() + flights_bytes(descriptions)
 
   @put(descriptions.size)
   spec start = @written()
   for at, description in descriptions {
-    invariant every owned: List<Text> {
-      if are_same(descriptions, owned) {
-        @written() == start + owned[..at].flat_map(description_bytes)
-      }
-    }
+    invariant @written() == start + descriptions[..at].flat_map(description_bytes)
 
     @put(description.size)
     @put_bytes(description)

@@ -38,7 +38,7 @@ fn fullest_tables() -> List<Offer> {
 }
 
 fn check(name: Str, offers: [Offer]) {
-  payload = dense.encode(offers) else panic("{name} missed the fast path")
+  payload = writer.write(dense.factorize(offers) else panic("{name} missed the fast path"))
   if payload != writer.write(search.factorize(sharing.share_flights(offers))) {
     panic("{name} has another payload")
   }

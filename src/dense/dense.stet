@@ -1,14 +1,14 @@
-// A fast way to the payload that ../sharing and ../search would lead to, for an ordinary search.
+// A fast way to the plan that ../sharing and ../search would lead to, for an ordinary search.
 //
 // The layers share no offers, so each is searched by itself, and their groups are merged.
 
-import ../format { group_bytes }
+import ../format
 import ../garbled { are_intact, is_garbled }
 import ../plan {
   Correction, Fare, Group, Offer, Plan, corrections_fit, is_grouped, is_listed, listed_count,
   pairing_count,
 }
-import ../writer { Output }
+import ../writer
 import ./exact { Block, Finder, adds_up, are_ascending }
 import ./growing
 import ./layer { Layer, Line }
@@ -17,11 +17,8 @@ import ./row_set { RowSet }
 import ./tables { Table, absent, is_trip, offer_count, price_count }
 
 // Returns none if the offers don't suit dense tables, or if a description is garbled.
-pub fn encode(offers: [Offer]) -> List<u8>? {
-  claim if result is some(payload) {
-    are_intact(offers) and format.is_payload_for(payload, offers)
-  }
-
+pub fn factorize(offers: [Offer]) -> Plan? {
+  claim if result is some(whole) { are_intact(offers) and format.is_plan_for(whole, offers) }
   claim never panics
   claim terminates
 
@@ -29,13 +26,13 @@ pub fn encode(offers: [Offer]) -> List<u8>? {
   if numbered.outbound.descriptions.any(is_garbled) { return none }
   if numbered.returns.descriptions.any(is_garbled) { return none }
 
-  var output = Output(offers.size), groups = List<Found>()
+  var groups = List<Found>()
   var leftovers = List.filled(numbered.outbound.descriptions.size, List<Fare>())
   var layers = try tables.lay_out(numbered)
   spec laid_out = layers
   for done, table in take layers {
     invariant leftovers.size == numbered.outbound.descriptions.size
-    invariant are_written(groups, output.written())
+    invariant are_worthwhile(groups)
     invariant found_count(groups) + listed_count(leftovers) == laid_out[..done].sum(offer_count)
     invariant every outbound: Size {
       every fare: Fare {
@@ -46,17 +43,17 @@ pub fn encode(offers: [Offer]) -> List<u8>? {
 
     prove table.has_rows_below(leftovers.size) by { rows_are_flights(table, numbered) }
     var remaining = Layer(table)
-    search(edit remaining, edit output, edit groups)
+    search(edit remaining, edit groups)
     add_leftovers(remaining.table, edit leftovers)
   }
 
   // The general search takes all the layers' seeds from one queue.
   groups.sort_by_int(group => group.turn)
-  written = output.written()
-  pieces = groups.map(group => written[group.start..group.end])
-  spec whole = plan_of(numbered, groups, leftovers)
-  prove pieces.flat_map(piece => piece) == whole.groups.flat_map(group_bytes) by {
-    flat_map_same(pieces, piece => piece, whole.groups, group_bytes)
+  whole = Plan {
+    outbound_flights: numbered.outbound.descriptions.map(description => copy description),
+    return_flights: numbered.returns.descriptions.map(description => copy description),
+    groups: groups.map(found => found.group),
+    leftovers,
   }
 
   prove every outbound: Size {
@@ -66,25 +63,11 @@ pub fn encode(offers: [Offer]) -> List<u8>? {
   }
 
   proof holds_trips(whole, numbered, offers)
-  prove format.is_plan_for(whole, offers)
-  writer.assemble(numbered.outbound.descriptions, numbered.returns.descriptions, pieces, leftovers)
+  whole
 }
 
-// Where a group is written, and when its seed's turn came: the longest rows first, and then the
-// earliest.
-data Found { turn: Int, start: Size, end: Size, group: ProofOnly<Group> }
-
-// The plan that's written, though it's never built.
-spec fn plan_of(numbered: Numbering, groups: List<Found>, leftovers: List<List<Fare>>) -> Plan {
-  require numbered.is_valid(), groups.size <= 1 << 48, leftovers.size <= 255
-
-  Plan {
-    outbound_flights: numbered.outbound.descriptions.map(description => copy description),
-    return_flights: numbered.returns.descriptions.map(description => copy description),
-    groups: groups.map(found => found.group),
-    leftovers,
-  }
-}
+// A group, and when its seed's turn came: the longest rows first, and then the earliest.
+data Found { turn: Int, group: Group }
 
 spec fn is_found(groups: [Found], outbound: Int, fare: Fare) -> Bool {
   any found in groups { found.group.has(outbound, fare) }
@@ -92,13 +75,15 @@ spec fn is_found(groups: [Found], outbound: Int, fare: Fare) -> Bool {
 
 spec fn found_count(groups: [Found]) -> Int { groups.sum(found => pairing_count(found.group)) }
 
-spec fn are_written(groups: [Found], bytes: [u8]) -> Bool {
+spec fn are_worthwhile(groups: [Found]) -> Bool {
   every found in groups {
-    found.start <= found.end <= bytes.size
-      and bytes[found.start..found.end] == group_bytes(found.group)
-      and format.is_worthwhile(found.group)
-      and format.is_countable(found.group)
+    format.is_worthwhile(found.group) and format.is_countable(found.group)
   }
+}
+
+spec fn are_same(borrowed: [Str], descriptions: [Text]) -> Bool {
+  borrowed.size == descriptions.size
+    and every at in 0..borrowed.size { borrowed[at] == descriptions[at] }
 }
 
 proof fn rows_are_flights(table: Table, numbered: Numbering) {
@@ -120,8 +105,8 @@ proof fn rows_are_flights(table: Table, numbered: Numbering) {
 
 proof fn holds_trips(whole: Plan, numbered: Numbering, offers: [Offer]) {
   require numbered.stands_for(offers)
-  require writer.are_same(numbered.outbound.descriptions, whole.outbound_flights)
-  require writer.are_same(numbered.returns.descriptions, whole.return_flights)
+  require are_same(numbered.outbound.descriptions, whole.outbound_flights)
+  require are_same(numbered.returns.descriptions, whole.return_flights)
   require whole.leftovers.size == whole.outbound_flights.size
   require every outbound: Size {
     every fare: Fare {
@@ -134,10 +119,10 @@ proof fn holds_trips(whole: Plan, numbered: Numbering, offers: [Offer]) {
   plan.flights_are_known(whole.groups, whole.leftovers, whole.return_flights.size)
 }
 
-simd fn search(edit remaining: Layer, edit output: Output, edit groups: List<Found>) {
-  proved require are_written(groups, output.written())
+simd fn search(edit remaining: Layer, edit groups: List<Found>) {
+  proved require are_worthwhile(groups)
 
-  claim are_written(groups, output.written())
+  claim are_worthwhile(groups)
   claim every count in 0..256 {
     if (old remaining.table).has_rows_below(count) { remaining.table.has_rows_below(count) }
   }
@@ -199,15 +184,6 @@ simd fn search(edit remaining: Layer, edit output: Output, edit groups: List<Fou
     proof growing.few_lines(block.columns)
     group = to_group(block, is_exact, remaining.table)
     if writer.saves_bytes(group) {
-      start = output.size
-      output.put_group(group)
-      groups.push(Found {
-        turn: seed - 256 * columns.size,
-        start,
-        end: output.size,
-        group: proof_only(group),
-      })
-
       spec before = remaining.table
       remaining.remove(block.rows, block.columns)
       prove every outbound: Size {
@@ -216,6 +192,8 @@ simd fn search(edit remaining: Layer, edit output: Output, edit groups: List<Fou
             == (remaining.table.has(outbound, fare) or group.has(outbound, fare))
         }
       }
+
+      groups.push(Found { turn: seed - 256 * columns.size, group })
     } else {
       remaining.retire(seed, columns)
     }

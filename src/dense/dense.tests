@@ -5,7 +5,7 @@ import ../search as general
 import ../sharing
 
 fn expect_same_payload(offers: [Offer]) {
-  expect encode(offers) == writer.write(general.factorize(sharing.share_flights(offers)))
+  expect factorize(offers) == general.factorize(sharing.share_flights(offers))
 }
 
 type Side = u8 where 4 <= it <= 24

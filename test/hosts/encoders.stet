@@ -9,7 +9,7 @@ import ../../src/search
 import ../../src/sharing
 import ../../src/writer
 
-export fn fast_encode(offers: [Offer]) -> List<u8>? { dense.encode(offers) }
+export fn fast_encode(offers: [Offer]) -> List<u8>? { writer.write(try dense.factorize(offers)) }
 
 export fn general_encode(offers: [Offer]) -> List<u8> {
   writer.write(search.factorize(sharing.share_flights(offers)))
