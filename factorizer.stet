@@ -5,6 +5,7 @@ pub module
 import system
 import ./src/catalog
 import ./src/dense/dense
+import ./src/draft
 import ./src/format
 import ./src/garbled { are_intact, is_garbled }
 import ./src/plan
@@ -37,7 +38,9 @@ export fn encode(offers: [Offer]) -> List<u8> fails Garbled {
 
   // A group is formed only when it takes fewer bytes than listing its offers.
   claim if succeeds {
-    every group in reader.read_plan(result).groups { format.is_worthwhile(group) }
+    every section in reader.read_plan(result).sections {
+      every group in section.groups { format.is_worthwhile(group) }
+    }
   }
 
   claim never panics
@@ -47,7 +50,7 @@ export fn encode(offers: [Offer]) -> List<u8> fails Garbled {
   tested claim if succeeds { holds_exactly(result, offers) }
   tested claim same as general_encode
 
-  writer.write(dense.factorize(offers) else return general_encode(offers))
+  writer.write(draft.merge([dense.factorize(offers) else return general_encode(offers)]))
 }
 
 // This takes any offers at all. An ordinary search has a faster way to the same payload.
@@ -63,7 +66,7 @@ fn general_encode(offers: [Offer]) -> List<u8> fails Garbled {
     garbled.refuse_garbled(offers)
   }
 
-  writer.write(search.factorize(listed))
+  writer.write(draft.merge([search.factorize(listed)]))
 }
 
 // Returns every offer in a payload, as `Catalog.offers` does. To list only some, open a Catalog.

@@ -206,27 +206,34 @@ fn checked_plan(offers: [Offer]) -> plan.Plan {
 
   // The reader would hide an offer that was stored twice, so count what's stored.
   stored = reader.read_plan(payload)
-  grouped = stored.groups.sum(group => group.outbound.size * group.inbound.size)
+  grouped = shapes(stored).sum(((rows, columns)) => rows * columns)
   expect grouped + leftover_count(stored) == distinct_offers(offers).size
 
-  for at in 0..stored.groups.size {
-    expect payload.size < writer.write(dissolve(stored, at)).size
+  for number, section in stored.sections {
+    for at in 0..section.groups.size {
+      expect payload.size < writer.write(dissolve(stored, number, at)).size
+    }
   }
 
   stored
 }
 
 // Returns the same plan, but with one group's offers listed.
-fn dissolve(take stored: plan.Plan, at: Size) -> plan.Plan {
-  group = stored.groups.remove(at)
-  for row, part in group.outbound { group.expand_row(row, edit stored.leftovers[part.flight]) }
+fn dissolve(take stored: plan.Plan, number: Size, at: Size) -> plan.Plan {
+  edit section = stored.sections[number]
+  group = section.groups.remove(at)
+  for row, part in group.outbound { group.expand_row(row, edit section.leftovers[part.flight]) }
   stored
 }
 
-fn leftover_count(stored: plan.Plan) -> Int { stored.leftovers.sum(fares => fares.size) }
+fn leftover_count(stored: plan.Plan) -> Int {
+  stored.sections.sum(section => section.leftovers.sum(fares => fares.size))
+}
 
 fn shapes(stored: plan.Plan) -> List<(Size, Size)> {
-  stored.groups.map(group => (group.outbound.size, group.inbound.size))
+  stored.sections
+    .flat_map(section => section.groups)
+    .map(group => (group.outbound.size, group.inbound.size))
 }
 
 test "a table whose prices add up is one group" {
@@ -307,7 +314,7 @@ test "a few odd prices are corrections, even in the first row and column" {
   }))
 
   expect shapes(stored) == [(12, 12)] and leftover_count(stored) == 0
-  expect stored.groups[0].corrections.map(fix => (fix.row, fix.column)) == odd
+  expect stored.sections[0].groups[0].corrections.map(fix => (fix.row, fix.column)) == odd
 }
 
 test "a surcharge on a whole corner makes a second group, and no corrections" {
@@ -315,8 +322,8 @@ test "a surcharge on a whole corner makes a second group, and no corrections" {
     [additive(row, column) + if row >= 25 and column >= 30 { 9_000 } else { 0 }]
   }))
 
-  expect stored.groups.size == 2 and leftover_count(stored) == 0
-  expect stored.groups.all(group => group.corrections.is_empty())
+  expect stored.sections[0].groups.size == 2 and leftover_count(stored) == 0
+  expect stored.sections[0].groups.all(group => group.corrections.is_empty())
 }
 
 test "a first row of unrelated prices doesn't spoil the others" {
@@ -341,12 +348,14 @@ test "one flight is listed from a payload that's too large to expand" {
   size = 20_000
   flights = List.filled_by(size, number => number.zero_pad(5))
   parts = List.filled_by(size, flight => plan.Fare { flight, cents: flight })
-  payload = writer.write(plan.Plan {
-    outbound_flights: flights,
-    return_flights: flights,
-    groups: [plan.Group(parts, parts, [plan.Correction { row: 7, column: 9, cents: 1 }])],
-    leftovers: List.filled(size, []),
-  })
+  payload = writer.write(draft.merge([
+    draft.Draft {
+      outbound_flights: flights,
+      return_flights: flights,
+      groups: [plan.Group(parts, parts, [plan.Correction { row: 7, column: 9, cents: 1 }])],
+      leftovers: List.filled(size, []),
+    },
+  ]))
 
   opened = Catalog(payload)
   listed = opened.returns_for("00007")
@@ -423,12 +432,14 @@ fn overlapping_groups(sizes: [Size]) -> List<u8> {
     plan.Group(parts, parts, [])
   })
 
-  writer.write(plan.Plan {
-    outbound_flights: flights,
-    return_flights: flights,
-    groups,
-    leftovers: List.filled(flights.size, []),
-  })
+  writer.write(draft.merge([
+    draft.Draft {
+      outbound_flights: flights,
+      return_flights: flights,
+      groups,
+      leftovers: List.filled(flights.size, []),
+    },
+  ]))
 }
 
 test "a payload can't get around the limit by repeating a group" {

@@ -3,8 +3,8 @@
 must not panic
 
 import system
-import ./ordering { is_cheaper, sort_and_dedup }
-import ./plan { Cents, Fare, Group, Offer, Plan, flights_are_below, is_ascending }
+import ./index { Index }
+import ./plan { Cents, Group, Offer, Plan, is_ascending }
 import ./reader { Damaged }
 
 // A return flight, and the price of the whole round trip. It borrows from its Catalog.
@@ -20,37 +20,8 @@ TooLarge is Shown {
 const offer_overhead = 56
 
 // An opened payload. Its memory is in proportion to the payload's size.
-pub type Catalog {
-  plan: Plan,
-
-  // For each outbound flight, where the groups list it. A lookup visits no other group or row.
-  places: List<List<Place>>,
-}
-  claim @plan.has_known_flights() and @places.size == @plan.outbound_flights.size
-  claim is_ascending(@plan.outbound_flights) and is_ascending(@plan.return_flights)
-  claim every places in @places {
-    every place in places {
-      place.group < @plan.groups.size and place.row < @plan.groups[place.group].outbound.size
-    }
-  }
-  claim lists_rows(@places, @plan.groups, @plan.groups.size)
-  claim every outbound, places in @places {
-    every place in places {
-      @plan.groups[place.group].outbound[place.row].flight == outbound
-    }
-  }
-
-// Whether every row of the first `count` groups is listed under its flight.
-spec fn lists_rows(places: [List<Place>], groups: [Group], count: Int) -> Bool {
-  every group in 0..min(count, groups.size) {
-    every row, part in groups[group].outbound { has_place(places, part.flight, group, row) }
-  }
-}
-
-spec fn has_place(places: [List<Place>], outbound: Size, group: Int, row: Int) -> Bool {
-  outbound < places.size
-    and any place in places[outbound] { place.group == group and place.row == row }
-}
+pub type Catalog { plan: Plan, index: Index }
+  claim @plan.is_valid() and @index.is_for(@plan)
 
 // Whether an offer is one of those that the payload stands for.
 pub spec fn Catalog.has(self, offer: Offer) -> Bool { @plan.has(offer) }
@@ -69,11 +40,6 @@ spec fn Catalog.has_flight_covered_by(self, outbound: Str, offers: [Offer]) -> B
   }
 }
 
-data Place { group: Size, row: Size }
-
-// A flight is seldom in more groups than this.
-const usual_places = 16
-
 // Checks the whole payload, so no later call can find it damaged.
 export fn Catalog.new(payload: [u8]) -> Catalog fails Damaged {
   claim if reader.read_plan(payload) returns stored { succeeds and result.plan == stored }
@@ -82,24 +48,7 @@ export fn Catalog.new(payload: [u8]) -> Catalog fails Damaged {
   claim terminates
 
   plan = reader.read_plan(payload)
-  var places = List.filled_by(plan.outbound_flights.size, _ => {
-    var room = List<Place>()
-    room.reserve_exact(min(plan.groups.size, usual_places))
-    room
-  })
-
-  for group, listed in plan.groups {
-    for row, part in listed.outbound {
-      invariant lists_rows(places, plan.groups, group)
-      invariant every done in 0..row {
-        has_place(places, listed.outbound[done].flight, group, done)
-      }
-
-      places[part.flight].push(Place { group, row })
-    }
-  }
-
-  Catalog { plan, places }
+  Catalog { index: Index(plan), plan }
 }
 
 // Returns the outbound flights' descriptions, in ascending order.
@@ -159,8 +108,8 @@ export fn Catalog.returns_for(
   flights = @plan.outbound_flights
   position = flights.partition_point(flight => flight < outbound)
   if position == flights.size or flights[position] != outbound { return [] }
-  listed = @fares_for(position).map(fare => {
-    Return { flight: @plan.return_flights[fare.flight], cents: fare.cents }
+  listed = @index.entries_for(@plan, position).map(entry => {
+    Return { flight: @plan.return_flights[entry.inbound], cents: entry.cents }
   })
 
   spec offers = listed.map(one => Offer { outbound, inbound: one.flight, cents: one.cents })
@@ -222,20 +171,20 @@ export fn Catalog.offers(self, max_bytes: Size = system.default_decode_limit) ->
     invariant every offer in offers { @plan.outbound_flights[..position].has(offer.outbound) }
 
     spec earlier = offers
-    fares = @fares_for(position)
-    for at, fare in fares {
+    entries = @index.entries_for(@plan, position)
+    for at, entry in entries {
       invariant room == max_bytes - offers.sum(size_in_memory) and room >= 0
       invariant offers.size == earlier.size + at and offers[..earlier.size] == earlier
       invariant every i in 0..at {
         offers[earlier.size + i].outbound == outbound
-          and offers[earlier.size + i].inbound == @plan.return_flights[fares[i].flight]
-          and offers[earlier.size + i].cents == fares[i].cents
+          and offers[earlier.size + i].inbound == @plan.return_flights[entries[i].inbound]
+          and offers[earlier.size + i].cents == entries[i].cents
       }
 
-      inbound = @plan.return_flights[fare.flight]
+      inbound = @plan.return_flights[entry.inbound]
       room -= outbound.size + inbound.size + offer_overhead
       if room < 0 {
-        spec next = Offer { outbound, inbound, cents: fare.cents }
+        spec next = @plan.offer_for(entry)
         spec wanted = offers + [next]
         prove @has(next)
         prove every offer in offers { @has(offer) }
@@ -249,7 +198,7 @@ export fn Catalog.offers(self, max_bytes: Size = system.default_decode_limit) ->
         fail TooLarge { max_bytes }
       }
 
-      offers.push(Offer { outbound, inbound, cents: fare.cents })
+      offers.push(@plan.offer_for(entry))
     }
   }
 
@@ -280,33 +229,4 @@ proof fn subset_is_smaller(part: [Offer], all: [Offer]) {
   if part.last() is some(last) and all.find(last) is some(at) {
     subset_is_smaller(part[..part.size - 1], all.without(at))
   }
-}
-
-fn Catalog.fares_for(self, outbound: Size) -> List<Fare> {
-  require outbound < @plan.outbound_flights.size
-
-  claim every fare: Fare { result.has(fare) == @plan.has_fare(outbound, fare) }
-  claim flights_are_below(result, @plan.return_flights.size)
-  claim every j in 0..result.size {
-    every i in 0..j { is_cheaper(result[i], result[j]) }
-  }
-
-  // This is room for a few fares with each return.
-  var fares = List<Fare>()
-  fares.reserve(min(3 * @plan.return_flights.size, 512))
-  fares.extend(@plan.leftovers[outbound])
-  for at, place in @places[outbound] {
-    invariant every fare: Fare {
-      fares.has(fare)
-        == (@plan.leftovers[outbound].has(fare) or any i in 0..at {
-          @plan.groups[@places[outbound][i].group].row_has(@places[outbound][i].row, fare)
-        })
-    }
-
-    @plan.groups[place.group].expand_row(place.row, edit fares)
-  }
-
-  // `encode` stores each offer once, but a payload from another writer might not.
-  sort_and_dedup(edit fares, @plan.return_flights.size)
-  fares
 }

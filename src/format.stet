@@ -4,15 +4,22 @@
 part lemmas/format
 
 import leb128
-import ./plan { Fare, Group, Offer, Plan, format_version, is_ascending, max_cents }
+import ./plan { Fare, Group, Offer, Plan, Section, max_cents, named_version, unnamed_version }
+import ./selection { Selection }
 
 pub spec fn plan_bytes(plan: Plan) -> List<u8> {
-  [u8(format_version)]
+  [u8(if is_unnamed(plan) { unnamed_version } else { named_version })]
     + flights_bytes(plan.outbound_flights)
     + flights_bytes(plan.return_flights)
-    + plan.groups.flat_map(group_bytes)
-    + varint(0)
-    + plan.leftovers.flat_map(fares_bytes)
+    + if is_unnamed(plan) { offers_bytes(plan.sections[0]) } else { sections_bytes(plan.sections) }
+}
+
+// Whether a plan has just the fare with the empty name, and that has all of the flights.
+pub spec fn is_unnamed(plan: Plan) -> Bool {
+  plan.sections.size == 1
+    and plan.sections[0].name == ""
+    and plan.sections[0].outbound.is_all_of(plan.outbound_flights.size)
+    and plan.sections[0].returns.is_all_of(plan.return_flights.size)
 }
 
 // What each encoder has to return.
@@ -24,15 +31,16 @@ pub spec fn is_plan_for(plan: Plan, offers: [Offer]) -> Bool {
   is_readable(plan)
     and plan.holds(offers)
     and plan.stored_count() <= offers.size
-    and every group in plan.groups { is_worthwhile(group) }
+    and every section in plan.sections {
+      every group in section.groups { is_worthwhile(group) }
+    }
 }
 
 // Whether the reader accepts a plan's bytes.
 pub spec fn is_readable(plan: Plan) -> Bool {
-  is_ascending(plan.outbound_flights)
-    and is_ascending(plan.return_flights)
-    and plan.has_known_flights()
-    and every group in plan.groups { is_countable(group) }
+  plan.is_valid() and every section in plan.sections {
+    every group in section.groups { is_countable(group) }
+  }
 }
 
 // Whether any number of a group's pairings could be skipped before a correction.
@@ -54,6 +62,27 @@ pub spec fn flights_bytes(descriptions: [Text]) -> List<u8> {
 
 pub spec fn description_bytes(description: Text) -> List<u8> {
   varint(description.size) + description.bytes
+}
+
+pub spec fn sections_bytes(sections: [Section]) -> List<u8> {
+  varint(sections.size) + sections.flat_map(section_bytes)
+}
+
+pub spec fn section_bytes(section: Section) -> List<u8> {
+  description_bytes(section.name)
+    + selection_bytes(section.outbound)
+    + selection_bytes(section.returns)
+    + offers_bytes(section)
+}
+
+pub spec fn selection_bytes(selected: Selection) -> List<u8> {
+  varint(selected.leading) + varint(selected.others.size) + selected.others.flat_map(number_bytes)
+}
+
+pub spec fn number_bytes(flight: Size) -> List<u8> { varint(flight) }
+
+pub spec fn offers_bytes(section: Section) -> List<u8> {
+  section.groups.flat_map(group_bytes) + varint(0) + section.leftovers.flat_map(fares_bytes)
 }
 
 pub spec fn fares_bytes(fares: List<Fare>) -> List<u8> {

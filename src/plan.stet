@@ -1,6 +1,10 @@
 // What a payload holds, as values. A flight is known by its position in a list of descriptions.
 
-pub const format_version = 1
+import ./selection { Selection }
+
+// The first format has no fare names, and is still written for a search that has none.
+pub const unnamed_version = 1
+pub const named_version = 2
 
 // The largest whole number that a browser holds exactly.
 pub const max_cents = (1 << 53) - 1
@@ -156,19 +160,57 @@ pub data Plan {
   outbound_flights: List<Text>,
   return_flights: List<Text>,
 
+  // So are these, by name.
+  sections: List<Section>,
+}
+
+// The offers that have one fare name. Its groups and leftovers know a flight by its position in
+// one of its selections.
+pub data Section {
+  name: Text,
+  outbound: Selection,
+  returns: Selection,
   groups: List<Group>,
 
   // For each outbound flight, the offers that are in no group, with the round trip's price.
   leftovers: List<List<Fare>>,
 }
 
+// An offer, by the positions of its flights and its fare in a plan.
+pub data Entry { outbound: Size, inbound: Size, section: Size, cents: Cents }
+
 // Whether a plan stands for an offer. This is what a payload means.
 pub spec fn Plan.has(self, offer: Offer) -> Bool {
-  any outbound in 0..@outbound_flights.size {
-    any inbound in 0..@return_flights.size {
-      @outbound_flights[outbound] == offer.outbound
-        and @return_flights[inbound] == offer.inbound
-        and @has_fare(outbound, Fare { flight: inbound, cents: offer.cents })
+  any entry: Entry { @stores(entry) and @offer_for(entry) == offer }
+}
+
+pub spec fn Plan.stores(self, entry: Entry) -> Bool {
+  @knows(entry) and @sections[entry.section].has(entry.outbound, entry.inbound, entry.cents)
+}
+
+pub spec fn Plan.knows(self, entry: Entry) -> Bool {
+  entry.outbound < @outbound_flights.size
+    and entry.inbound < @return_flights.size
+    and entry.section < @sections.size
+}
+
+pub inline fn Plan.offer_for(self, entry: Entry) -> Offer {
+  proved require @knows(entry)
+
+  Offer {
+    outbound: @outbound_flights[entry.outbound],
+    inbound: @return_flights[entry.inbound],
+    cents: entry.cents,
+  }
+}
+
+// Takes the flights' positions in the plan.
+pub spec fn Section.has(self, outbound: Int, inbound: Int, cents: Cents) -> Bool {
+  any row in 0..@outbound.size() {
+    any column in 0..@returns.size() {
+      @outbound.flight(row) == outbound
+        and @returns.flight(column) == inbound
+        and @has_fare(row, Fare { flight: column, cents })
     }
   }
 }
@@ -181,7 +223,7 @@ pub spec fn Plan.holds(self, offers: [Offer]) -> Bool {
   }
 }
 
-pub spec fn Plan.has_fare(self, outbound: Int, fare: Fare) -> Bool {
+pub spec fn Section.has_fare(self, outbound: Int, fare: Fare) -> Bool {
   is_listed(@leftovers, outbound, fare) or is_grouped(@groups, outbound, fare)
 }
 
@@ -194,7 +236,11 @@ pub spec fn is_grouped(groups: [Group], outbound: Int, fare: Fare) -> Bool {
 }
 
 // How many offers a plan stores. One that it stores twice counts twice.
-pub spec fn Plan.stored_count(self) -> Int { @groups.sum(pairing_count) + listed_count(@leftovers) }
+pub spec fn Plan.stored_count(self) -> Int { @sections.sum(section => section.stored_count()) }
+
+pub spec fn Section.stored_count(self) -> Int {
+  @groups.sum(pairing_count) + listed_count(@leftovers)
+}
 
 pub spec fn pairing_count(group: Group) -> Int { group.outbound.size * group.inbound.size }
 
@@ -205,26 +251,52 @@ pub fn Plan.stores_more_than(self, limit: Size) -> Bool {
   claim result == (@stored_count() > limit)
 
   var room: i128 = limit
-  for group in @groups {
-    room -= i128(group.outbound.size) * group.inbound.size
-    if room < 0 { return true }
-  }
+  for section in @sections {
+    for group in section.groups {
+      room -= i128(group.outbound.size) * group.inbound.size
+      if room < 0 { return true }
+    }
 
-  for fares in @leftovers {
-    room -= fares.size
-    if room < 0 { return true }
+    for fares in section.leftovers {
+      room -= fares.size
+      if room < 0 { return true }
+    }
   }
 
   false
 }
 
-// Whether every flight that a plan mentions has a description.
-pub spec fn Plan.has_known_flights(self) -> Bool {
-  @leftovers.size == @outbound_flights.size
-    and (every fares in @leftovers { flights_are_below(fares, @return_flights.size) })
-    and every group in @groups {
-      group.has_flights_below(@outbound_flights.size, @return_flights.size)
-    }
+// Whether a plan's lists are in order, and every flight that it mentions has a description.
+pub spec fn Plan.is_valid(self) -> Bool {
+  is_ascending(@outbound_flights)
+    and is_ascending(@return_flights)
+    and are_by_name(@sections)
+    and every section in @sections { section.fits(@outbound_flights.size, @return_flights.size) }
+}
+
+pub spec fn are_by_name(sections: [Section]) -> Bool {
+  every j in 0..sections.size {
+    every i in 0..j { sections[i].name < sections[j].name }
+  }
+}
+
+pub spec fn Section.fits(self, outbound_count: Int, return_count: Int) -> Bool {
+  @outbound.is_below(outbound_count) and @returns.is_below(return_count) and @has_known_flights()
+}
+
+pub spec fn Section.has_known_flights(self) -> Bool {
+  are_known(@groups, @leftovers, @outbound.size(), @returns.size())
+}
+
+pub spec fn are_known(
+  groups: [Group],
+  leftovers: [List<Fare>],
+  outbound_count: Int,
+  return_count: Int,
+) -> Bool {
+  leftovers.size == outbound_count
+    and (every fares in leftovers { flights_are_below(fares, return_count) })
+    and every group in groups { group.has_flights_below(outbound_count, return_count) }
 }
 
 pub spec fn Group.has_flights_below(self, outbound_count: Int, return_count: Int) -> Bool {

@@ -9,12 +9,13 @@ import leb128
 import ./format {
   cell_after, correction_bytes, corrections_bytes, description_bytes, fare_bytes, fares_bytes,
   first_corrections_bytes, first_parts_bytes, flight_after, flights_bytes, group_bytes,
-  is_countable, is_readable, lowest_of, part_bytes, plan_bytes, side_bytes, varint,
+  is_countable, is_readable, lowest_of, offers_bytes, part_bytes, plan_bytes, side_bytes, varint,
 }
 import ./plan {
-  Cents, Correction, Fare, Group, Plan, corrections_fit, flights_are_below, format_version,
-  highest_part, is_ascending, is_side, max_cents,
+  Cents, Correction, Fare, Group, Plan, Section, corrections_fit, flights_are_below, highest_part,
+  is_ascending, is_side, max_cents, unnamed_version,
 }
+import ./selection { Selection }
 
 // Why a payload was refused. Each number is an offset in the payload.
 pub type Damaged =
@@ -41,52 +42,22 @@ const max_reserved = 1024
 
 pub fn read_plan(payload: [u8]) -> Plan fails Damaged {
   claim terminates
-  claim if succeeds { result.has_known_flights() }
-  claim if succeeds {
-    is_ascending(result.outbound_flights) and is_ascending(result.return_flights)
-  }
+  claim if succeeds { result.is_valid() }
 
   // It undoes the writer.
   claim every plan: Plan {
     if is_readable(plan) and payload == plan_bytes(plan) { succeeds and result == plan }
   }
 
-  if payload.first() != format_version { fail :unknown_version }
+  if payload.first() != unnamed_version { fail :unknown_version }
   var input = Input { bytes: payload, at: 1 }
   outbound_flights = input.flights()
   return_flights = input.flights()
-
-  var groups = List<Group>()
-  while input.group(outbound_flights.size, return_flights.size) is some(group) {
-    decreases payload.size - input.at
-    invariant every plan: Plan {
-      if is_readable(plan) and payload == plan_bytes(plan) {
-        groups.size <= plan.groups.size
-          and groups == plan.groups[..groups.size]
-          and input.rest()
-            == plan.groups[groups.size..].flat_map(group_bytes)
-              + varint(0)
-              + plan.leftovers.flat_map(fares_bytes)
-      }
-    }
-
-    groups.push(group)
-  }
-
-  var leftovers = list_for<List<Fare>>(outbound_flights.size)
-  for done in 0..outbound_flights.size {
-    invariant every plan: Plan {
-      if is_readable(plan) and payload == plan_bytes(plan) {
-        leftovers == plan.leftovers[..done]
-          and input.rest() == plan.leftovers[done..].flat_map(fares_bytes)
-      }
-    }
-
-    leftovers.push(input.leftovers(return_flights.size))
-  }
-
+  sections: List<Section> = [
+    input.offers("", Selection(outbound_flights.size), Selection(return_flights.size)),
+  ]
   if input.at < payload.size { fail :trailing_bytes(input.at) }
-  Plan { outbound_flights, return_flights, groups, leftovers }
+  Plan { outbound_flights, return_flights, sections }
 }
 
 type Input { bytes: [u8], at: Size } where at <= bytes.size
@@ -195,6 +166,26 @@ inline fn Input.description(edit self) -> Text fails Damaged {
   description = copy (@bytes.slice(@at, @at + size)?.utf8() else fail :bad_description(start))
   @at += size
   description
+}
+
+// Reads the groups and leftovers of a section whose name and flights are known.
+fn Input.offers(
+  edit self,
+  take name: Text,
+  take outbound: Selection,
+  take returns: Selection,
+) -> Section fails Damaged {
+  var groups = List<Group>()
+  while @group(outbound.size(), returns.size()) is some(group) {
+    decreases @bytes.size - @at
+
+    groups.push(group)
+  }
+
+  var leftovers = list_for<List<Fare>>(outbound.size())
+  for _ in 0..outbound.size() { leftovers.push(@leftovers(returns.size())) }
+
+  Section { name, outbound, returns, groups, leftovers }
 }
 
 // Returns none at the marker that ends the groups.

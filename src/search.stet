@@ -1,27 +1,28 @@
-// Greedily moves a plan's offers into groups.
+// Greedily moves a draft's offers into groups.
 //
 // The row with the most offers left is the next seed. If the best block around it saves bytes, that
 // becomes a group. Otherwise the row is retired, and its remaining offers are leftovers.
 
 import ./core
+import ./draft { Draft }
 import ./format
 import ./grid { Grid }
 import ./growth
 import ./plan {
-  Correction, Fare, Group, Offer, Plan, corrections_fit, is_by_flight, is_grouped, is_listed,
+  Correction, Fare, Group, Offer, corrections_fit, is_by_flight, is_grouped, is_listed,
   listed_count, max_cents, pairing_count,
 }
 import ./window { Block, Line, Window, few_lines, parts_are_within }
 import ./writer
 
-// Takes a plan from `share_flights`.
-pub fn factorize(take listed: Plan) -> Plan {
+// Takes a draft from `share_flights`.
+pub fn factorize(take listed: Draft) -> Draft {
   require listed.groups.is_empty()
-  proved require format.is_readable(listed)
+  proved require listed.is_valid()
   proved require every fares in listed.leftovers { is_by_flight(fares) }
 
   claim every group in result.groups { format.is_worthwhile(group) }
-  claim format.is_readable(result)
+  claim result.is_valid()
 
   claim never panics
   claim terminates
@@ -71,7 +72,7 @@ pub fn factorize(take listed: Plan) -> Plan {
 
   leftovers = grid.leftovers(listed.outbound_flights.size)
   proof plan.flights_are_known(groups, leftovers, listed.return_flights.size)
-  Plan { ..listed, groups, leftovers }
+  Draft { ..listed, groups, leftovers }
 }
 
 // Removes a block's offers, which are those of `group`.

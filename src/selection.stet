@@ -44,3 +44,5 @@ pub fn Selection.flight(self, at: Size) -> Size {
 pub spec fn Selection.is_below(self, count: Int) -> Bool {
   @leading <= count and every flight in @others { flight < count }
 }
+
+pub fn Selection.is_all_of(self, count: Size) -> Bool { @leading == count and @others.is_empty() }

@@ -1,11 +1,11 @@
-// Turns offers into a plan that has each description once, and each offer once.
+// Turns offers into a draft that has each description once, and each offer once.
 
-import ./format
-import ./plan { Fare, Offer, Plan, is_ascending, is_listed, listed_count }
+import ./draft { Draft }
+import ./plan { Fare, Offer, is_ascending, is_listed, listed_count }
 
-// Returns a plan that lists every offer, with each outbound flight's in order of return and price.
-pub fn share_flights(offers: [Offer]) -> Plan {
-  claim result.holds(offers) and format.is_readable(result) and result.groups.is_empty()
+// Returns a draft that lists every offer, with each outbound flight's in order of return and price.
+pub fn share_flights(offers: [Offer]) -> Draft {
+  claim result.holds(offers) and result.is_valid() and result.groups.is_empty()
   claim every fares in result.leftovers { plan.is_by_flight(fares) }
   claim result.stored_count() <= offers.size
   claim never panics
@@ -16,7 +16,7 @@ pub fn share_flights(offers: [Offer]) -> Plan {
   var leftovers = deal(offers, outbound, inbound)
   for edit fares in leftovers { put_in_order(edit fares) }
 
-  Plan {
+  Draft {
     outbound_flights: outbound.descriptions,
     return_flights: inbound.descriptions,
     groups: [],

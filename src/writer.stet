@@ -6,63 +6,65 @@ import leb128
 import ./format {
   cell_after, corrections_bytes, description_bytes, fare_bytes, fares_bytes,
   first_corrections_bytes, first_parts_bytes, flight_after, flights_bytes, group_bytes,
-  is_worthwhile, listed_offer_size, listed_row_size, listed_size, lowest_of, plan_bytes, side_bytes,
-  varint,
+  is_worthwhile, listed_offer_size, listed_row_size, listed_size, lowest_of, number_bytes,
+  offers_bytes, plan_bytes, section_bytes, sections_bytes, selection_bytes, side_bytes, varint,
 }
-import ./plan { Cents, Fare, Group, Plan, flights_are_below, format_version, is_side }
+import ./plan { Cents, Fare, Group, Plan, Section, is_side, named_version, unnamed_version }
+import ./selection { Selection, max_flight_count }
 
 // Every number in a payload is below this, and so takes at most eight bytes.
 type Number = Int where 0 <= it < 1 << 56
-
-// No list is longer than this.
-const max_flight_count = 1 << 48
 
 // Whether all of a group's numbers are Numbers.
 pub spec fn is_writable(group: Group) -> Bool {
   format.is_countable(group) and group.has_flights_below(max_flight_count, max_flight_count)
 }
 
-pub simd fn write(plan: Plan) -> List<u8> {
+spec fn has_writable_numbers(section: Section) -> Bool {
+  section.fits(max_flight_count, max_flight_count)
+    and every group in section.groups { format.is_countable(group) }
+}
+
+pub fn write(plan: Plan) -> List<u8> {
   proved require format.is_readable(plan)
 
   claim result == plan_bytes(plan)
   claim never panics
   claim terminates
 
+  unnamed = is_unnamed(plan)
   var out = Output(likely_size(plan))
-  out.put(format_version)
+  out.put(if unnamed { unnamed_version } else { named_version })
   out.put_flights(plan.outbound_flights)
   out.put_flights(plan.return_flights)
-  spec header = out.written()
-  for at, group in plan.groups {
-    invariant out.written() == header + plan.groups[..at].flat_map(group_bytes)
-
-    out.put_group(group)
-  }
-
-  // The groups end with a marker, and have no count, so each adds just its own bytes.
-  out.put(0)
-  spec grouped = out.written()
-  for at, fares in plan.leftovers {
-    invariant out.written() == grouped + plan.leftovers[..at].flat_map(fares_bytes)
-
-    out.put_leftovers(fares)
-  }
-
+  if unnamed { out.put_offers(plan.sections[0]) } else { out.put_sections(plan.sections) }
   out.bytes.truncate(out.size)
   take out.bytes
+}
+
+fn is_unnamed(plan: Plan) -> Bool {
+  claim result == format.is_unnamed(plan)
+
+  [only] = plan.sections else return false
+  only.name == ""
+    and only.outbound.is_all_of(plan.outbound_flights.size)
+    and only.returns.is_all_of(plan.return_flights.size)
 }
 
 // This is a little high for ordinary prices, so that the output seldom has to grow.
 inline fn likely_size(plan: Plan) -> Size {
   var size: i128 = 32
-  for description in plan.outbound_flights { size += description.size + 3 }
+  for description in plan.outbound_flights { size += description.size + 2 }
   for description in plan.return_flights { size += description.size + 2 }
-  for group in plan.groups {
-    size += 8 + 4 * (group.outbound.size + group.inbound.size + group.corrections.size)
+  for section in plan.sections {
+    size += 8 + section.name.size + 2 * (section.outbound.others.size + section.returns.others.size)
+    for group in section.groups {
+      size += 8 + 4 * (group.outbound.size + group.inbound.size + group.corrections.size)
+    }
+
+    for fares in section.leftovers { size += 1 + 5 * fares.size }
   }
 
-  for fares in plan.leftovers { size += 5 * fares.size }
   Size(min(size, Size.largest()))
 }
 
@@ -186,6 +188,63 @@ type Output { bytes: List<u8>, size: Size }
 fn Output.new(room: Size) -> Output { Output { bytes: List.filled(room, 0), size: 0 } }
 
 fn Output.written(self) -> [u8] { @bytes[..@size] }
+
+fn Output.put_sections(edit self, sections: [Section]) {
+  proved require every section in sections { has_writable_numbers(section) }
+
+  claim @written() == (old self).written() + sections_bytes(sections)
+  claim never panics
+
+  @put(sections.size)
+  spec start = @written()
+  for at, section in sections {
+    invariant @written() == start + sections[..at].flat_map(section_bytes)
+
+    @put(section.name.size)
+    @put_bytes(section.name)
+    @put_selection(section.outbound)
+    @put_selection(section.returns)
+    @put_offers(section)
+  }
+}
+
+fn Output.put_selection(edit self, selected: Selection) {
+  proved require selected.is_below(max_flight_count)
+
+  claim @written() == (old self).written() + selection_bytes(selected)
+  claim never panics
+
+  @put(selected.leading)
+  @put(selected.others.size)
+  spec start = @written()
+  for at, flight in selected.others {
+    invariant @written() == start + selected.others[..at].flat_map(number_bytes)
+
+    @put(flight)
+  }
+}
+
+simd fn Output.put_offers(edit self, section: Section) {
+  proved require has_writable_numbers(section)
+
+  claim @written() == (old self).written() + offers_bytes(section)
+  claim never panics
+
+  for at, group in section.groups {
+    invariant @written() == (old self).written() + section.groups[..at].flat_map(group_bytes)
+
+    @put_group(group)
+  }
+
+  // The groups end with a marker, and have no count, so each adds just its own bytes.
+  @put(0)
+  spec grouped = @written()
+  for at, fares in section.leftovers {
+    invariant @written() == grouped + section.leftovers[..at].flat_map(fares_bytes)
+
+    @put_leftovers(fares)
+  }
+}
 
 simd fn Output.put_group(edit self, group: Group) {
   proved require is_writable(group)

@@ -8,7 +8,6 @@ import ../bench/searches { Search }
 import ../src/dense/dense
 import ../src/search
 import ../src/sharing
-import ../src/writer
 
 fn main() {
   count = Env.args().first()?.to_int() else 40
@@ -38,8 +37,6 @@ fn fullest_tables() -> List<Offer> {
 }
 
 fn check(name: Str, offers: [Offer]) {
-  payload = writer.write(dense.factorize(offers) else panic("{name} missed the fast path"))
-  if payload != writer.write(search.factorize(sharing.share_flights(offers))) {
-    panic("{name} has another payload")
-  }
+  fast = dense.factorize(offers) else panic("{name} missed the fast path")
+  if fast != search.factorize(sharing.share_flights(offers)) { panic("{name} has another payload") }
 }

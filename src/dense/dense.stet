@@ -1,11 +1,12 @@
-// A fast way to the plan that ../sharing and ../search would lead to, for an ordinary search.
+// A fast way to the draft that ../sharing and ../search would lead to, for an ordinary search.
 //
 // The layers share no offers, so each is searched by itself, and their groups are merged.
 
+import ../draft { Draft }
 import ../format
 import ../garbled { are_intact, is_garbled }
 import ../plan {
-  Correction, Fare, Group, Offer, Plan, corrections_fit, is_grouped, is_listed, listed_count,
+  Correction, Fare, Group, Offer, corrections_fit, is_grouped, is_listed, listed_count,
   pairing_count,
 }
 import ../writer
@@ -17,8 +18,8 @@ import ./row_set { RowSet }
 import ./tables { Table, absent, is_trip, offer_count, price_count }
 
 // Returns none if the offers don't suit dense tables, or if a description is garbled.
-pub fn factorize(offers: [Offer]) -> Plan? {
-  claim if result is some(whole) { are_intact(offers) and format.is_plan_for(whole, offers) }
+pub fn factorize(offers: [Offer]) -> Draft? {
+  claim if result is some(whole) { are_intact(offers) and whole.is_for(offers) }
   claim never panics
   claim terminates
 
@@ -49,7 +50,7 @@ pub fn factorize(offers: [Offer]) -> Plan? {
 
   // The general search takes all the layers' seeds from one queue.
   groups.sort_by_int(group => group.turn)
-  whole = Plan {
+  whole = Draft {
     outbound_flights: numbered.outbound.descriptions.map(description => copy description),
     return_flights: numbered.returns.descriptions.map(description => copy description),
     groups: groups.map(found => found.group),
@@ -103,7 +104,7 @@ proof fn rows_are_flights(table: Table, numbered: Numbering) {
   }
 }
 
-proof fn holds_trips(whole: Plan, numbered: Numbering, offers: [Offer]) {
+proof fn holds_trips(whole: Draft, numbered: Numbering, offers: [Offer]) {
   require numbered.stands_for(offers)
   require are_same(numbered.outbound.descriptions, whole.outbound_flights)
   require are_same(numbered.returns.descriptions, whole.return_flights)

@@ -5,14 +5,17 @@ import random
 import ../../bench/markets { Market }
 import ../../bench/searches { Search }
 import ../../src/dense/dense
+import ../../src/draft
 import ../../src/search
 import ../../src/sharing
 import ../../src/writer
 
-export fn fast_encode(offers: [Offer]) -> List<u8>? { writer.write(try dense.factorize(offers)) }
+export fn fast_encode(offers: [Offer]) -> List<u8>? {
+  writer.write(draft.merge([try dense.factorize(offers)]))
+}
 
 export fn general_encode(offers: [Offer]) -> List<u8> {
-  writer.write(search.factorize(sharing.share_flights(offers)))
+  writer.write(draft.merge([search.factorize(sharing.share_flights(offers))]))
 }
 
 // Returns searches that the fast path takes. The noisy ones reach its highest price, and the last
