@@ -5,13 +5,13 @@ pub module
 import system
 import ./src/catalog
 import ./src/dense/dense
-import ./src/draft
+import ./src/draft { Draft }
 import ./src/format
 import ./src/garbled { are_intact, is_garbled }
 import ./src/plan
 import ./src/reader
 import ./src/search
-import ./src/sharing
+import ./src/sharing { Batch }
 import ./src/writer
 
 pub type Cents = plan.Cents
@@ -24,7 +24,7 @@ pub type Damaged = reader.Damaged
 pub type TooLarge = catalog.TooLarge
 
 // Returns the payload for a set of offers. Their order doesn't matter, and nor do repeats. It fails
-// if a description has U+FFFD, or from JavaScript, half of a surrogate pair.
+// if a description or a fare name has U+FFFD, or from JavaScript, half of a surrogate pair.
 export fn encode(offers: [Offer]) -> List<u8> fails Garbled {
   // No payload is made from text that was lost on its way here, and nothing else is refused.
   claim succeeds == are_intact(offers)
@@ -50,10 +50,28 @@ export fn encode(offers: [Offer]) -> List<u8> fails Garbled {
   tested claim if succeeds { holds_exactly(result, offers) }
   tested claim same as general_encode
 
-  writer.write(draft.merge([dense.factorize(offers) else return general_encode(offers)]))
+  var drafts = List<Draft>()
+  for batch in sharing.split_by_fare(offers) {
+    drafts.push(dense.factorize(batch) else general_draft(batch, offers))
+  }
+
+  writer.write(draft.merge(drafts))
 }
 
-// This takes any offers at all. An ordinary search has a faster way to the same payload.
+// This takes any batch at all. An ordinary one has a faster way to the same draft. A refusal is for
+// the first of all the offers that's garbled, which may be in another batch.
+fn general_draft(batch: Batch, offers: [Offer]) -> Draft fails Garbled {
+  listed = sharing.share_flights(batch)
+  if is_garbled(listed.name)
+      or listed.outbound_flights.any(is_garbled)
+      or listed.return_flights.any(is_garbled) {
+    garbled.refuse_garbled(offers)
+  }
+
+  search.factorize(listed)
+}
+
+// What `encode` does, with no fast path.
 fn general_encode(offers: [Offer]) -> List<u8> fails Garbled {
   claim succeeds == are_intact(offers)
   claim if fails Garbled(refusal) { refusal.is_first_in(offers) }
@@ -61,12 +79,10 @@ fn general_encode(offers: [Offer]) -> List<u8> fails Garbled {
   claim never panics
   claim terminates
 
-  listed = sharing.share_flights(offers)
-  if listed.outbound_flights.any(is_garbled) or listed.return_flights.any(is_garbled) {
-    garbled.refuse_garbled(offers)
-  }
-
-  writer.write(draft.merge([search.factorize(listed)]))
+  garbled.refuse_garbled(offers)
+  drafts =
+    sharing.split_by_fare(offers).map(batch => search.factorize(sharing.share_flights(batch)))
+  writer.write(draft.merge(drafts))
 }
 
 // Returns every offer in a payload, as `Catalog.offers` does. To list only some, open a Catalog.

@@ -3,11 +3,13 @@ import random
 import ./bench/markets { Market }
 import ./bench/searches { Search }
 
-fn offer(outbound: Str, inbound: Str, cents: Cents) -> Offer { Offer { outbound, inbound, cents } }
+fn offer(outbound: Str, inbound: Str, cents: Cents, fare: Str = "") -> Offer {
+  Offer { outbound, inbound, cents, fare }
+}
 
 // The plain version: what a payload has to hold, worked out with no compression at all.
 fn distinct_offers(offers: [Offer]) -> List<Offer> {
-  Set.of(offers).keys().sorted_by(one => (one.outbound, one.cents, one.inbound))
+  Set.of(offers).keys().sorted_by(one => (one.outbound, one.cents, one.inbound, one.fare))
 }
 
 // Expects the payload to give exactly these offers, both all at once and a flight at a time.
@@ -19,7 +21,7 @@ fn expect_holds(payload: [u8], offers: [Offer]) {
   by_flight = expected.chunks_by(one => one.outbound[..])
   expect opened.outbound_flights() == by_flight.map(run => run[0].outbound)
   for run in by_flight {
-    returns = run.map(one => Return { flight: one.inbound, cents: one.cents })
+    returns = run.map(one => Return { flight: one.inbound, cents: one.cents, fare: one.fare })
     expect opened.returns_for(run[0].outbound) == returns
   }
 }
@@ -33,7 +35,11 @@ test "the format, worked by hand" {
 // The plain version: the refusal that's due, found a character at a time.
 fn first_garbled(offers: [Offer]) -> Garbled? {
   for position, one in offers {
-    for (leg, description) in [(Leg.outbound, one.outbound[..]), (Leg.inbound, one.inbound[..])] {
+    for (leg, description) in [
+      (Leg.outbound, one.outbound[..]),
+      (Leg.inbound, one.inbound[..]),
+      (Leg.fare, one.fare[..]),
+    ] {
       if description.char_list().any(char => Int(char) == 0xfffd) {
         return Garbled { position, leg }
       }
@@ -81,7 +87,7 @@ test "a payload that's cut short anywhere is refused" {
 }
 
 test "a refusal says what's wrong, and where" {
-  expect decode([2, 0, 0]) fails :unknown_version
+  expect decode([3, 0, 0]) fails :unknown_version
   expect decode([1, 0, 0x80]) fails :bad_number(2)
   expect decode([1, 0, 0, 0, 0]) fails :trailing_bytes(4)
   expect decode([1, 0xff, 0xff, 0xff, 0x7f, 0]) fails :out_of_range(1)
@@ -399,6 +405,8 @@ test "failures explain themselves" {
     == "the outbound description of offer 0 has U+FFFD or half of a surrogate pair"
   expect "{Garbled { position: 12, leg: :inbound }}"
     == "the return description of offer 12 has U+FFFD or half of a surrogate pair"
+  expect "{Garbled { position: 1, leg: :fare }}"
+    == "the fare name of offer 1 has U+FFFD or half of a surrogate pair"
 }
 
 fn size_and_checksum(bytes: [u8]) -> (Size, u32) { (bytes.size, crc.crc32(0, bytes)) }
@@ -516,7 +524,14 @@ test "the first garbled description is named, wherever it is" (marks: List<(u8, 
   offers[24].cents = each(100, plan.max_cents)
   for (cell, leg, is_lost) in marks {
     edit one = offers[cell % 25]
-    edit description = if leg is :outbound { one.outbound } else { one.inbound }
+    edit description = if leg is :outbound {
+      one.outbound
+    } else if leg is :inbound {
+      one.inbound
+    } else {
+      one.fare
+    }
+
     description.insert(0, if is_lost { "\u{fffd}" } else { "\u{fffc}" })
   }
 
@@ -525,4 +540,104 @@ test "the first garbled description is named, wherever it is" (marks: List<(u8, 
 
 test "an earlier payload with U+FFFD in it still reads" {
   expect_holds([1, 1, 3, 0xef, 0xbf, 0xbd, 1, 1, 'X', 0, 1, 0, 100], [offer("\u{fffd}", "X", 100)])
+}
+
+fn three_fares() -> List<u8> {
+  encode([
+    offer("B", "Y", 11_000, "Flex"),
+    offer("A", "X", 15_500, "Flex"),
+    offer("A", "X", 10_000, "Basic"),
+    offer("A", "Y", 12_000, "Flex"),
+    offer("A", "Y", 12_000, "Basic"),
+    offer("B", "X", 11_000, "Flex"),
+    offer("A", "X", 15_000, "Flex"),
+    offer("A", "X", 10_000, "Basic"),
+    Offer { outbound: "B", inbound: "Y", cents: 11_000 },
+  ])
+}
+
+test "offers come back in their own fares, whose names count against the limit" {
+  expect decode(three_fares(), max_bytes: 494) == [
+    offer("A", "X", 10_000, "Basic"),
+    offer("A", "Y", 12_000, "Basic"),
+    offer("A", "Y", 12_000, "Flex"),
+    offer("A", "X", 15_000, "Flex"),
+    offer("A", "X", 15_500, "Flex"),
+    offer("B", "X", 11_000, "Flex"),
+    offer("B", "Y", 11_000, ""),
+    offer("B", "Y", 11_000, "Flex"),
+  ]
+  expect decode(three_fares(), max_bytes: 493) fails TooLarge { max_bytes: 493 }
+}
+
+test "a garbled fare name is refused, after that offer's descriptions" {
+  expect encode([
+    offer("A", "X", 100, "Basic"),
+    offer("A", "X", 200, "Fl\u{fffd}x"),
+    offer("B\u{fffd}", "X", 300, "Basic"),
+  ]) fails Garbled { position: 1, leg: :fare }
+  expect refusal_of([offer("A", "X\u{fffd}", 100, "\u{fffd}")])
+    == Garbled { position: 0, leg: :inbound }
+}
+
+// A payload with the flights of `header`, and these sections. The first begins at byte 14.
+fn with_sections(sections: [List<u8>]) -> List<u8> {
+  concat([[2], header[1..], [u8(sections.size)], sections.flatten()])
+}
+
+test "named fares, worked by hand" {
+  // The fare b has A and C with both returns, as a group. The fare f has B with y, as a leftover.
+  payload = with_sections([
+    [1, 'b', 1, 1, 2, 2, 0, 2, 100, 0, 0, 0, 20, 2, 0, 0, 5, 0, 0, 0, 0, 0, 0],
+    [1, 'f', 0, 1, 1, 0, 1, 1, 0, 1, 0, 9],
+  ])
+  expect_holds(payload, [
+    offer("A", "x", 105, "b"),
+    offer("A", "y", 100, "b"),
+    offer("B", "y", 9, "f"),
+    offer("C", "x", 125, "b"),
+    offer("C", "y", 120, "b"),
+  ])
+
+  expect writer.write(reader.read_plan(payload)) == payload
+  for size in 0..payload.size { expect decode(payload[..size]) fails _ }
+  expect decode(payload + [0]) fails :trailing_bytes(_)
+}
+
+test "fares or their flights that are repeated, out of order or unknown are refused" {
+  second: u8 = each('a', 'b')
+  expect decode(with_sections([
+    [1, 'b', 0, 0, 0, 0, 0],
+    [1, second, 0, 0, 0, 0, 0],
+  ])) fails :bad_description(21)
+  expect decode(with_sections([[0, 4, 0, 0, 0, 0]])) fails :out_of_range(15)
+  expect decode(with_sections([[0, 0, 1, 3, 0, 0, 0, 0]])) fails :out_of_range(17)
+  expect decode(with_sections([[0, 1, 1, 0, 0, 0, 0, 0, 0]])) fails :out_of_range(17)
+  expect decode(with_sections([[0, 0, 2, 1, 1, 0, 0, 0, 0, 0]])) fails :out_of_range(18)
+
+  // The payload has a second return, but this fare doesn't.
+  expect decode(with_sections([[0, 1, 0, 1, 0, 0, 1, 1, 9]])) fails :out_of_range(21)
+}
+
+const few_names: List<Text> = ["Flex", "", "Basic", "flex", "Économie"]
+
+test "the rules hold for fares that share flights and prices" (drawn: List<[u8; 4]>) {
+  offers = drawn.map(n => offer("{n[0] % 4}", "{n[1] % 4}", n[2] % 3, few_names[n[3] % 5]))
+  _ = checked_plan(offers)
+  expect encode(offers.reversed() + offers) == encode(offers)
+}
+
+test "the rules hold for named fares that form groups" (seed: Int) {
+  var rng = random.new(seed), offers = List<Offer>()
+  for name in few_names[..rng.between(1, 4)] {
+    skipped = rng.below(8)
+    for one in markets.noisy_offers(edit rng, rng.between(1, 8), rng.between(1, 8)) {
+      if one.outbound == "out {skipped}" or one.inbound == "back {skipped}" { continue }
+      offers.push(Offer { ..one, fare: name })
+    }
+  }
+
+  payload = encode(offers)
+  rng.shuffle(edit offers)
+  expect writer.write(checked_plan(offers)) == payload
 }

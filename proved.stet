@@ -12,12 +12,12 @@ pub fn round_trip(offers: [Offer], max_bytes: Size) -> List<Offer>
   claim if are_intact(offers) { never fails Garbled(_) }
   claim if are_intact(offers) and offers.sum(size_in_memory) <= max_bytes { succeeds }
 
-  // Every offer comes back, priced to the cent.
+  // Every offer comes back, in its own fare, priced to the cent.
   claim if succeeds {
     every offer in offers { result.has(offer) }
   }
 
-  // A pairing or a price that wasn't offered never appears.
+  // A pairing, a fare or a price that wasn't offered never appears.
   claim if succeeds {
     every offer in result { offers.has(offer) }
   }
@@ -32,7 +32,7 @@ pub fn round_trip(offers: [Offer], max_bytes: Size) -> List<Offer>
   decode(encode(offers), max_bytes)
 }
 
-// Whether a lookup of an offer's outbound flight lists its return at its price.
+// Whether a lookup of an offer's outbound flight lists its return at its price, in its fare.
 pub fn is_looked_up(offers: [Offer], offer: Offer, max_bytes: Size) -> Bool
     fails Garbled | Damaged | TooLarge {
   // Only a garbled description or too low a limit can stop it.
@@ -45,7 +45,7 @@ pub fn is_looked_up(offers: [Offer], offer: Offer, max_bytes: Size) -> Bool
 
   opened = Catalog(encode(offers))
   opened.returns_for(offer.outbound, max_bytes)
-    .any(one => one.flight == offer.inbound and one.cents == offer.cents)
+    .any(one => one.flight == offer.inbound and one.cents == offer.cents and one.fare == offer.fare)
 }
 
 pub fn is_listed_as_outbound(offers: [Offer], flight: Text) -> Bool fails Garbled | Damaged {

@@ -7,8 +7,8 @@ import ./index { Index }
 import ./plan { Cents, Group, Offer, Plan, is_ascending }
 import ./reader { Damaged }
 
-// A return flight, and the price of the whole round trip. It borrows from its Catalog.
-pub data Return { flight: Str, cents: Cents }
+// A return flight, and the whole round trip's price and fare. It borrows from its Catalog.
+pub data Return { flight: Str, cents: Cents, fare: Str = "" }
 
 pub data TooLarge { max_bytes: Size }
 
@@ -16,7 +16,7 @@ TooLarge is Shown {
   fn text(self) -> Text { "the offers take more than max_bytes, which is {@max_bytes}" }
 }
 
-// What an Offer takes in memory apart from its descriptions: two Texts and a price.
+// What `max_bytes` counts for an offer, apart from its descriptions and its fare name.
 const offer_overhead = 56
 
 // An opened payload. Its memory is in proportion to the payload's size.
@@ -58,10 +58,10 @@ export fn Catalog.outbound_flights(self) -> [Text] {
   @plan.outbound_flights
 }
 
-// Returns what's offered with one outbound flight, cheapest first, and then by description. It's
-// empty for a flight that isn't in the payload. A caller in another language gets a copy of a
-// description for each of its prices, so set `max_bytes` if you don't trust the payload. That
-// counts each offer as its two descriptions and 56 bytes.
+// Returns what's offered with one outbound flight, cheapest first, then by description, and then by
+// fare name. It's empty for a flight that isn't in the payload. A caller in another language gets a
+// copy of a description for each of its prices, so set `max_bytes` if you don't trust the payload.
+// That counts each offer as its two descriptions, its fare name and 56 bytes.
 export fn Catalog.returns_for(
   self,
   outbound: Str,
@@ -70,17 +70,21 @@ export fn Catalog.returns_for(
   // It lists all of that flight's offers, each at its price, and nothing else.
   claim every offer: Offer {
     if succeeds and offer.outbound == outbound {
-      @has(offer) == any one in result { one.flight == offer.inbound and one.cents == offer.cents }
+      @has(offer) == any one in result {
+        one.flight == offer.inbound and one.cents == offer.cents and one.fare == offer.fare
+      }
     }
   }
 
-  // No offer appears twice. The cheapest comes first, and ties go by description.
+  // No offer appears twice. The cheapest comes first, and ties go by description, and then by fare.
   claim if succeeds {
     every j in 0..result.size {
       every i in 0..j {
         result[i] != result[j]
           and (result[i].cents < result[j].cents
-            or (result[i].cents == result[j].cents and result[i].flight < result[j].flight))
+            or (result[i].cents == result[j].cents
+              and (result[i].flight < result[j].flight
+                or (result[i].flight == result[j].flight and result[i].fare < result[j].fare))))
       }
     }
   }
@@ -89,7 +93,7 @@ export fn Catalog.returns_for(
 
   // It fits the limit even once a host has copied each description.
   claim if succeeds {
-    result.sum(one => outbound.size + one.flight.size + 56) <= max_bytes
+    result.sum(one => outbound.size + one.flight.size + one.fare.size + 56) <= max_bytes
   }
 
   // Only too low a limit for this one flight's offers stops it.
@@ -109,10 +113,15 @@ export fn Catalog.returns_for(
   position = flights.partition_point(flight => flight < outbound)
   if position == flights.size or flights[position] != outbound { return [] }
   listed = @index.entries_for(@plan, position).map(entry => {
-    Return { flight: @plan.return_flights[entry.inbound], cents: entry.cents }
+    Return {
+      flight: @plan.return_flights[entry.inbound],
+      cents: entry.cents,
+      fare: @plan.sections[entry.section].name,
+    }
   })
 
-  spec offers = listed.map(one => Offer { outbound, inbound: one.flight, cents: one.cents })
+  spec offers =
+    listed.map(one => Offer { outbound, inbound: one.flight, cents: one.cents, fare: one.fare })
   prove are_in_order(offers) and every offer in offers { @has(offer) }
   prove every all: List<Offer> {
     if @has_flight_covered_by(outbound, all) {
@@ -126,7 +135,7 @@ export fn Catalog.returns_for(
   for done, one in listed {
     invariant room == max_bytes - offers[..done].sum(size_in_memory) and room >= 0
 
-    room -= outbound.size + one.flight.size + offer_overhead
+    room -= outbound.size + one.flight.size + one.fare.size + offer_overhead
     if room < 0 { fail TooLarge { max_bytes } }
   }
 
@@ -135,8 +144,8 @@ export fn Catalog.returns_for(
 
 // Returns every offer, by outbound flight and then in the order of `returns_for`. A small payload
 // can stand for a great many, so set `max_bytes` if you don't trust it. That limits the result's
-// memory, counting each offer as its two descriptions and 56 bytes. It limits the work too, since
-// it has to allow 56 bytes for each offer that the payload stores, even a repeat.
+// memory, counting each offer as its two descriptions, its fare name and 56 bytes. It limits the
+// work too, since it has to allow 56 bytes for each offer that the payload stores, even a repeat.
 export fn Catalog.offers(self, max_bytes: Size = system.default_decode_limit) -> List<Offer>
     fails TooLarge {
   // It lists every offer once, and nothing else.
@@ -182,7 +191,10 @@ export fn Catalog.offers(self, max_bytes: Size = system.default_decode_limit) ->
       }
 
       inbound = @plan.return_flights[entry.inbound]
-      room -= outbound.size + inbound.size + offer_overhead
+      room -= outbound.size
+        + inbound.size
+        + @plan.sections[entry.section].name.size
+        + offer_overhead
       if room < 0 {
         spec next = @plan.offer_for(entry)
         spec wanted = offers + [next]
@@ -206,9 +218,12 @@ export fn Catalog.offers(self, max_bytes: Size = system.default_decode_limit) ->
 }
 
 // The 56 is written out, so that a change to the code's constant doesn't change the claims too.
-pub spec fn size_in_memory(offer: Offer) -> Int { offer.outbound.size + offer.inbound.size + 56 }
+pub spec fn size_in_memory(offer: Offer) -> Int {
+  offer.outbound.size + offer.inbound.size + offer.fare.size + 56
+}
 
-// By outbound flight, then by price, and then by return. That leaves no room for a repeat.
+// By outbound flight, then by price, then by return, and then by fare. That leaves no room for a
+// repeat.
 pub spec fn are_in_order(offers: [Offer]) -> Bool {
   every j in 0..offers.size {
     every i in 0..j { comes_before(offers[i], offers[j]) }
@@ -217,7 +232,8 @@ pub spec fn are_in_order(offers: [Offer]) -> Bool {
 
 spec fn comes_before(a: Offer, b: Offer) -> Bool {
   if a.outbound != b.outbound { return a.outbound < b.outbound }
-  a.cents < b.cents or (a.cents == b.cents and a.inbound < b.inbound)
+  if a.cents != b.cents { return a.cents < b.cents }
+  a.inbound < b.inbound or (a.inbound == b.inbound and a.fare < b.fare)
 }
 
 proof fn subset_is_smaller(part: [Offer], all: [Offer]) {

@@ -21,7 +21,7 @@ pub data Draft {
 }
 
 pub spec fn Draft.has(self, offer: Offer) -> Bool {
-  any outbound in 0..@outbound_flights.size {
+  offer.fare == @name and any outbound in 0..@outbound_flights.size {
     any inbound in 0..@return_flights.size {
       @outbound_flights[outbound] == offer.outbound
         and @return_flights[inbound] == offer.inbound

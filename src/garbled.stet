@@ -3,17 +3,22 @@
 
 import ./plan { Offer }
 
-// One of an offer's two flights, by the name of its field.
-pub type Leg = outbound | inbound
+// One of an offer's two flights, or its fare, by the name of its field.
+pub type Leg = outbound | inbound | fare
 
-// The first offer that has a garbled description, counting from 0. If both of its descriptions are
-// garbled, this names the outbound.
+// The first offer that has a garbled description or fare name, counting from 0. If it has several,
+// this names its outbound, or else its return.
 pub data Garbled { position: Size, leg: Leg }
 
 Garbled is Shown {
   fn text(self) -> Text {
-    flight = if @leg is :outbound { "outbound" } else { "return" }
-    "the {flight} description of offer {@position} has U+FFFD or half of a surrogate pair"
+    field = match @leg {
+      :outbound => "outbound description"
+      :inbound => "return description"
+      :fare => "fare name"
+    }
+
+    "the {field} of offer {@position} has U+FFFD or half of a surrogate pair"
   }
 }
 
@@ -23,14 +28,19 @@ pub spec fn is_intact(description: Str) -> Bool {
 }
 
 pub spec fn are_intact(offers: [Offer]) -> Bool {
-  every offer in offers { is_intact(offer.outbound) and is_intact(offer.inbound) }
+  every offer in offers {
+    is_intact(offer.outbound) and is_intact(offer.inbound) and is_intact(offer.fare)
+  }
 }
 
-// Whether a refusal names a garbled description, and none comes before it.
+// Whether a refusal names garbled text, and none comes before it.
 pub spec fn Garbled.is_first_in(self, offers: [Offer]) -> Bool {
   @position < offers.size and are_intact(offers[..@position]) and match @leg {
     :outbound => not is_intact(offers[@position].outbound)
     :inbound => is_intact(offers[@position].outbound) and not is_intact(offers[@position].inbound)
+    :fare => is_intact(offers[@position].outbound)
+      and is_intact(offers[@position].inbound)
+      and not is_intact(offers[@position].fare)
   }
 }
 
@@ -48,5 +58,6 @@ pub fn refuse_garbled(offers: [Offer]) fails Garbled {
   for position, offer in offers {
     if is_garbled(offer.outbound) { fail Garbled { position, leg: :outbound } }
     if is_garbled(offer.inbound) { fail Garbled { position, leg: :inbound } }
+    if is_garbled(offer.fare) { fail Garbled { position, leg: :fare } }
   }
 }

@@ -11,10 +11,11 @@ pub const max_cents = (1 << 53) - 1
 
 pub type Cents = Int where 0 <= it <= max_cents
 
-// A round trip. The return flight is called `inbound`, since `return` is a keyword.
-pub data Offer { outbound: Text, inbound: Text, cents: Cents }
+// A round trip. The return flight is called `inbound`, since `return` is a keyword. `fare` is the
+// name of what the price buys, such as Basic or Flex.
+pub data Offer { outbound: Text, inbound: Text, cents: Cents, fare: Text = "" }
 
-// A flight and an amount of money.
+// A flight and an amount of money. It has no name, since that's kept once for a whole Section.
 pub data Fare { flight: Size, cents: Cents }
 
 // The real price of a group's pairing, where that isn't the sum of its parts.
@@ -201,6 +202,7 @@ pub inline fn Plan.offer_for(self, entry: Entry) -> Offer {
     outbound: @outbound_flights[entry.outbound],
     inbound: @return_flights[entry.inbound],
     cents: entry.cents,
+    fare: @sections[entry.section].name,
   }
 }
 

@@ -13,7 +13,7 @@ import ./format {
 }
 import ./plan {
   Cents, Correction, Fare, Group, Plan, Section, corrections_fit, flights_are_below, highest_part,
-  is_ascending, is_side, max_cents, unnamed_version,
+  is_ascending, is_side, max_cents, named_version, unnamed_version,
 }
 import ./selection { Selection }
 
@@ -31,7 +31,8 @@ Damaged is Shown {
       :unknown_version => "the payload doesn't begin with a known format version"
       :bad_number(at) => "the number at byte {at} is cut short or too long"
       :out_of_range(at) => "the number at byte {at} is out of range"
-      :bad_description(at) => "the flight at byte {at} is cut short, out of order or not UTF-8"
+      :bad_description(at) =>
+        "the flight or fare at byte {at} is cut short, out of order or not UTF-8"
       :trailing_bytes(at) => "there's more data after the payload's end, at byte {at}"
     }
   }
@@ -49,13 +50,17 @@ pub fn read_plan(payload: [u8]) -> Plan fails Damaged {
     if is_readable(plan) and payload == plan_bytes(plan) { succeeds and result == plan }
   }
 
-  if payload.first() != unnamed_version { fail :unknown_version }
+  is_named = payload.first() == named_version
+  if not is_named and payload.first() != unnamed_version { fail :unknown_version }
   var input = Input { bytes: payload, at: 1 }
   outbound_flights = input.flights()
   return_flights = input.flights()
-  sections: List<Section> = [
-    input.offers("", Selection(outbound_flights.size), Selection(return_flights.size)),
-  ]
+  sections: List<Section> = if is_named {
+    input.sections(outbound_flights.size, return_flights.size)
+  } else {
+    [input.offers("", Selection(outbound_flights.size), Selection(return_flights.size))]
+  }
+
   if input.at < payload.size { fail :trailing_bytes(input.at) }
   Plan { outbound_flights, return_flights, sections }
 }
@@ -166,6 +171,45 @@ inline fn Input.description(edit self) -> Text fails Damaged {
   description = copy (@bytes.slice(@at, @at + size)?.utf8() else fail :bad_description(start))
   @at += size
   description
+}
+
+fn Input.sections(edit self, outbound_count: Size, return_count: Size) -> List<Section>
+    fails Damaged {
+  count = @count()
+  var sections = list_for<Section>(count)
+  for _ in 0..count {
+    start = @at
+    section = @section(outbound_count, return_count)
+    if sections.last() is some(previous) and previous.name >= section.name {
+      fail :bad_description(start)
+    }
+
+    sections.push(section)
+  }
+
+  sections
+}
+
+fn Input.section(edit self, outbound_count: Size, return_count: Size) -> Section fails Damaged {
+  name = @description()
+  outbound = @selection(outbound_count)
+  returns = @selection(return_count)
+  @offers(name, outbound, returns)
+}
+
+fn Input.selection(edit self, flight_count: Size) -> Selection fails Damaged {
+  leading = @number_below(flight_count + 1)
+  count = @count()
+  var others = list_for<Size>(count), lowest = leading
+  for _ in 0..count {
+    start = @at
+    flight = @number_below(flight_count)
+    if flight < lowest { fail :out_of_range(start) }
+    others.push(flight)
+    lowest = flight + 1
+  }
+
+  Selection(leading, others)
 }
 
 // Reads the groups and leftovers of a section whose name and flights are known.

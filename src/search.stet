@@ -28,7 +28,8 @@ pub fn factorize(take listed: Draft) -> Draft {
   claim terminates
 
   // It only moves offers.
-  claim result.outbound_flights == (old listed).outbound_flights
+  claim result.name == (old listed).name
+    and result.outbound_flights == (old listed).outbound_flights
   claim every offer: Offer { result.has(offer) == (old listed).has(offer) }
   claim result.stored_count() == (old listed).stored_count()
 

@@ -1,22 +1,45 @@
-// Turns offers into a draft that has each description once, and each offer once.
+// Splits offers by fare, and turns each fare's into a draft that has each description once, and
+// each offer once.
 
 import ./draft { Draft }
 import ./plan { Fare, Offer, is_ascending, is_listed, listed_count }
 
+// The offers that have one fare name.
+pub type Batch { pub readonly name: Text, pub readonly offers: List<read Offer> }
+  claim every offer in @offers { offer.fare == @name }
+
+// Returns the batches in ascending order of name. An empty search has one, with the empty name.
+pub fn split_by_fare(offers: [Offer]) -> List<Batch> {
+  if offers.all(offer => offer.fare.is_empty()) {
+    var all = List<read Offer>()
+    all.reserve_exact(offers.size)
+    for offer in offers { all.push(offer) }
+    return [Batch { name: "", offers: all }]
+  }
+
+  names = number_texts(offers.map(offer => offer.fare[..]))
+  var lists = List.filled(names.descriptions.size, List<read Offer>())
+  for at, offer in offers { lists[names.numbers[at]].push(offer) }
+  List.filled_by(lists.size, at => Batch { name: names.descriptions[at], offers: lists[at] })
+}
+
 // Returns a draft that lists every offer, with each outbound flight's in order of return and price.
-pub fn share_flights(offers: [Offer]) -> Draft {
-  claim result.holds(offers) and result.is_valid() and result.groups.is_empty()
+pub fn share_flights(batch: Batch) -> Draft {
+  claim result.name == batch.name
+  claim result.holds(batch.offers) and result.is_valid() and result.groups.is_empty()
   claim every fares in result.leftovers { plan.is_by_flight(fares) }
-  claim result.stored_count() <= offers.size
+  claim result.stored_count() <= batch.offers.size
   claim never panics
   claim terminates
 
-  outbound = number_flights(offers.map(offer => offer.outbound[..]))
-  inbound = number_flights(offers.map(offer => offer.inbound[..]))
+  offers = batch.offers
+  outbound = number_texts(offers.map(offer => offer.outbound[..]))
+  inbound = number_texts(offers.map(offer => offer.inbound[..]))
   var leftovers = deal(offers, outbound, inbound)
   for edit fares in leftovers { put_in_order(edit fares) }
 
   Draft {
+    name: batch.name,
     outbound_flights: outbound.descriptions,
     return_flights: inbound.descriptions,
     groups: [],
@@ -26,7 +49,7 @@ pub fn share_flights(offers: [Offer]) -> Draft {
 
 // Dealing the offers out by return, and then by outbound flight, leaves each list in order of
 // return without comparing anything.
-fn deal(offers: [Offer], outbound: Numbering, inbound: Numbering) -> List<List<Fare>> {
+fn deal(offers: [read Offer], outbound: Numbering, inbound: Numbering) -> List<List<Fare>> {
   require outbound.numbers.size == offers.size, inbound.numbers.size == offers.size
   proved require outbound.is_valid() and inbound.is_valid()
 
@@ -123,7 +146,7 @@ spec fn Numbering.is_valid(self) -> Bool {
   every number in @numbers { number < @descriptions.size }
 }
 
-fn number_flights(mentions: [Str]) -> Numbering {
+fn number_texts(mentions: [Str]) -> Numbering {
   claim is_ascending(result.descriptions) and result.numbers.size == mentions.size
   claim every i, number in result.numbers {
     number < result.descriptions.size and result.descriptions[number] == mentions[i]

@@ -37,6 +37,10 @@ fn fullest_tables() -> List<Offer> {
 }
 
 fn check(name: Str, offers: [Offer]) {
-  fast = dense.factorize(offers) else panic("{name} missed the fast path")
-  if fast != search.factorize(sharing.share_flights(offers)) { panic("{name} has another payload") }
+  for batch in sharing.split_by_fare(offers) {
+    fast = dense.factorize(batch) else panic("{name} missed the fast path")
+    if fast != search.factorize(sharing.share_flights(batch)) {
+      panic("{name} has another payload")
+    }
+  }
 }

@@ -9,6 +9,7 @@ import ../plan {
   Correction, Fare, Group, Offer, corrections_fit, is_grouped, is_listed, listed_count,
   pairing_count,
 }
+import ../sharing { Batch }
 import ../writer
 import ./exact { Block, Finder, adds_up, are_ascending }
 import ./growing
@@ -17,13 +18,17 @@ import ./numbering { Numbering }
 import ./row_set { RowSet }
 import ./tables { Table, absent, is_trip, offer_count, price_count }
 
-// Returns none if the offers don't suit dense tables, or if a description is garbled.
-pub fn factorize(offers: [Offer]) -> Draft? {
-  claim if result is some(whole) { are_intact(offers) and whole.is_for(offers) }
+// Returns none if the offers don't suit dense tables, or if a description or the name is garbled.
+pub fn factorize(batch: Batch) -> Draft? {
+  claim if result is some(whole) {
+    are_intact(batch.offers) and whole.name == batch.name and whole.is_for(batch.offers)
+  }
+
   claim never panics
   claim terminates
 
-  numbered = try numbering.number_flights(offers)
+  if is_garbled(batch.name) { return none }
+  numbered = try numbering.number_flights(batch.offers)
   if numbered.outbound.descriptions.any(is_garbled) { return none }
   if numbered.returns.descriptions.any(is_garbled) { return none }
 
@@ -51,6 +56,7 @@ pub fn factorize(offers: [Offer]) -> Draft? {
   // The general search takes all the layers' seeds from one queue.
   groups.sort_by_int(group => group.turn)
   whole = Draft {
+    name: batch.name,
     outbound_flights: numbered.outbound.descriptions.map(description => copy description),
     return_flights: numbered.returns.descriptions.map(description => copy description),
     groups: groups.map(found => found.group),
@@ -63,7 +69,7 @@ pub fn factorize(offers: [Offer]) -> Draft? {
     }
   }
 
-  proof holds_trips(whole, numbered, offers)
+  proof holds_trips(whole, numbered, batch.offers)
   whole
 }
 
@@ -105,7 +111,7 @@ proof fn rows_are_flights(table: Table, numbered: Numbering) {
 }
 
 proof fn holds_trips(whole: Draft, numbered: Numbering, offers: [Offer]) {
-  require numbered.stands_for(offers)
+  require numbered.stands_for(offers), every offer in offers { offer.fare == whole.name }
   require are_same(numbered.outbound.descriptions, whole.outbound_flights)
   require are_same(numbered.returns.descriptions, whole.return_flights)
   require whole.leftovers.size == whole.outbound_flights.size

@@ -5,7 +5,9 @@ import ../search as general
 import ../sharing
 
 fn expect_same_payload(offers: [Offer]) {
-  expect factorize(offers) == general.factorize(sharing.share_flights(offers))
+  for batch in sharing.split_by_fare(offers) {
+    expect factorize(batch) == general.factorize(sharing.share_flights(batch))
+  }
 }
 
 type Side = u8 where 4 <= it <= 24

@@ -55,7 +55,7 @@ pub spec fn Flights.has_named(self, number: u8, description: Str) -> Bool {
 }
 
 // Returns none if there are too many flights, or a price is too high.
-pub simd fn number_flights(offers: [Offer]) -> Numbering? {
+pub simd fn number_flights(offers: [read Offer]) -> Numbering? {
   claim if result is some(numbering) { numbering.stands_for(offers) }
   claim never panics
   claim terminates

@@ -1,7 +1,13 @@
 import ../../bench/searches { Search }
+import ../sharing
+
+fn is_refused(offers: [Offer]) -> Bool {
+  number_flights(sharing.split_by_fare(offers)[0].offers) is none
+}
 
 fn expect_numbered(offers: [Offer]) {
-  numbering = number_flights(offers) else panic("the offers are an ordinary search's")
+  batches = sharing.split_by_fare(offers)
+  numbering = number_flights(batches[0].offers) else panic("the offers are an ordinary search's")
   (outbound, returns) = (numbering.outbound, numbering.returns)
   expect outbound.descriptions == Set.of(offers.map(one => one.outbound[..])).keys().sorted()
   expect returns.descriptions == Set.of(offers.map(one => one.inbound[..])).keys().sorted()
@@ -27,13 +33,13 @@ test "a search's long descriptions are numbered, in either order of arrival" {
 
 test "too many flights are refused" {
   expect_numbered(with_returns(max_flights))
-  expect number_flights(with_returns(max_flights + 1)) is none
-  expect number_flights(with_returns(max_flights + 1).flat_map(one => List.filled(8, one))) is none
+  expect is_refused(with_returns(max_flights + 1))
+  expect is_refused(with_returns(max_flights + 1).flat_map(one => List.filled(8, one)))
 }
 
 test "too high a price is refused" {
   expect_numbered([Offer { outbound: "a", inbound: "b", cents: price_limit - 1 }])
-  expect number_flights([Offer { outbound: "a", inbound: "b", cents: price_limit }]) is none
+  expect is_refused([Offer { outbound: "a", inbound: "b", cents: price_limit }])
 }
 
 test "descriptions that differ in any one byte, or in size, get their own numbers" {

@@ -1,11 +1,15 @@
 import ../plan { Offer }
+import ../sharing
 
 fn tables_for(trips: [(Int, Int, Size)]) -> List<Table>? {
   offers = trips.map(((row, column, cents)) => {
     Offer { outbound: row.zero_pad(3), inbound: column.zero_pad(3), cents }
   })
 
-  lay_out(numbering.number_flights(offers) else panic("there are few flights"))
+  lay_out(
+    numbering.number_flights(sharing.split_by_fare(offers)[0].offers)
+      else panic("there are few flights")
+  )
 }
 
 test "each pairing's distinct prices are in ascending order, a layer for each" (prices: [u8; 12]) {

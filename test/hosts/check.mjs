@@ -68,7 +68,7 @@ const hostile = new Catalog(
 assert.throws(() => hostile.returnsFor("A", 1_000_000), TooLarge);
 hostile.free();
 
-const offer = (outbound, inbound, cents) => ({ outbound, inbound, cents });
+const offer = (outbound, inbound, cents, fare = "") => ({ outbound, inbound, cents, fare });
 
 function checkRefusal(search, position, leg) {
   const flight = leg === "outbound" ? "outbound" : "return";
@@ -108,7 +108,7 @@ whole.free();
 const earlierPayload = Uint8Array.from([1, 1, 3, 0xef, 0xbf, 0xbd, 1, 1, 0x58, 0, 1, 0, 100]);
 assert.deepEqual(decode(earlierPayload), [offer("\ufffd", "X", 100)]);
 const earlier = new Catalog(earlierPayload);
-assert.deepEqual(earlier.returnsFor("\ufffd"), [{ flight: "X", cents: 100 }]);
+assert.deepEqual(earlier.returnsFor("\ufffd"), [{ flight: "X", cents: 100, fare: "" }]);
 earlier.free();
 
 // Every string of up to three of these. Halves join up in some of them, and the rest are what a

@@ -11,11 +11,14 @@ import ../../src/sharing
 import ../../src/writer
 
 export fn fast_encode(offers: [Offer]) -> List<u8>? {
-  writer.write(draft.merge([try dense.factorize(offers)]))
+  var drafts = List<draft.Draft>()
+  for batch in sharing.split_by_fare(offers) { drafts.push(try dense.factorize(batch)) }
+  writer.write(draft.merge(drafts))
 }
 
 export fn general_encode(offers: [Offer]) -> List<u8> {
-  writer.write(draft.merge([search.factorize(sharing.share_flights(offers))]))
+  batches = sharing.split_by_fare(offers)
+  writer.write(draft.merge(batches.map(batch => search.factorize(sharing.share_flights(batch)))))
 }
 
 // Returns searches that the fast path takes. The noisy ones reach its highest price, and the last
