@@ -13,17 +13,29 @@ fn distinct_offers(offers: [Offer]) -> List<Offer> {
 }
 
 // Expects the payload to give exactly these offers, both all at once and a flight at a time.
-fn expect_holds(payload: [u8], offers: [Offer]) {
+fn expect_lists(payload: [u8], offers: [Offer]) {
   expected = distinct_offers(offers)
   expect decode(payload) == expected
 
   opened = Catalog(payload)
-  by_flight = expected.chunks_by(one => one.outbound[..])
-  expect opened.outbound_flights() == by_flight.map(run => run[0].outbound)
-  for run in by_flight {
+  names = Set.of(expected.map(one => one.fare[..])).keys().sorted()
+  expect opened.fare_names() == names
+
+  for run in expected.chunks_by(one => one.outbound[..]) {
     returns = run.map(one => Return { flight: one.inbound, cents: one.cents, fare: one.fare })
     expect opened.returns_for(run[0].outbound) == returns
+    for name in names {
+      expect opened.returns_for(run[0].outbound, fare: name)
+        == returns.filter(one => one.fare == name)
+    }
   }
+}
+
+// Expects that too, and that the payload has no other outbound flight.
+fn expect_holds(payload: [u8], offers: [Offer]) {
+  expect_lists(payload, offers)
+  opened = Catalog(payload)
+  expect opened.outbound_flights() == Set.of(offers.map(one => one.outbound)).keys().sorted()
 }
 
 test "the format, worked by hand" {
@@ -640,4 +652,30 @@ test "the rules hold for named fares that form groups" (seed: Int) {
   payload = encode(offers)
   rng.shuffle(edit offers)
   expect writer.write(checked_plan(offers)) == payload
+}
+
+fn looked_up(returns: [Return]) -> Text {
+  returns.map(one => "{one.flight}/{one.fare}/{one.cents}").join(" ")
+}
+
+test "a lookup can be limited to one fare, and then only that one counts" {
+  opened = Catalog(three_fares())
+  expect opened.fare_names() == ["", "Basic", "Flex"]
+  expect looked_up(opened.returns_for("B")) == "X/Flex/11000 Y//11000 Y/Flex/11000"
+  expect looked_up(opened.returns_for("B", fare: "")) == "Y//11000"
+  expect opened.returns_for("B", 0, each("Basic", "flex", "C")).is_empty()
+  expect looked_up(opened.returns_for("A", 186, "Flex")) == "Y/Flex/12000 X/Flex/15000 X/Flex/15500"
+  expect opened.returns_for("A", 185, "Flex") fails TooLarge { max_bytes: 185 }
+}
+
+test "an old payload's offers have the empty name, and its flights may have no offers" {
+  expect_lists([1, 2, 1, 'A', 1, 'B', 1, 1, 'X', 0, 0, 1, 0, 100], [offer("B", "X", 100)])
+  expect_lists(encode([]), [])
+  expect_lists([1, 1, 1, 'A', 1, 1, 'X', 0, 0], [])
+}
+
+test "a fare that another writer stored with no offers isn't listed" {
+  payload = with_sections([[1, 'b', 3, 0, 2, 0, 0, 0, 0, 0], [1, 'f', 2, 0, 2, 0, 0, 0, 1, 1, 9]])
+  expect_lists(payload, [offer("B", "y", 9, "f")])
+  expect_lists(with_sections([]), [])
 }

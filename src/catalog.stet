@@ -4,7 +4,7 @@ must not panic
 
 import system
 import ./index { Index }
-import ./plan { Cents, Group, Offer, Plan, is_ascending }
+import ./plan { Cents, Group, Offer, Plan, is_ascending, is_wanted }
 import ./reader { Damaged }
 
 // A return flight, and the whole round trip's price and fare. It borrows from its Catalog.
@@ -58,19 +58,31 @@ export fn Catalog.outbound_flights(self) -> [Text] {
   @plan.outbound_flights
 }
 
+// Returns the offers' fare names, in ascending order.
+export fn Catalog.fare_names(self) -> List<Str> {
+  var names = List<Str>()
+  for section in @plan.sections {
+    if section.has_offers() { names.push(section.name) }
+  }
+
+  names
+}
+
 // Returns what's offered with one outbound flight, cheapest first, then by description, and then by
 // fare name. It's empty for a flight that isn't in the payload. A caller in another language gets a
 // copy of a description for each of its prices, so set `max_bytes` if you don't trust the payload.
-// That counts each offer as its two descriptions, its fare name and 56 bytes.
+// That counts each offer as its two descriptions, its fare name and 56 bytes. If you pass `fare`,
+// only that one's offers are listed and counted.
 export fn Catalog.returns_for(
   self,
   outbound: Str,
   max_bytes: Size = system.default_decode_limit,
+  fare: Str? = none,
 ) -> List<Return> fails TooLarge {
   // It lists all of that flight's offers, each at its price, and nothing else.
   claim every offer: Offer {
     if succeeds and offer.outbound == outbound {
-      @has(offer) == any one in result {
+      (@has(offer) and is_wanted(offer.fare, fare)) == any one in result {
         one.flight == offer.inbound and one.cents == offer.cents and one.fare == offer.fare
       }
     }
@@ -112,7 +124,7 @@ export fn Catalog.returns_for(
   flights = @plan.outbound_flights
   position = flights.partition_point(flight => flight < outbound)
   if position == flights.size or flights[position] != outbound { return [] }
-  listed = @index.entries_for(@plan, position).map(entry => {
+  listed = @index.entries_for(@plan, position, @plan.sections_for(fare)).map(entry => {
     Return {
       flight: @plan.return_flights[entry.inbound],
       cents: entry.cents,
@@ -180,7 +192,7 @@ export fn Catalog.offers(self, max_bytes: Size = system.default_decode_limit) ->
     invariant every offer in offers { @plan.outbound_flights[..position].has(offer.outbound) }
 
     spec earlier = offers
-    entries = @index.entries_for(@plan, position)
+    entries = @index.entries_for(@plan, position, @plan.sections_for(none))
     for at, entry in entries {
       invariant room == max_bytes - offers.sum(size_in_memory) and room >= 0
       invariant offers.size == earlier.size + at and offers[..earlier.size] == earlier

@@ -1,7 +1,7 @@
 // Finds one outbound flight's offers in a plan, and visits no other flight's.
 
 import ./ordering { is_cheaper, sort_and_dedup }
-import ./plan { Entry, Fare, Group, Plan, Section, flights_are_below }
+import ./plan { Entry, Fare, Group, Plan, Section, Span, flights_are_below }
 
 pub type Index {
   // For each of the plan's outbound flights, where the sections list it.
@@ -92,11 +92,12 @@ pub fn is_listed_before(a: Entry, b: Entry) -> Bool {
   (a.cents, a.inbound, a.section) < (b.cents, b.inbound, b.section)
 }
 
-pub fn Index.entries_for(self, plan: Plan, outbound: Size) -> List<Entry> {
+pub fn Index.entries_for(self, plan: Plan, outbound: Size, wanted: Span) -> List<Entry> {
   proved require plan.is_valid() and @is_for(plan) and outbound < plan.outbound_flights.size
 
   claim every entry: Entry {
-    result.has(entry) == (entry.outbound == outbound and plan.stores(entry))
+    result.has(entry)
+      == (entry.outbound == outbound and wanted.has(entry.section) and plan.stores(entry))
   }
 
   claim every j in 0..result.size {
@@ -105,6 +106,7 @@ pub fn Index.entries_for(self, plan: Plan, outbound: Size) -> List<Entry> {
 
   var entries = List<Entry>()
   for mention in @mentions[outbound] {
+    if not wanted.has(mention.section) { continue }
     section = plan.sections[mention.section]
     entries.append(fares_for(section, @places[mention.section], mention.at).map(fare => Entry {
       outbound,

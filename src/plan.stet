@@ -206,6 +206,34 @@ pub inline fn Plan.offer_for(self, entry: Entry) -> Offer {
   }
 }
 
+// The sections from `start` up to `end`.
+pub data Span { start: Size, end: Size }
+
+pub fn Span.has(self, section: Size) -> Bool { @start <= section < @end }
+
+// Whether a call that's limited to a fare, or to none, covers a name.
+pub spec fn is_wanted(name: Str, fare: Str?) -> Bool {
+  if fare is some(only) { name == only } else { true }
+}
+
+pub fn Plan.sections_for(self, fare: Str?) -> Span {
+  proved require are_by_name(@sections)
+
+  claim result.start <= result.end <= @sections.size
+  claim every at, section in @sections { result.has(at) == is_wanted(section.name, fare) }
+
+  name = fare else return Span { start: 0, end: @sections.size }
+  Span {
+    start: @sections.partition_point(section => section.name < name),
+    end: @sections.partition_point(section => section.name <= name),
+  }
+}
+
+// Another writer may store a fare that has none.
+pub fn Section.has_offers(self) -> Bool {
+  not @groups.is_empty() or @leftovers.any(fares => not fares.is_empty())
+}
+
 // Takes the flights' positions in the plan.
 pub spec fn Section.has(self, outbound: Int, inbound: Int, cents: Cents) -> Bool {
   any row in 0..@outbound.size() {
