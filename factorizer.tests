@@ -12,6 +12,18 @@ fn distinct_offers(offers: [Offer]) -> List<Offer> {
   Set.of(offers).keys().sorted_by(one => (one.outbound, one.cents, one.inbound, one.fare))
 }
 
+// The plain version: in this order, a flight's first offer in a fare is the one that's shown.
+fn plain_first_screen(offers: [Offer]) -> List<Offer> {
+  var shown = List<Offer>()
+  for one in offers.sorted_by(each => (each.cents, each.outbound, each.fare, each.inbound)) {
+    if not shown.any(other => other.outbound == one.outbound and other.fare == one.fare) {
+      shown.push(one)
+    }
+  }
+
+  shown
+}
+
 // Expects the payload to give exactly these offers, both all at once and a flight at a time.
 fn expect_lists(payload: [u8], offers: [Offer]) {
   expected = distinct_offers(offers)
@@ -20,6 +32,12 @@ fn expect_lists(payload: [u8], offers: [Offer]) {
   opened = Catalog(payload)
   names = Set.of(expected.map(one => one.fare[..])).keys().sorted()
   expect opened.fare_names() == names
+
+  screen = plain_first_screen(expected)
+  expect opened.first_screen() == screen
+  for name in names {
+    expect opened.first_screen(fare: name) == screen.filter(one => one.fare == name)
+  }
 
   for run in expected.chunks_by(one => one.outbound[..]) {
     returns = run.map(one => Return { flight: one.inbound, cents: one.cents, fare: one.fare })
@@ -361,16 +379,20 @@ test "prices that stop at zero or at the highest price come back" {
   }))
 }
 
-test "one flight is listed from a payload that's too large to expand" {
+test "one flight and the first screen are listed from a payload that's too large to expand" {
   // 400 million offers, which would take over 20 GB.
   size = 20_000
   flights = List.filled_by(size, number => number.zero_pad(5))
   parts = List.filled_by(size, flight => plan.Fare { flight, cents: flight })
+  corrections: List<plan.Correction> = [
+    plan.Correction { row: 0, column: 0, cents: 50 },
+    plan.Correction { row: 7, column: 9, cents: 1 },
+  ]
   payload = writer.write(draft.merge([
     draft.Draft {
       outbound_flights: flights,
       return_flights: flights,
-      groups: [plan.Group(parts, parts, [plan.Correction { row: 7, column: 9, cents: 1 }])],
+      groups: [plan.Group(parts, parts, corrections)],
       leftovers: List.filled(size, []),
     },
   ]))
@@ -380,6 +402,15 @@ test "one flight is listed from a payload that's too large to expand" {
   expect listed.size == size
   expect listed[..2] == [Return { flight: "00009", cents: 1 }, Return { flight: "00000", cents: 7 }]
   expect decode(payload, max_bytes: 1_000) fails TooLarge { .. }
+
+  screen = opened.first_screen(max_bytes: 66 * size)
+  expect screen.size == size
+  expect screen[..4] == [
+    offer("00000", "00001", 1),
+    offer("00001", "00000", 1),
+    offer("00007", "00009", 1),
+    offer("00002", "00000", 2),
+  ]
 }
 
 test "a payload with any byte changed is refused, or still lists no offer twice" {
@@ -678,4 +709,77 @@ test "a fare that another writer stored with no offers isn't listed" {
   payload = with_sections([[1, 'b', 3, 0, 2, 0, 0, 0, 0, 0], [1, 'f', 2, 0, 2, 0, 0, 0, 1, 1, 9]])
   expect_lists(payload, [offer("B", "y", 9, "f")])
   expect_lists(with_sections([]), [])
+}
+
+test "the first screen has each flight's lowest price in each fare, and only those count" {
+  opened = Catalog(three_fares())
+  screen = opened.first_screen(max_bytes: 245)
+  expect screen == [
+    offer("A", "X", 10_000, "Basic"),
+    offer("B", "Y", 11_000, ""),
+    offer("B", "X", 11_000, "Flex"),
+    offer("A", "Y", 12_000, "Flex"),
+  ]
+  expect opened.first_screen(max_bytes: 244) fails TooLarge { max_bytes: 244 }
+  expect opened.first_screen(124, "Flex") == screen[2..]
+  expect opened.first_screen(123, "Flex") fails TooLarge { max_bytes: 123 }
+  expect opened.first_screen(0, "flex").is_empty()
+}
+
+test "the first screen's limit doesn't count what another writer repeated" {
+  expect Catalog(overlapping_groups(List.filled(100, 20))).first_screen(max_bytes: 20 * 60).size
+    == 20
+}
+
+// Returns some of five flights, and at least one, with parts that often tie.
+fn drawn_side(edit rng: random.Rng) -> List<plan.Fare> {
+  certain = rng.below(5)
+  parts = List.filled_by(5, flight => plan.Fare { flight, cents: rng.below(3) })
+  parts.filter(part => part.flight == certain or rng.chance(0.5))
+}
+
+fn drawn_group(edit rng: random.Rng) -> plan.Group {
+  outbound = drawn_side(edit rng)
+  inbound = drawn_side(edit rng)
+  corrected = rng.float()
+  corrections = List.filled_by(outbound.size * inbound.size, cell => {
+    plan.Correction { row: cell / inbound.size, column: cell % inbound.size, cents: rng.below(7) }
+  })
+
+  plan.Group(outbound, inbound, corrections.filter(_ => rng.chance(corrected)))
+}
+
+// These overlap, repeat offers, correct whole rows and leave flights with no offers.
+test "every call agrees with decoding on what another writer might send" (seed: Int) {
+  var rng = random.new(seed), drafts = List<draft.Draft>()
+  for number in 0..rng.between(1, 3) {
+    flights = List.filled_by(5, flight => "{flight + number}")
+    groups = List.filled_by(rng.below(4), _ => drawn_group(edit rng))
+    leftovers = List.filled_by(5, _ => {
+      List.filled_by(rng.below(3), _ => plan.Fare { flight: rng.below(5), cents: rng.below(7) })
+    })
+
+    drafts.push(draft.Draft {
+      name: "f".repeat(number),
+      outbound_flights: flights,
+      return_flights: flights,
+      groups,
+      leftovers,
+    })
+  }
+
+  payload = writer.write(draft.merge(drafts))
+  expect_lists(payload, decode(payload))
+}
+
+test "a named payload with any byte changed is refused, or every call still agrees" {
+  payload = three_fares()
+  for at in 0..payload.size {
+    for byte in [0, 1, 2, 3, 0x41, 0x5a, 0x80, 0xff] {
+      var changed = copy payload
+      changed[at] = u8(byte)
+      offers = decode(changed) catch Damaged(_) { continue }
+      expect_lists(changed, offers)
+    }
+  }
 }

@@ -3,8 +3,9 @@
 must not panic
 
 import system
+import ./cheapest
 import ./index { Index }
-import ./plan { Cents, Group, Offer, Plan, is_ascending, is_wanted }
+import ./plan { Cents, Entry, Group, Offer, Plan, is_ascending, is_wanted }
 import ./reader { Damaged }
 
 // A return flight, and the whole round trip's price and fare. It borrows from its Catalog.
@@ -152,6 +153,33 @@ export fn Catalog.returns_for(
   }
 
   listed
+}
+
+// Returns one offer for each outbound flight and each fare that it's offered in: the cheapest, and
+// among equals the one whose return comes first. They're listed cheapest first, then by outbound
+// flight, and then by fare name. `max_bytes` and `fare` are as in `returns_for`.
+export fn Catalog.first_screen(
+  self,
+  max_bytes: Size = system.default_decode_limit,
+  fare: Str? = none,
+) -> List<Offer> fails TooLarge {
+  entries = cheapest.lowest_entries(@plan, @plan.sections_for(fare))
+  if not fit_in(@plan, entries, max_bytes) { fail TooLarge { max_bytes } }
+  entries.map(entry => @plan.offer_for(entry))
+}
+
+// This copies no text, so it can come before a call does.
+fn fit_in(plan: Plan, entries: [Entry], max_bytes: Size) -> Bool {
+  var room: Int = max_bytes
+  for entry in entries {
+    room -= plan.outbound_flights[entry.outbound].size
+      + plan.return_flights[entry.inbound].size
+      + plan.sections[entry.section].name.size
+      + offer_overhead
+    if room < 0 { return false }
+  }
+
+  true
 }
 
 // Returns every offer, by outbound flight and then in the order of `returns_for`. A small payload
