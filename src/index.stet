@@ -108,12 +108,15 @@ pub fn Index.entries_for(self, plan: Plan, outbound: Size, wanted: Span) -> List
   for mention in @mentions[outbound] {
     if not wanted.has(mention.section) { continue }
     section = plan.sections[mention.section]
-    entries.append(fares_for(section, @places[mention.section], mention.at).map(fare => Entry {
+    fares = fares_for(section, @places[mention.section], mention.at)
+    found = fares.map(fare => Entry {
       outbound,
       inbound: section.returns.flight(fare.flight),
       section: mention.section,
       cents: fare.cents,
-    }))
+    })
+
+    if entries.is_empty() { entries = found } else { entries.append(found) }
   }
 
   // One section's are in order already.
