@@ -783,3 +783,10 @@ test "a named payload with any byte changed is refused, or every call still agre
     }
   }
 }
+
+// Unnamed, a dearer fare fills a sold-out one's gap, so the groups differ by a few percent either
+// way.
+test "a search with a few named fares takes about the room that it takes unnamed" {
+  ordinary = Search(each(0..12), 20, 40)
+  expect encode(ordinary.offers(is_named: true)).size <= encode(ordinary.offers()).size * 105 / 100
+}

@@ -6,7 +6,7 @@ import random
 // One search's flights and prices. It's small, so a run can keep hundreds of them.
 pub type Search { pub readonly outbound: List<Text>, returns: List<Text>, trips: List<Trip> }
 
-data Trip { there: u8, back: u8, cents: u32 }
+data Trip { there: u8, back: u8, fare: u8, cents: u32 }
 
 // `prices` has the flight's price in each booking class.
 data Flight { description: Text, class: Size, prices: [Int; 4] }
@@ -17,6 +17,7 @@ const aircraft: List<Text> = ["Airbus A320neo", "Airbus A350-900", "Boeing 777-3
 
 // What a basic, a standard and a flexible fare add to each flight, in percent.
 const fare_markups = [0, 18, 55]
+const fare_names: List<Text> = ["Basic", "Standard", "Flex"]
 
 // Returns the search with the given number. It has `fewest` to `most` flights in each direction.
 pub fn Search.new(number: Int, fewest: u8 = 60, most: u8 = 140) -> Search {
@@ -39,12 +40,12 @@ pub fn Search.new(number: Int, fewest: u8 = 60, most: u8 = 140) -> Search {
   for there, first in outbound {
     for back, second in returns {
       class = max(first.class, second.class)
-      for markup in fare_markups[..fare_count] {
+      for fare, markup in fare_markups[..fare_count] {
         if rng.chance(sold_out) { continue }
         var cents = marked_up(first.prices[class], markup) + marked_up(second.prices[class], markup)
         if rng.chance(discounted) { cents -= rng.between(100, 5_000) }
         cents = (cents * rate + 5_000) / 10_000
-        trips.push(Trip { there: u8(there), back: u8(back), cents: u32(cents) })
+        trips.push(Trip { there: u8(there), back: u8(back), fare: u8(fare), cents: u32(cents) })
       }
     }
   }
@@ -57,9 +58,10 @@ pub fn Search.new(number: Int, fewest: u8 = 60, most: u8 = 140) -> Search {
   }
 }
 
-pub fn Search.offers(self) -> List<Offer> {
+pub fn Search.offers(self, is_named: Bool = false) -> List<Offer> {
   @trips.map(trip => {
-    Offer { outbound: @outbound[trip.there], inbound: @returns[trip.back], cents: trip.cents }
+    fare = if is_named { fare_names[trip.fare][..] } else { "" }
+    Offer { outbound: @outbound[trip.there], inbound: @returns[trip.back], cents: trip.cents, fare }
   })
 }
 

@@ -14,6 +14,7 @@ fn main() {
   var rng = random.new(1)
   for number in 0..count {
     check("search {number}", Search(number).offers())
+    check("named search {number}", Search(number).offers(is_named: true))
     check("market {number}", markets.offers(Market.all[number % Market.all.size], 70, number))
     for most in [10, 20, 40, 255] {
       (height, width) = (rng.between(4, most), rng.between(4, most))

@@ -2,6 +2,7 @@
 // payload is opened, the returns are listed for 20 flights, and one payload in ten is decoded.
 //
 // The totals go to standard output and the times to standard error, so two builds can be compared.
+// With the argument `named`, the same searches have fare names.
 
 import factorizer { Catalog }
 import ../searches { Search }
@@ -18,10 +19,11 @@ data Times {
 }
 
 fn main() {
+  is_named = Env.args() is ["named"]
   var times = Times {}, offer_count = 0, payload_bytes = 0, checksum = u64(0)
   for number in 0..search_count {
     search = timed(edit times.making, () => Search(number))
-    offers = timed(edit times.making, () => search.offers())
+    offers = timed(edit times.making, () => search.offers(is_named))
     payload = timed(edit times.encoding, () => factorizer.encode(offers))
     offer_count += offers.size
     payload_bytes += payload.size

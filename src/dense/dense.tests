@@ -13,7 +13,7 @@ fn expect_same_payload(offers: [Offer]) {
 type Side = u8 where 4 <= it <= 24
 
 test "a search like the load's has the general search's payload" (number: Int, side: Side) {
-  expect_same_payload(Search(number, side, side).offers())
+  expect_same_payload(Search(number, side, side).offers(is_named: each(false, true)))
 }
 
 test "every kind of market has the general search's payload" (seed: Int, side: Side) {

@@ -9,7 +9,7 @@ const { fastEncode, generalEncode, ordinarySearches } = await import(
   pathToFileURL(process.argv[3])
 );
 
-const line = (one) => `${one.outbound}|${one.inbound}|${one.cents}`;
+const line = (one) => `${one.outbound}|${one.inbound}|${one.cents}|${one.fare ?? ""}`;
 
 // Encodes offers, and checks that they come back, both all at once and a flight at a time.
 function checkedPayload(offers) {
@@ -19,7 +19,7 @@ function checkedPayload(offers) {
 
   const catalog = new Catalog(payload);
   const listed = catalog.outboundFlights().flatMap((outbound) =>
-    catalog.returnsFor(outbound).map(({ flight, cents }) => ({ outbound, inbound: flight, cents })),
+    catalog.returnsFor(outbound).map((one) => ({ ...one, outbound, inbound: one.flight })),
   );
   assert.deepEqual(listed.map(line).sort(), expected);
   assert.deepEqual(catalog.returnsFor("no such flight"), []);
@@ -72,10 +72,11 @@ const offer = (outbound, inbound, cents, fare = "") => ({ outbound, inbound, cen
 
 function checkRefusal(search, position, leg) {
   const flight = leg === "outbound" ? "outbound" : "return";
+  const field = leg === "fare" ? "fare name" : `${flight} description`;
   assert.throws(() => encode(search), (error) => {
     assert.ok(error instanceof Garbled);
     assert.deepEqual(error.value, { position, leg });
-    assert.ok(error.message.startsWith(`the ${flight} description of offer ${position} `));
+    assert.ok(error.message.startsWith(`the ${field} of offer ${position} `));
     return true;
   });
 }
@@ -118,15 +119,61 @@ const units = [
 ];
 const strings = new Set(units.flatMap((a) => units.flatMap((b) => units.map((c) => a + b + c))));
 
-// A description comes back just as it was written, unless it's garbled, and then it's refused. The
+// Any text comes back just as it was written, unless it's garbled, and then it's refused. The
 // higher price is for the general search.
 for (const text of [...strings].flatMap((short) => [short, short + "x".repeat(300) + short])) {
   const isIntact = text.isWellFormed() && !text.includes("\ufffd");
   for (const cents of [100, Number.MAX_SAFE_INTEGER]) {
-    for (const leg of ["outbound", "inbound"]) {
+    for (const leg of ["outbound", "inbound", "fare"]) {
       const search = [offer("A", "X", 200), { ...offer("A", "X", cents), [leg]: text }];
       if (isIntact) checkedPayload(search);
       else checkRefusal(search, 1, leg);
     }
   }
 }
+
+checkRefusal(
+  [
+    offer("A", "X", 100, "Basic"),
+    offer("A", "X", 200, "Fl\ufffdx"),
+    offer("B\ufffd", "X", 300, "Basic"),
+  ],
+  1,
+  "fare",
+);
+checkRefusal([offer("A", "X\ufffd", 100, "\ufffd")], 0, "inbound");
+checkRefusal([offer("A", "X", 100, "Flex \ud83d")], 0, "fare");
+
+const inOrder = [
+  offer("A", "X", 10_000, "Basic"),
+  offer("A", "Y", 12_000, "Basic"),
+  offer("A", "Y", 12_000, "Flex"),
+  offer("A", "X", 15_000, "Flex"),
+  offer("A", "X", 15_500, "Flex"),
+  offer("B", "X", 11_000, "Flex"),
+  offer("B", "Y", 11_000, ""),
+  offer("B", "Y", 11_000, "Flex"),
+];
+const pick = (...positions) => positions.map((at) => inOrder[at]);
+const returns = (...positions) =>
+  pick(...positions).map(({ inbound, cents, fare }) => ({ flight: inbound, cents, fare }));
+
+const named = new Catalog(
+  encode([...pick(7, 4, 0, 2, 1, 5, 3, 0), { outbound: "B", inbound: "Y", cents: 11_000 }]),
+);
+assert.deepEqual(named.offers(494), inOrder);
+assert.throws(() => named.offers(493), TooLarge);
+assert.deepEqual(named.fareNames(), ["", "Basic", "Flex"]);
+
+assert.deepEqual(named.returnsFor("B"), returns(5, 6, 7));
+assert.deepEqual(named.returnsFor("B", undefined, ""), returns(6));
+for (const fare of ["Basic", "flex"]) assert.deepEqual(named.returnsFor("B", 0, fare), []);
+assert.deepEqual(named.returnsFor("A", 186, "Flex"), returns(2, 3, 4));
+assert.throws(() => named.returnsFor("A", 185, "Flex"), TooLarge);
+
+assert.deepEqual(named.firstScreen(), pick(0, 6, 5, 2));
+assert.deepEqual(named.firstScreen(245, null), pick(0, 6, 5, 2));
+assert.throws(() => named.firstScreen(244), TooLarge);
+assert.deepEqual(named.firstScreen(124, "Flex"), pick(5, 2));
+assert.deepEqual(named.firstScreen(undefined, ""), pick(6));
+named.free();

@@ -26,6 +26,7 @@ export fn general_encode(offers: [Offer]) -> List<u8> {
 export fn ordinary_searches() -> List<List<Offer>> {
   var rng = random.new(1), all = Market.all.map(market => markets.offers(market, 40))
   all.push(Search(0, 30, 40).offers())
+  for number in 0..4 { all.push(Search(number, 30, 40).offers(is_named: true)) }
   for side in 4..44 {
     all.push(markets.noisy_offers(edit rng, side, rng.between(4, 40)))
   }
