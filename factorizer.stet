@@ -50,17 +50,34 @@ export fn encode(offers: [Offer]) -> List<u8> fails Garbled {
   tested claim if succeeds { holds_exactly(result, offers) }
   tested claim same as general_encode
 
+  batches = sharing.split_by_fare(offers)
   var drafts = List<Draft>()
-  for batch in sharing.split_by_fare(offers) {
+  for done, batch in batches {
+    invariant drafts.size == done and draft.are_for(drafts, batches)
+    invariant every at in 0..done { are_intact(batches[at].offers) }
+
     drafts.push(dense.factorize(batch) else general_draft(batch, offers))
   }
 
-  writer.write(draft.merge(drafts))
+  spec found = drafts
+  merged = draft.merge(drafts)
+  proof draft.merging_keeps_offers(merged, found, batches, offers)
+  writer.write(merged)
 }
 
 // This takes any batch at all. An ordinary one has a faster way to the same draft. A refusal is for
 // the first of all the offers that's garbled, which may be in another batch.
 fn general_draft(batch: Batch, offers: [Offer]) -> Draft fails Garbled {
+  proved require every offer in batch.offers { offers.has(offer) }
+
+  claim if fails Garbled(refusal) { refusal.is_first_in(offers) }
+  claim if succeeds {
+    are_intact(batch.offers) and result.name == batch.name and result.is_for(batch.offers)
+  }
+
+  claim never panics
+  claim terminates
+
   listed = sharing.share_flights(batch)
   if is_garbled(listed.name)
       or listed.outbound_flights.any(is_garbled)
@@ -80,9 +97,12 @@ fn general_encode(offers: [Offer]) -> List<u8> fails Garbled {
   claim terminates
 
   garbled.refuse_garbled(offers)
-  drafts =
-    sharing.split_by_fare(offers).map(batch => search.factorize(sharing.share_flights(batch)))
-  writer.write(draft.merge(drafts))
+  batches = sharing.split_by_fare(offers)
+  drafts = batches.map(batch => search.factorize(sharing.share_flights(batch)))
+  spec found = drafts
+  merged = draft.merge(drafts)
+  proof draft.merging_keeps_offers(merged, found, batches, offers)
+  writer.write(merged)
 }
 
 // Returns every offer in a payload, as `Catalog.offers` does. To list only some, open a Catalog.

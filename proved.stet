@@ -7,7 +7,7 @@ import ./src/garbled { are_intact }
 
 pub fn round_trip(offers: [Offer], max_bytes: Size) -> List<Offer>
     fails Garbled | Damaged | TooLarge {
-  // Only a garbled description or too low a limit can stop it.
+  // Only garbled text or too low a limit can stop it.
   claim never fails Damaged(_)
   claim if are_intact(offers) { never fails Garbled(_) }
   claim if are_intact(offers) and offers.sum(size_in_memory) <= max_bytes { succeeds }
@@ -35,7 +35,7 @@ pub fn round_trip(offers: [Offer], max_bytes: Size) -> List<Offer>
 // Whether a lookup of an offer's outbound flight lists its return at its price, in its fare.
 pub fn is_looked_up(offers: [Offer], offer: Offer, max_bytes: Size) -> Bool
     fails Garbled | Damaged | TooLarge {
-  // Only a garbled description or too low a limit can stop it.
+  // Only garbled text or too low a limit can stop it.
   claim never fails Damaged(_)
   claim if are_intact(offers) { never fails Garbled(_) }
   claim if are_intact(offers) and offers.sum(size_in_memory) <= max_bytes { succeeds }
@@ -57,4 +57,48 @@ pub fn is_listed_as_outbound(offers: [Offer], flight: Text) -> Bool fails Garble
   }
 
   Catalog(encode(offers)).outbound_flights().has(flight)
+}
+
+pub fn from_prices(offers: [Offer], max_bytes: Size) -> List<Offer>
+    fails Garbled | Damaged | TooLarge {
+  claim if are_intact(offers) and offers.sum(size_in_memory) <= max_bytes { succeeds }
+
+  // Each "from" price is a real offer.
+  claim if succeeds {
+    every shown in result { offers.has(shown) }
+  }
+
+  // Nothing for that flight and fare is cheaper.
+  claim if succeeds {
+    every shown in result {
+      every offer in offers {
+        if offer.outbound == shown.outbound and offer.fare == shown.fare {
+          shown.cents <= offer.cents
+        }
+      }
+    }
+  }
+
+  // No flight and fare that was offered is missing.
+  claim if succeeds {
+    every offer in offers {
+      any shown in result {
+        shown.outbound == offer.outbound and shown.fare == offer.fare
+      }
+    }
+  }
+
+  Catalog(encode(offers)).first_screen(max_bytes)
+}
+
+pub fn is_listed_as_fare(offers: [Offer], name: Text) -> Bool fails Garbled | Damaged {
+  claim succeeds == are_intact(offers)
+
+  // The fare names that are listed are those of the offers.
+  claim if succeeds {
+    result == any offer in offers { offer.fare == name }
+  }
+
+  opened = Catalog(encode(offers))
+  opened.fare_names().any(listed => listed == name)
 }

@@ -35,9 +35,11 @@ pub spec fn Catalog.is_covered_by(self, offers: [Offer]) -> Bool {
   }
 }
 
-spec fn Catalog.has_flight_covered_by(self, outbound: Str, offers: [Offer]) -> Bool {
+spec fn Catalog.has_flight_covered_by(self, outbound: Str, fare: Str?, offers: [Offer]) -> Bool {
   every offer: Offer {
-    if @has(offer) and offer.outbound == outbound { offers.has(offer) }
+    if @has(offer) and offer.outbound == outbound and is_wanted(offer.fare, fare) {
+      offers.has(offer)
+    }
   }
 }
 
@@ -61,8 +63,37 @@ export fn Catalog.outbound_flights(self) -> [Text] {
 
 // Returns the offers' fare names, in ascending order.
 export fn Catalog.fare_names(self) -> List<Str> {
+  claim every j in 0..result.size {
+    every i in 0..j { result[i] < result[j] }
+  }
+
+  claim every offer: Offer {
+    if @has(offer) {
+      any name in result { name == offer.fare }
+    }
+  }
+
+  claim every name in result { @plan.has_offer_in(name) }
+  claim never panics
+  claim terminates
+
   var names = List<Str>()
-  for section in @plan.sections {
+  for at, section in @plan.sections {
+    invariant every j in 0..names.size {
+      every i in 0..j { names[i] < names[j] }
+    }
+
+    invariant every name in names {
+      @plan.has_offer_in(name) and any i in 0..at { @plan.sections[i].name == name }
+    }
+
+    invariant every i in 0..at {
+      if @plan.sections[i].has_offers() {
+        any name in names { name == @plan.sections[i].name }
+      }
+    }
+
+    proof plan.has_an_offer(@plan, at)
     if section.has_offers() { names.push(section.name) }
   }
 
@@ -109,14 +140,20 @@ export fn Catalog.returns_for(
     result.sum(one => outbound.size + one.flight.size + one.fare.size + 56) <= max_bytes
   }
 
-  // Only too low a limit for this one flight's offers stops it.
+  // Only too low a limit for the offers that were asked for stops it.
   claim every all: List<Offer> {
-    if @has_flight_covered_by(outbound, all) and all.sum(size_in_memory) <= max_bytes { succeeds }
+    if @has_flight_covered_by(outbound, fare, all) and all.sum(size_in_memory) <= max_bytes {
+      succeeds
+    }
   }
 
-  // It expands no other flight's row.
+  // It expands no other flight's row, and no other fare's.
   claim before Group.expand_row(group, row, _) {
-    @plan.outbound_flights[group.outbound[row].flight] == outbound
+    any section in @plan.sections {
+      section.groups.has(group)
+        and is_wanted(section.name, fare)
+        and @plan.outbound_flights[section.outbound.flight(group.outbound[row].flight)] == outbound
+    }
   }
 
   claim never panics
@@ -137,7 +174,7 @@ export fn Catalog.returns_for(
     listed.map(one => Offer { outbound, inbound: one.flight, cents: one.cents, fare: one.fare })
   prove are_in_order(offers) and every offer in offers { @has(offer) }
   prove every all: List<Offer> {
-    if @has_flight_covered_by(outbound, all) {
+    if @has_flight_covered_by(outbound, fare, all) {
       offers.sum(size_in_memory) <= all.sum(size_in_memory)
     }
   } by {
@@ -163,15 +200,97 @@ export fn Catalog.first_screen(
   max_bytes: Size = system.default_decode_limit,
   fare: Str? = none,
 ) -> List<Offer> fails TooLarge {
+  // Each entry is a real offer.
+  claim if succeeds {
+    every offer in result { @has(offer) and is_wanted(offer.fare, fare) }
+  }
+
+  // No flight and fare is missing, and nothing for them is cheaper.
+  claim every offer: Offer {
+    if succeeds and @has(offer) and is_wanted(offer.fare, fare) {
+      any shown in result { is_as_good(shown, offer) }
+    }
+  }
+
+  // Each flight and fare is listed once, in order.
+  claim if succeeds { is_screen(result) }
+
+  // Only too low a limit for the listed offers stops it.
+  claim if succeeds { result.sum(size_in_memory) <= max_bytes }
+  claim every all: List<Offer> {
+    if @has_lowest_covered_by(fare, all) and all.sum(size_in_memory) <= max_bytes { succeeds }
+  }
+
+  claim Group.expand_row never called
+  claim never panics
+  claim terminates
+
   entries = cheapest.lowest_entries(@plan, @plan.sections_for(fare))
+  spec offers = entries.map(entry => @plan.offer_for(entry))
+  prove is_screen(offers)
+  prove every offer in offers { @has(offer) and is_wanted(offer.fare, fare) }
+  prove every offer: Offer {
+    if @has(offer) and is_wanted(offer.fare, fare) {
+      any shown in offers { is_as_good(shown, offer) }
+    }
+  }
+
+  prove every offer in offers { @is_lowest(offer) }
+  prove every all: List<Offer> {
+    if @has_lowest_covered_by(fare, all) { offers.sum(size_in_memory) <= all.sum(size_in_memory) }
+  } by {
+    subset_is_smaller(offers, all)
+  }
+
   if not fit_in(@plan, entries, max_bytes) { fail TooLarge { max_bytes } }
   entries.map(entry => @plan.offer_for(entry))
 }
 
+// Whether an offer is for the same outbound flight and fare as another, and wouldn't lose its place
+// on the first screen to it.
+pub spec fn is_as_good(a: Offer, b: Offer) -> Bool {
+  are_rivals(a, b) and (a.cents < b.cents or (a.cents == b.cents and a.inbound <= b.inbound))
+}
+
+pub spec fn are_rivals(a: Offer, b: Offer) -> Bool { a.outbound == b.outbound and a.fare == b.fare }
+
+pub spec fn is_screen(offers: [Offer]) -> Bool {
+  every j in 0..offers.size {
+    every i in 0..j {
+      not are_rivals(offers[i], offers[j]) and is_shown_before(offers[i], offers[j])
+    }
+  }
+}
+
+spec fn is_shown_before(a: Offer, b: Offer) -> Bool {
+  if a.cents != b.cents { return a.cents < b.cents }
+  a.outbound < b.outbound or (a.outbound == b.outbound and a.fare < b.fare)
+}
+
+spec fn Catalog.is_lowest(self, offer: Offer) -> Bool {
+  @has(offer) and every other: Offer {
+    if @has(other) and are_rivals(offer, other) { is_as_good(offer, other) }
+  }
+}
+
+spec fn Catalog.has_lowest_covered_by(self, fare: Str?, offers: [Offer]) -> Bool {
+  every offer: Offer {
+    if @is_lowest(offer) and is_wanted(offer.fare, fare) { offers.has(offer) }
+  }
+}
+
 // This copies no text, so it can come before a call does.
 fn fit_in(plan: Plan, entries: [Entry], max_bytes: Size) -> Bool {
+  proved require every entry in entries { plan.knows(entry) }
+
+  spec offers = entries.map(entry => plan.offer_for(entry))
+
+  claim result == (offers.sum(size_in_memory) <= max_bytes)
+
   var room: Int = max_bytes
-  for entry in entries {
+  for done, entry in entries {
+    invariant room == max_bytes - offers[..done].sum(size_in_memory) and room >= 0
+
     room -= plan.outbound_flights[entry.outbound].size
       + plan.return_flights[entry.inbound].size
       + plan.sections[entry.section].name.size
@@ -228,6 +347,7 @@ export fn Catalog.offers(self, max_bytes: Size = system.default_decode_limit) ->
         offers[earlier.size + i].outbound == outbound
           and offers[earlier.size + i].inbound == @plan.return_flights[entries[i].inbound]
           and offers[earlier.size + i].cents == entries[i].cents
+          and offers[earlier.size + i].fare == @plan.sections[entries[i].section].name
       }
 
       inbound = @plan.return_flights[entry.inbound]
@@ -277,7 +397,11 @@ spec fn comes_before(a: Offer, b: Offer) -> Bool {
 }
 
 proof fn subset_is_smaller(part: [Offer], all: [Offer]) {
-  require are_in_order(part), every offer in part { all.has(offer) }
+  require every j in 0..part.size {
+    every i in 0..j { part[i] != part[j] }
+  }
+
+  require every offer in part { all.has(offer) }
   decreases part.size
 
   claim part.sum(size_in_memory) <= all.sum(size_in_memory)

@@ -43,6 +43,11 @@ pub spec fn is_readable(plan: Plan) -> Bool {
   }
 }
 
+pub spec fn is_readable_section(section: Section, outbound_count: Int, return_count: Int) -> Bool {
+  section.fits(outbound_count, return_count)
+    and every group in section.groups { is_countable(group) }
+}
+
 // Whether any number of a group's pairings could be skipped before a correction.
 pub spec fn is_countable(group: Group) -> Bool {
   group.outbound.size * group.inbound.size <= max_cents

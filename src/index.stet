@@ -20,7 +20,35 @@ const usual_places = 16
 pub spec fn Index.is_for(self, plan: Plan) -> Bool {
   @mentions.size == plan.outbound_flights.size
     and @places.size == plan.sections.size
-    and every at, places in @places { are_places_of(places, plan.sections[at]) }
+    and (every at, places in @places { are_places_of(places, plan.sections[at]) })
+    and are_true(@mentions, plan.sections)
+    and lists_flights(@mentions, plan.sections, plan.sections.size)
+}
+
+// Whether each flight's mentions are of that flight, and are in ascending order of section.
+spec fn are_true(mentions: [List<Mention>], sections: [Section]) -> Bool {
+  every outbound, listed in mentions {
+    every j, mention in listed {
+      mention.section < sections.size
+        and mention.at < sections[mention.section].outbound.size()
+        and sections[mention.section].outbound.flight(mention.at) == outbound
+        and every i in 0..j { listed[i].section < mention.section }
+    }
+  }
+}
+
+// Whether every outbound flight of the first `count` sections is mentioned.
+spec fn lists_flights(mentions: [List<Mention>], sections: [Section], count: Int) -> Bool {
+  every section in 0..min(count, sections.size) {
+    every at in 0..sections[section].outbound.size() {
+      has_mention(mentions, sections[section].outbound.flight(at), section, at)
+    }
+  }
+}
+
+spec fn has_mention(mentions: [List<Mention>], outbound: Size, section: Int, at: Int) -> Bool {
+  outbound < mentions.size
+    and any mention in mentions[outbound] { mention.section == section and mention.at == at }
 }
 
 spec fn are_places_of(places: [List<Place>], section: Section) -> Bool {
@@ -54,7 +82,24 @@ pub fn Index.new(plan: Plan) -> Index {
 
   var mentions = List.filled(plan.outbound_flights.size, List<Mention>())
   for section, listed in plan.sections {
+    invariant are_true(mentions, plan.sections) and lists_flights(mentions, plan.sections, section)
+    invariant every each in mentions {
+      every mention in each { mention.section < section }
+    }
+
     for at in 0..listed.outbound.size() {
+      invariant are_true(mentions, plan.sections)
+        and lists_flights(mentions, plan.sections, section)
+      invariant every done in 0..at {
+        has_mention(mentions, listed.outbound.flight(done), section, done)
+      }
+
+      invariant every each in mentions {
+        every mention in each {
+          mention.section < section or (mention.section == section and mention.at < at)
+        }
+      }
+
       mentions[listed.outbound.flight(at)].push(Mention { section, at })
     }
   }
@@ -105,23 +150,56 @@ pub fn Index.entries_for(self, plan: Plan, outbound: Size, wanted: Span) -> List
   }
 
   var entries = List<Entry>()
-  for mention in @mentions[outbound] {
-    if not wanted.has(mention.section) { continue }
-    section = plan.sections[mention.section]
-    fares = fares_for(section, @places[mention.section], mention.at)
-    found = fares.map(fare => Entry {
-      outbound,
-      inbound: section.returns.flight(fare.flight),
-      section: mention.section,
-      cents: fare.cents,
-    })
+  for done, mention in @mentions[outbound] {
+    invariant every entry: Entry {
+      entries.has(entry)
+        == (entry.outbound == outbound
+          and wanted.has(entry.section)
+          and plan.stores(entry)
+          and any i in 0..done { @mentions[outbound][i].section == entry.section })
+    }
 
+    invariant done > 0 or entries.is_empty()
+    invariant every j in 0..entries.size {
+      every i in 0..j {
+        entries[i] != entries[j] and (done > 1 or is_listed_before(entries[i], entries[j]))
+      }
+    }
+
+    if not wanted.has(mention.section) { continue }
+    found = entries_at(plan, @places[mention.section], mention)
     if entries.is_empty() { entries = found } else { entries.append(found) }
   }
 
   // One section's are in order already.
   if @mentions[outbound].size > 1 { entries.sort_with(is_listed_before) }
   entries
+}
+
+// Returns one flight's offers in one section.
+inline fn entries_at(plan: Plan, places: [List<Place>], mention: Mention) -> List<Entry> {
+  proved require plan.is_valid() and mention.section < plan.sections.size
+  proved require are_places_of(places, plan.sections[mention.section]) and mention.at < places.size
+
+  claim every entry: Entry {
+    result.has(entry)
+      == (entry.section == mention.section
+        and entry.outbound == plan.sections[mention.section].outbound.flight(mention.at)
+        and plan.stores(entry))
+  }
+
+  claim every j in 0..result.size {
+    every i in 0..j { is_listed_before(result[i], result[j]) }
+  }
+
+  section = plan.sections[mention.section]
+  outbound = section.outbound.flight(mention.at)
+  fares_for(section, places, mention.at).map(fare => Entry {
+    outbound,
+    inbound: section.returns.flight(fare.flight),
+    section: mention.section,
+    cents: fare.cents,
+  })
 }
 
 fn fares_for(section: Section, places: [List<Place>], outbound: Size) -> List<Fare> {

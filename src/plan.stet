@@ -234,6 +234,41 @@ pub fn Section.has_offers(self) -> Bool {
   not @groups.is_empty() or @leftovers.any(fares => not fares.is_empty())
 }
 
+pub spec fn Plan.has_offer_in(self, name: Str) -> Bool {
+  any offer: Offer { @has(offer) and offer.fare == name }
+}
+
+pub proof fn has_an_offer(plan: Plan, at: Size) {
+  require plan.is_valid(), at < plan.sections.size
+
+  claim if plan.sections[at].has_offers() { plan.has_offer_in(plan.sections[at].name) }
+
+  section = plan.sections[at]
+  if section.groups.first() is some(group) {
+    fare = Fare { flight: group.inbound[0].flight, cents: group.price(0, 0) }
+    prove group.row_has(0, fare)
+    is_an_offer(plan, at, group.outbound[0].flight, fare)
+  } else if section.leftovers.find_where(fares => not fares.is_empty()) is some(row) {
+    is_an_offer(plan, at, row, section.leftovers[row][0])
+  }
+}
+
+proof fn is_an_offer(plan: Plan, at: Size, row: Size, fare: Fare) {
+  require plan.is_valid(), at < plan.sections.size, plan.sections[at].has_fare(row, fare)
+
+  claim plan.has_offer_in(plan.sections[at].name)
+
+  section = plan.sections[at]
+  entry = Entry {
+    outbound: section.outbound.flight(row),
+    inbound: section.returns.flight(fare.flight),
+    section: at,
+    cents: fare.cents,
+  }
+
+  prove plan.stores(entry) and plan.has(plan.offer_for(entry))
+}
+
 // Takes the flights' positions in the plan.
 pub spec fn Section.has(self, outbound: Int, inbound: Int, cents: Cents) -> Bool {
   any row in 0..@outbound.size() {

@@ -9,13 +9,14 @@ import leb128
 import ./format {
   cell_after, correction_bytes, corrections_bytes, description_bytes, fare_bytes, fares_bytes,
   first_corrections_bytes, first_parts_bytes, flight_after, flights_bytes, group_bytes,
-  is_countable, is_readable, lowest_of, offers_bytes, part_bytes, plan_bytes, side_bytes, varint,
+  is_countable, is_readable, is_readable_section, number_bytes, section_bytes, sections_bytes,
+  selection_bytes, lowest_of, offers_bytes, part_bytes, plan_bytes, side_bytes, varint,
 }
 import ./plan {
-  Cents, Correction, Fare, Group, Plan, Section, corrections_fit, flights_are_below, highest_part,
-  is_ascending, is_side, max_cents, named_version, unnamed_version,
+  Cents, Correction, Fare, Group, Plan, Section, are_by_name, corrections_fit, flights_are_below,
+  highest_part, is_ascending, is_side, max_cents, named_version, unnamed_version,
 }
-import ./selection { Selection }
+import ./selection { Selection, max_flight_count }
 
 // Why a payload was refused. Each number is an offset in the payload.
 pub type Damaged =
@@ -76,6 +77,15 @@ spec fn Input.has_next(self, bytes: [u8]) -> Bool { @rest().starts_with(bytes) }
 
 spec fn Input.has_passed(self, bytes: [u8], start: Input) -> Bool {
   start.rest() == bytes + @rest()
+}
+
+// What follows some bytes, if they come next.
+spec fn Input.after(self, bytes: [u8]) -> [u8] {
+  opaque
+
+  claim if @has_next(bytes) { @rest() == bytes + result }
+
+  @rest()[min(bytes.size, @rest().size)..]
 }
 
 // Reads a number that has to be less than `limit`.
@@ -175,9 +185,45 @@ inline fn Input.description(edit self) -> Text fails Damaged {
 
 fn Input.sections(edit self, outbound_count: Size, return_count: Size) -> List<Section>
     fails Damaged {
+  require outbound_count <= max_flight_count, return_count <= max_flight_count
+
+  claim if succeeds {
+    are_by_name(result) and every section in result { section.fits(outbound_count, return_count) }
+  }
+
+  claim every all: List<Section> {
+    if (old self).has_sections(all, outbound_count, return_count) {
+      succeeds and result == all and @has_passed(sections_bytes(all), old self)
+    }
+  }
+
+  prove every all: List<Section> { all.flat_map(section_bytes).size >= all.size } by {
+    format.each_takes_a_byte(all, section_bytes)
+  }
+
   count = @count()
   var sections = list_for<Section>(count)
-  for _ in 0..count {
+  for done in 0..count {
+    invariant are_by_name(sections)
+    invariant every all: List<Section> {
+      if (old self).has_sections(all, outbound_count, return_count) {
+        count == all.size
+          and sections == all[..done]
+          and @has_passed(varint(count) + all[..done].flat_map(section_bytes), old self)
+      }
+    }
+
+    prove every all: List<Section> {
+      if (old self).has_sections(all, outbound_count, return_count) {
+        @has_next(section_bytes(all[done]))
+      }
+    } by {
+      prove all.flat_map(section_bytes)
+        == all[..done].flat_map(section_bytes)
+          + section_bytes(all[done])
+          + all[done + 1..].flat_map(section_bytes)
+    }
+
     start = @at
     section = @section(outbound_count, return_count)
     if sections.last() is some(previous) and previous.name >= section.name {
@@ -190,7 +236,23 @@ fn Input.sections(edit self, outbound_count: Size, return_count: Size) -> List<S
   sections
 }
 
+spec fn Input.has_sections(self, all: [Section], outbound_count: Int, return_count: Int) -> Bool {
+  are_by_name(all)
+    and (every section in all { is_readable_section(section, outbound_count, return_count) })
+    and @has_next(sections_bytes(all))
+}
+
 fn Input.section(edit self, outbound_count: Size, return_count: Size) -> Section fails Damaged {
+  require outbound_count <= max_flight_count, return_count <= max_flight_count
+
+  claim if succeeds { result.fits(outbound_count, return_count) }
+  claim every section: Section {
+    if is_readable_section(section, outbound_count, return_count)
+        and (old self).has_next(section_bytes(section)) {
+      succeeds and result == section and @has_passed(section_bytes(section), old self)
+    }
+  }
+
   name = @description()
   outbound = @selection(outbound_count)
   returns = @selection(return_count)
@@ -198,10 +260,46 @@ fn Input.section(edit self, outbound_count: Size, return_count: Size) -> Section
 }
 
 fn Input.selection(edit self, flight_count: Size) -> Selection fails Damaged {
+  require flight_count <= max_flight_count
+
+  claim if succeeds { result.is_below(flight_count) }
+  claim every picked: Selection {
+    if (old self).has_selection(picked, flight_count) {
+      succeeds and result == picked and @has_passed(selection_bytes(picked), old self)
+    }
+  }
+
+  prove every flights: List<Size> { flights.flat_map(number_bytes).size >= flights.size } by {
+    format.each_takes_a_byte(flights, number_bytes)
+  }
+
   leading = @number_below(flight_count + 1)
   count = @count()
   var others = list_for<Size>(count), lowest = leading
-  for _ in 0..count {
+  for done in 0..count {
+    invariant selection.ascend_from(others, leading) and others.size == done
+    invariant lowest == if done == 0 { leading } else { others[done - 1] + 1 }
+    invariant every picked: Selection {
+      if (old self).has_selection(picked, flight_count) {
+        leading == picked.leading
+          and count == picked.others.size
+          and others == picked.others[..done]
+          and @has_passed(
+            varint(leading) + varint(count) + picked.others[..done].flat_map(number_bytes),
+            old self,
+          )
+      }
+    }
+
+    prove every picked: Selection {
+      if (old self).has_selection(picked, flight_count) { @has_next(varint(picked.others[done])) }
+    } by {
+      prove picked.others.flat_map(number_bytes)
+        == picked.others[..done].flat_map(number_bytes)
+          + varint(picked.others[done])
+          + picked.others[done + 1..].flat_map(number_bytes)
+    }
+
     start = @at
     flight = @number_below(flight_count)
     if flight < lowest { fail :out_of_range(start) }
@@ -212,24 +310,69 @@ fn Input.selection(edit self, flight_count: Size) -> Selection fails Damaged {
   Selection(leading, others)
 }
 
+spec fn Input.has_selection(self, picked: Selection, flight_count: Int) -> Bool {
+  picked.is_below(flight_count) and @has_next(selection_bytes(picked))
+}
+
 // Reads the groups and leftovers of a section whose name and flights are known.
 fn Input.offers(
   edit self,
   take name: Text,
   take outbound: Selection,
-  take returns: Selection,
+  take inbound: Selection,
 ) -> Section fails Damaged {
+  claim terminates
+  claim if succeeds {
+    result.outbound == old outbound and result.returns == old inbound and result.has_known_flights()
+  }
+
+  claim every section: Section {
+    if section.name == old name and (old self).has_offers(section, old outbound, old inbound) {
+      succeeds and result == section and @has_passed(offers_bytes(section), old self)
+    }
+  }
+
   var groups = List<Group>()
-  while @group(outbound.size(), returns.size()) is some(group) {
+  while @group(outbound.size(), inbound.size()) is some(group) {
     decreases @bytes.size - @at
+    invariant every section: Section {
+      if (old self).has_offers(section, outbound, inbound) {
+        groups.size <= section.groups.size
+          and groups == section.groups[..groups.size]
+          and @rest()
+            == section.groups[groups.size..].flat_map(group_bytes)
+              + varint(0)
+              + section.leftovers.flat_map(fares_bytes)
+              + (old self).after(offers_bytes(section))
+      }
+    }
 
     groups.push(group)
   }
 
   var leftovers = list_for<List<Fare>>(outbound.size())
-  for _ in 0..outbound.size() { leftovers.push(@leftovers(returns.size())) }
+  for done in 0..outbound.size() {
+    invariant every section: Section {
+      if (old self).has_offers(section, outbound, inbound) {
+        leftovers == section.leftovers[..done]
+          and @rest()
+            == section.leftovers[done..].flat_map(fares_bytes)
+              + (old self).after(offers_bytes(section))
+      }
+    }
 
-  Section { name, outbound, returns, groups, leftovers }
+    leftovers.push(@leftovers(inbound.size()))
+  }
+
+  Section { name, outbound, returns: inbound, groups, leftovers }
+}
+
+spec fn Input.has_offers(self, section: Section, outbound: Selection, inbound: Selection) -> Bool {
+  section.outbound == outbound
+    and section.returns == inbound
+    and section.has_known_flights()
+    and (every group in section.groups { is_countable(group) })
+    and @has_next(offers_bytes(section))
 }
 
 // Returns none at the marker that ends the groups.

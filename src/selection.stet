@@ -46,3 +46,11 @@ pub spec fn Selection.is_below(self, count: Int) -> Bool {
 }
 
 pub fn Selection.is_all_of(self, count: Size) -> Bool { @leading == count and @others.is_empty() }
+
+pub proof fn few_flights(picked: Selection, count: Int) {
+  require picked.is_below(count)
+
+  claim picked.size() <= count
+
+  pigeonhole_in_range(picked.others, flight => Int(flight), picked.leading, count)
+}

@@ -8,8 +8,22 @@ import ./plan { Fare, Offer, is_ascending, is_listed, listed_count }
 pub type Batch { pub readonly name: Text, pub readonly offers: List<read Offer> }
   claim every offer in @offers { offer.fare == @name }
 
+pub spec fn are_batches_of(batches: [Batch], offers: [Offer]) -> Bool {
+  (every j in 0..batches.size {
+    every i in 0..j { batches[i].name < batches[j].name }
+  })
+    and batches.sum(batch => batch.offers.size) == offers.size
+    and every offer: Offer {
+      offers.has(offer) == any batch in batches { batch.offers.has(offer) }
+    }
+}
+
 // Returns the batches in ascending order of name. An empty search has one, with the empty name.
 pub fn split_by_fare(offers: [Offer]) -> List<Batch> {
+  claim are_batches_of(result, offers)
+  claim never panics
+  claim terminates
+
   if offers.all(offer => offer.fare.is_empty()) {
     var all = List<read Offer>()
     all.reserve_exact(offers.size)
@@ -19,7 +33,16 @@ pub fn split_by_fare(offers: [Offer]) -> List<Batch> {
 
   names = number_texts(offers.map(offer => offer.fare[..]))
   var lists = List.filled(names.descriptions.size, List<read Offer>())
-  for at, offer in offers { lists[names.numbers[at]].push(offer) }
+  for at, offer in offers {
+    invariant lists.size == names.descriptions.size and lists.sum(list => list.size) == at
+    invariant every i in 0..at { lists[names.numbers[i]].has(offers[i]) }
+    invariant every number, list in lists {
+      every one in list { offers.has(one) and one.fare == names.descriptions[number] }
+    }
+
+    lists[names.numbers[at]].push(offer)
+  }
+
   List.filled_by(lists.size, at => Batch { name: names.descriptions[at], offers: lists[at] })
 }
 

@@ -20,11 +20,6 @@ pub spec fn is_writable(group: Group) -> Bool {
   format.is_countable(group) and group.has_flights_below(max_flight_count, max_flight_count)
 }
 
-spec fn has_writable_numbers(section: Section) -> Bool {
-  section.fits(max_flight_count, max_flight_count)
-    and every group in section.groups { format.is_countable(group) }
-}
-
 pub fn write(plan: Plan) -> List<u8> {
   proved require format.is_readable(plan)
 
@@ -56,15 +51,18 @@ inline fn likely_size(plan: Plan) -> Size {
   var size: i128 = 32
   for description in plan.outbound_flights { size += description.size + 2 }
   for description in plan.return_flights { size += description.size + 2 }
-  for section in plan.sections {
-    size += 8 + section.name.size + 2 * (section.outbound.others.size + section.returns.others.size)
-    for group in section.groups {
-      size += 8 + 4 * (group.outbound.size + group.inbound.size + group.corrections.size)
-    }
+  for section in plan.sections { size += likely_section_size(section) }
+  Size(min(size, Size.largest()))
+}
 
-    for fares in section.leftovers { size += 1 + 5 * fares.size }
+inline fn likely_section_size(section: Section) -> Size {
+  var size: i128 = 8 + section.name.size
+  size += 2 * (section.outbound.others.size + section.returns.others.size)
+  for group in section.groups {
+    size += 8 + 4 * (group.outbound.size + group.inbound.size + group.corrections.size)
   }
 
+  for fares in section.leftovers { size += 1 + 5 * fares.size }
   Size(min(size, Size.largest()))
 }
 
@@ -190,7 +188,9 @@ fn Output.new(room: Size) -> Output { Output { bytes: List.filled(room, 0), size
 fn Output.written(self) -> [u8] { @bytes[..@size] }
 
 fn Output.put_sections(edit self, sections: [Section]) {
-  proved require every section in sections { has_writable_numbers(section) }
+  proved require every section in sections {
+    format.is_readable_section(section, max_flight_count, max_flight_count)
+  }
 
   claim @written() == (old self).written() + sections_bytes(sections)
   claim never panics
@@ -225,11 +225,12 @@ fn Output.put_selection(edit self, selected: Selection) {
 }
 
 simd fn Output.put_offers(edit self, section: Section) {
-  proved require has_writable_numbers(section)
+  proved require format.is_readable_section(section, max_flight_count, max_flight_count)
 
   claim @written() == (old self).written() + offers_bytes(section)
   claim never panics
 
+  proof selection.few_flights(section.returns, max_flight_count)
   for at, group in section.groups {
     invariant @written() == (old self).written() + section.groups[..at].flat_map(group_bytes)
 
