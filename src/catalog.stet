@@ -79,10 +79,6 @@ export fn Catalog.fare_names(self) -> List<Str> {
 
   var names = List<Str>()
   for at, section in @plan.sections {
-    invariant every j in 0..names.size {
-      every i in 0..j { names[i] < names[j] }
-    }
-
     invariant every name in names {
       @plan.has_offer_in(name) and any i in 0..at { @plan.sections[i].name == name }
     }
@@ -172,7 +168,6 @@ export fn Catalog.returns_for(
 
   spec offers =
     listed.map(one => Offer { outbound, inbound: one.flight, cents: one.cents, fare: one.fare })
-  prove are_in_order(offers) and every offer in offers { @has(offer) }
   prove every all: List<Offer> {
     if @has_flight_covered_by(outbound, fare, all) {
       offers.sum(size_in_memory) <= all.sum(size_in_memory)
@@ -228,7 +223,6 @@ export fn Catalog.first_screen(
   entries = cheapest.lowest_entries(@plan, @plan.sections_for(fare))
   spec offers = entries.map(entry => @plan.offer_for(entry))
   prove is_screen(offers)
-  prove every offer in offers { @has(offer) and is_wanted(offer.fare, fare) }
   prove every offer: Offer {
     if @has(offer) and is_wanted(offer.fare, fare) {
       any shown in offers { is_as_good(shown, offer) }
@@ -288,9 +282,7 @@ fn fit_in(plan: Plan, entries: [Entry], max_bytes: Size) -> Bool {
   claim result == (offers.sum(size_in_memory) <= max_bytes)
 
   var room: Int = max_bytes
-  for done, entry in entries {
-    invariant room == max_bytes - offers[..done].sum(size_in_memory) and room >= 0
-
+  for entry in entries {
     room -= plan.outbound_flights[entry.outbound].size
       + plan.return_flights[entry.inbound].size
       + plan.sections[entry.section].name.size

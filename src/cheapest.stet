@@ -45,11 +45,11 @@ pub fn lowest_entries(plan: Plan, wanted: Span) -> List<Entry> {
 
   var entries = List<Entry>()
   for number in wanted.start..wanted.end {
-    invariant are_apart(entries)
     invariant every entry in entries {
       wanted.start <= entry.section < number and plan.stores(entry)
     }
 
+    // The sections so far have nothing cheaper, and none of their flights is missing.
     invariant every other: Entry {
       if wanted.start <= other.section < number and plan.stores(other) {
         is_covered(other, entries)
@@ -75,7 +75,6 @@ fn lowest_in_section(plan: Plan, number: Size) -> List<Entry> {
   section = plan.sections[number]
   var entries = List<Entry>()
   for row, found in lowest_fares(section) {
-    invariant are_apart(entries)
     invariant every entry in entries {
       entry.section == number
         and plan.stores(entry)
@@ -193,7 +192,6 @@ fn lowest_in_row(group: Group, row: Size, ranking: [Int]) -> Fare {
   }
 
   for at, fix in corrections {
-    invariant if lowest is some(fare) { group.row_has(row, fare) }
     invariant every column, part in group.inbound {
       is_as_cheap(lowest, Fare { flight: part.flight, cents: group.price(row, column) })
         or any i in at..corrections.size { corrections[i].column == column }

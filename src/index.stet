@@ -83,13 +83,8 @@ pub fn Index.new(plan: Plan) -> Index {
   var mentions = List.filled(plan.outbound_flights.size, List<Mention>())
   for section, listed in plan.sections {
     invariant are_true(mentions, plan.sections) and lists_flights(mentions, plan.sections, section)
-    invariant every each in mentions {
-      every mention in each { mention.section < section }
-    }
 
     for at in 0..listed.outbound.size() {
-      invariant are_true(mentions, plan.sections)
-        and lists_flights(mentions, plan.sections, section)
       invariant every done in 0..at {
         has_mention(mentions, listed.outbound.flight(done), section, done)
       }
@@ -120,7 +115,6 @@ fn places_in(section: Section) -> List<List<Place>> {
 
   for group, listed in section.groups {
     for row, part in listed.outbound {
-      invariant lists_rows(places, section.groups, group)
       invariant every done in 0..row {
         has_place(places, listed.outbound[done].flight, group, done)
       }

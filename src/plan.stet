@@ -246,7 +246,6 @@ pub proof fn has_an_offer(plan: Plan, at: Size) {
   section = plan.sections[at]
   if section.groups.first() is some(group) {
     fare = Fare { flight: group.inbound[0].flight, cents: group.price(0, 0) }
-    prove group.row_has(0, fare)
     is_an_offer(plan, at, group.outbound[0].flight, fare)
   } else if section.leftovers.find_where(fares => not fares.is_empty()) is some(row) {
     is_an_offer(plan, at, row, section.leftovers[row][0])

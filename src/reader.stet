@@ -291,15 +291,6 @@ fn Input.selection(edit self, flight_count: Size) -> Selection fails Damaged {
       }
     }
 
-    prove every picked: Selection {
-      if (old self).has_selection(picked, flight_count) { @has_next(varint(picked.others[done])) }
-    } by {
-      prove picked.others.flat_map(number_bytes)
-        == picked.others[..done].flat_map(number_bytes)
-          + varint(picked.others[done])
-          + picked.others[done + 1..].flat_map(number_bytes)
-    }
-
     start = @at
     flight = @number_below(flight_count)
     if flight < lowest { fail :out_of_range(start) }

@@ -13,8 +13,6 @@ pub proof fn merging_keeps_offers(plan: Plan, drafts: [Draft], batches: [Batch],
     section_has_offers(plan, at, draft, offer)
   }
 
-  prove every at, section in plan.sections { section.stored_count() <= batches[at].offers.size }
-
   stores_no_more(plan.sections, batches)
   prove every at, draft in drafts {
     every flight in draft.outbound_flights {
