@@ -11,6 +11,17 @@ const { fastEncode, generalEncode, ordinarySearches } = await import(
 
 const line = (one) => `${one.outbound}|${one.inbound}|${one.cents}|${one.fare ?? ""}`;
 
+// The plain version. Decoding lists a flight's cheapest offer in a fare before its others.
+function plainFirstScreen(decoded) {
+  const lowest = new Map(
+    decoded.toReversed().map((one) => [JSON.stringify([one.outbound, one.fare]), one]),
+  );
+  const byBytes = (a, b) => Buffer.compare(Buffer.from(a), Buffer.from(b));
+  return [...lowest.values()].sort(
+    (a, b) => a.cents - b.cents || byBytes(a.outbound, b.outbound) || byBytes(a.fare, b.fare),
+  );
+}
+
 // Encodes offers, and checks that they come back, both all at once and a flight at a time.
 function checkedPayload(offers) {
   const payload = encode(offers);
@@ -23,6 +34,7 @@ function checkedPayload(offers) {
   );
   assert.deepEqual(listed.map(line).sort(), expected);
   assert.deepEqual(catalog.returnsFor("no such flight"), []);
+  assert.deepEqual(catalog.firstScreen(), plainFirstScreen(catalog.offers()));
   catalog.free();
   return payload;
 }
@@ -177,3 +189,33 @@ assert.throws(() => named.firstScreen(244), TooLarge);
 assert.deepEqual(named.firstScreen(124, "Flex"), pick(5, 2));
 assert.deepEqual(named.firstScreen(undefined, ""), pick(6));
 named.free();
+
+const ownFares = Array.from({ length: 10_000 }, (_, n) => offer(`o ${n}`, "X", 100, `f ${n}`));
+assert.ok(checkedPayload(ownFares).length < 300_000);
+
+// An old payload whose flight A has no offers.
+const unused = new Catalog(Uint8Array.from([1, 2, 1, 0x41, 1, 0x42, 1, 1, 0x58, 0, 0, 1, 0, 100]));
+assert.deepEqual([unused.firstScreen(), unused.fareNames()], [[offer("B", "X", 100)], [""]]);
+unused.free();
+
+const empty = new Catalog(encode([]));
+assert.deepEqual([empty.firstScreen(), empty.fareNames()], [[], []]);
+empty.free();
+
+// The old payload of 400 million offers that's described in ../large_fares.stet.
+const numbers = Array.from({ length: 20_000 }, (_, n) => n);
+const list = [varint(20_000), numbers.map((n) => described(`${n}`.padStart(5, "0")))];
+const side = [varint(20_000), 0, numbers.map((n) => [0, varint(n)])];
+const corrections = [2, 0, 100, varint(7 * 20_000 + 8), 29];
+const huge = new Catalog(
+  Uint8Array.from([1, list, list, side, side, corrections, 0, numbers.map(() => 0)].flat(Infinity)),
+);
+const screen = huge.firstScreen();
+assert.equal(screen.length, 20_000);
+assert.deepEqual(screen.slice(0, 4), [
+  offer("00000", "00001", 1),
+  offer("00001", "00000", 1),
+  offer("00007", "00009", 1),
+  offer("00002", "00000", 2),
+]);
+huge.free();
