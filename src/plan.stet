@@ -198,6 +198,11 @@ pub spec fn Plan.knows(self, entry: Entry) -> Bool {
 pub inline fn Plan.offer_for(self, entry: Entry) -> Offer {
   proved require @knows(entry)
 
+  // `has` rests on this, so a slip here would otherwise change the claims along with the code.
+  claim result.outbound == @outbound_flights[entry.outbound]
+  claim result.inbound == @return_flights[entry.inbound]
+  claim result.cents == entry.cents and result.fare == @sections[entry.section].name
+
   Offer {
     outbound: @outbound_flights[entry.outbound],
     inbound: @return_flights[entry.inbound],
