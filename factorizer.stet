@@ -106,8 +106,12 @@ fn general_encode(offers: [Offer]) -> List<u8> fails Garbled {
 }
 
 // Returns every offer in a payload, as `Catalog.offers` does. To list only some, open a Catalog.
-export fn decode(payload: [u8], max_bytes: Size = system.default_decode_limit) -> List<Offer>
-    fails Damaged | TooLarge {
+// The offers that are stored with the empty name are read as having the name `default_fare`.
+export fn decode(
+  payload: [u8],
+  max_bytes: Size = system.default_decode_limit,
+  default_fare: Str = "",
+) -> List<Offer> fails Damaged | TooLarge {
   // These hold for any bytes, and not only for what `encode` writes.
   claim if succeeds { catalog.are_in_order(result) }
   claim if succeeds { result.sum(catalog.size_in_memory) <= max_bytes }
@@ -115,7 +119,7 @@ export fn decode(payload: [u8], max_bytes: Size = system.default_decode_limit) -
   claim never panics
   claim terminates
 
-  Catalog(payload).offers(max_bytes)
+  Catalog(payload, default_fare).offers(max_bytes)
 }
 
 // Whether a payload decodes to each of these offers once, and to nothing else.

@@ -24,25 +24,30 @@ fn plain_first_screen(offers: [Offer]) -> List<Offer> {
   shown
 }
 
-// Expects the payload to give exactly these offers, both all at once and a flight at a time.
-fn expect_lists(payload: [u8], offers: [Offer]) {
-  expected = distinct_offers(offers)
-  expect decode(payload) == expected
+// The plain version: what a page had to do by hand before it could give a default.
+fn patched(offers: [Offer], default_fare: Str) -> List<Offer> {
+  offers.map(one => if one.fare == "" { Offer { ..one, fare: default_fare } } else { one })
+}
 
-  opened = Catalog(payload)
+// Expects the payload to give exactly these offers, both all at once and a flight at a time.
+fn expect_lists(payload: [u8], offers: [Offer], default_fare: Str = "") {
+  expected = distinct_offers(offers)
+  expect decode(payload, default_fare: default_fare) == expected
+
+  opened = Catalog(payload, default_fare)
   names = Set.of(expected.map(one => one.fare[..])).keys().sorted()
   expect opened.fare_names() == names
 
   screen = plain_first_screen(expected)
   expect opened.first_screen() == screen
-  for name in names {
+  for name in names + [""] {
     expect opened.first_screen(fare: name) == screen.filter(one => one.fare == name)
   }
 
   for run in expected.chunks_by(one => one.outbound[..]) {
     returns = run.map(one => Return { flight: one.inbound, cents: one.cents, fare: one.fare })
     expect opened.returns_for(run[0].outbound) == returns
-    for name in names {
+    for name in names + [""] {
       expect opened.returns_for(run[0].outbound, fare: name)
         == returns.filter(one => one.fare == name)
     }
@@ -770,6 +775,9 @@ test "every call agrees with decoding on what another writer might send" (seed: 
 
   payload = writer.write(draft.merge(drafts))
   expect_lists(payload, decode(payload))
+  for name in ["a", "f", "fa", "ff", "g"] {
+    expect_lists(payload, patched(decode(payload), name), name)
+  }
 }
 
 test "a named payload with any byte changed is refused, or every call still agrees" {
@@ -780,6 +788,7 @@ test "a named payload with any byte changed is refused, or every call still agre
       changed[at] = u8(byte)
       offers = decode(changed) catch Damaged(_) { continue }
       expect_lists(changed, offers)
+      expect_lists(changed, patched(offers, "Flex"), "Flex")
     }
   }
 }
@@ -789,4 +798,99 @@ test "a named payload with any byte changed is refused, or every call still agre
 test "a search with a few named fares takes about the room that it takes unnamed" {
   ordinary = Search(each(0..12), 20, 40)
   expect encode(ordinary.offers(is_named: true)).size <= encode(ordinary.offers()).size * 105 / 100
+}
+
+test "an old payload's offers take the default name, which counts against the limit" {
+  payload: List<u8> = [1, 2, 1, 'A', 1, 'B', 1, 1, 'X', 0, 0, 1, 0, 100]
+  opened = Catalog(payload, "Standard")
+  expect opened.first_screen() == [offer("B", "X", 100, "Standard")]
+  expect opened.fare_names() == ["Standard"]
+  expect decode(payload, 66, "Standard") == [offer("B", "X", 100, "Standard")]
+  expect decode(payload, 65, "Standard") fails TooLarge { max_bytes: 65 }
+}
+
+// These are in the order that they're decoded in with no default.
+fn partly_named() -> List<Offer> {
+  [
+    offer("A", "Y", 90),
+    offer("A", "X", 100),
+    offer("A", "X", 100, "Basic"),
+    offer("A", "X", 100, "Flex"),
+    offer("B", "X", 90, "Flex"),
+  ]
+}
+
+test "a default is ordered by its own bytes, and only where the payload was opened with it" {
+  payload = encode(partly_named())
+  opened = Catalog(payload, "Economy")
+  for plain in [Catalog(payload), Catalog(payload, "")] {
+    expect plain.fare_names() == ["", "Basic", "Flex"]
+    expect plain.offers() == partly_named()
+  }
+
+  expect opened.fare_names() == ["Basic", "Economy", "Flex"]
+  expect opened.offers() == [
+    offer("A", "Y", 90, "Economy"),
+    offer("A", "X", 100, "Basic"),
+    offer("A", "X", 100, "Economy"),
+    offer("A", "X", 100, "Flex"),
+    offer("B", "X", 90, "Flex"),
+  ]
+  expect opened.first_screen() == [
+    offer("A", "Y", 90, "Economy"),
+    offer("B", "X", 90, "Flex"),
+    offer("A", "X", 100, "Basic"),
+    offer("A", "X", 100, "Flex"),
+  ]
+}
+
+test "a call can be limited to the default, and the empty name then lists nothing" {
+  opened = Catalog(encode(partly_named()), "Economy")
+  expect looked_up(opened.returns_for("A", 130, "Economy")) == "Y/Economy/90 X/Economy/100"
+  expect opened.returns_for("A", 129, "Economy") fails TooLarge { max_bytes: 129 }
+  expect opened.returns_for("A", fare: "").is_empty()
+  expect opened.first_screen(65, "Economy") == [offer("A", "Y", 90, "Economy")]
+  expect opened.first_screen(64, "Economy") fails TooLarge { max_bytes: 64 }
+  expect opened.first_screen(fare: "").is_empty()
+}
+
+test "a default changes nothing if no offer has the empty name" {
+  flex = [offer("A", "X", 100, "Flex")]
+  expect_lists(encode(flex), flex, "Standard")
+  expect Catalog(encode(flex), "Standard").first_screen(fare: "Standard").is_empty()
+  expect_lists(encode([]), [], "Standard")
+
+  // Another writer stored the empty name with no offers.
+  payload = with_sections([[0, 3, 0, 2, 0, 0, 0, 0, 0], [1, 'f', 2, 0, 2, 0, 0, 0, 1, 1, 9]])
+  expect_lists(payload, [offer("B", "y", 9, "f")], each("a", "f", "g"))
+}
+
+test "a default that's already a fare's name joins that fare, and nothing is listed twice" {
+  opened = Catalog(encode(partly_named()), "Flex")
+  expect opened.fare_names() == ["Basic", "Flex"]
+  expect looked_up(opened.returns_for("A", 124, "Flex")) == "Y/Flex/90 X/Flex/100"
+  expect opened.first_screen(187)
+    == [offer("A", "Y", 90, "Flex"), offer("B", "X", 90, "Flex"), offer("A", "X", 100, "Basic")]
+
+  // These four take 249 bytes, but decoding has to allow 56 for each of the five that are stored.
+  expect opened.offers(280) == [
+    offer("A", "Y", 90, "Flex"),
+    offer("A", "X", 100, "Basic"),
+    offer("A", "X", 100, "Flex"),
+    offer("B", "X", 90, "Flex"),
+  ]
+  expect opened.offers(279) fails TooLarge { max_bytes: 279 }
+}
+
+test "a default isn't checked for garbled text" {
+  name = "Fl\u{fffd}x"
+  expect_lists(encode([offer("A", "X", 100)]), [offer("A", "X", 100, name)], name)
+}
+
+test "any default gives what patching the offers would" (drawn: List<[u8; 4]>) {
+  offers = drawn.map(n => offer("{n[0] % 4}", "{n[1] % 4}", n[2] % 3, few_names[n[3] % 5]))
+  payload = encode(offers)
+  for name in few_names + ["A", "Economy", "\u{1f600}"] {
+    expect_lists(payload, patched(offers, name), name)
+  }
 }

@@ -5,6 +5,7 @@ must not panic
 import system
 import ./cheapest
 import ./index { Index }
+import ./naming
 import ./plan { Cents, Entry, Group, Offer, Plan, is_ascending, is_wanted }
 import ./reader { Damaged }
 
@@ -43,14 +44,20 @@ spec fn Catalog.has_flight_covered_by(self, outbound: Str, fare: Str?, offers: [
   }
 }
 
-// Checks the whole payload, so no later call can find it damaged.
-export fn Catalog.new(payload: [u8]) -> Catalog fails Damaged {
-  claim if reader.read_plan(payload) returns stored { succeeds and result.plan == stored }
+// Checks the whole payload, so no later call can find it damaged. The offers that are stored with
+// the empty name are read as having the name `default_fare`. If a fare has that name already, they
+// become part of it.
+export fn Catalog.new(payload: [u8], default_fare: Str = "") -> Catalog fails Damaged {
+  claim if reader.read_plan(payload) returns stored {
+    succeeds and if default_fare == "" { result.plan == stored }
+  }
+
   claim Group.expand_row never called
   claim never panics
   claim terminates
 
-  plan = reader.read_plan(payload)
+  var plan = reader.read_plan(payload)
+  naming.name_unnamed_fare(edit plan, default_fare)
   Catalog { index: Index(plan), plan }
 }
 
