@@ -6,6 +6,7 @@ import leb128
 fn main() {
   three_full_fares()
   too_many_to_expand()
+  too_many_to_rename()
   a_fare_for_each_offer()
 }
 
@@ -47,22 +48,43 @@ fn padded(outbound: Int, inbound: Int, fare: Str, cents: Size) -> Offer {
   }
 }
 
-// Returns a payload of version 1 with one group, in which flight i with flight j costs i + j. But 0
-// with 0 is corrected to 50, and 7 with 9 to 1.
-fn old_payload(size: Size) -> List<u8> {
+// Returns a payload of version 1 with one group, in which flight i with flight j costs i + j.
+fn old_payload(size: Size, corrections: [Int]) -> List<u8> {
   var payload: List<u8> = [1]
+  put_flights(edit payload, size)
+  put_offers(edit payload, size, corrections)
+  payload
+}
+
+// Returns a payload that has that group twice, with the empty name and with the name S.
+fn twin_payload(size: Size) -> List<u8> {
+  var payload: List<u8> = [2]
+  put_flights(edit payload, size)
+  put(edit payload, [2])
+  for name in ["", "S"] {
+    payload.extend(concat([[u8(name.size)], name]))
+    put(edit payload, [size, 0, size, 0])
+    put_offers(edit payload, size, [0])
+  }
+
+  payload
+}
+
+fn put_flights(edit payload: List<u8>, size: Size) {
   for _ in 0..2 {
     put(edit payload, [size])
     for flight in 0..size { payload.extend(concat([[5], flight.zero_pad(5)])) }
   }
+}
 
+fn put_offers(edit payload: List<u8>, size: Size, corrections: [Int]) {
   for _ in 0..2 {
     put(edit payload, [size, 0])
     for flight in 0..size { put(edit payload, [0, flight]) }
   }
 
-  put(edit payload, [2, 0, 100, 7 * size + 8, 29])
-  payload + List.filled(1 + size, u8(0))
+  put(edit payload, corrections)
+  payload.grow_by(1 + size, 0)
 }
 
 fn put(edit payload: List<u8>, numbers: [Int]) {
@@ -70,7 +92,8 @@ fn put(edit payload: List<u8>, numbers: [Int]) {
 }
 
 fn too_many_to_expand() {
-  catalog = Catalog(old_payload(20_000))
+  // 0 with 0 is corrected to 50, and 7 with 9 to 1.
+  catalog = Catalog(old_payload(20_000, [2, 0, 100, 7 * 20_000 + 8, 29]))
   screen = listed_within(100ms, "400 million offers", () => catalog.first_screen())
   check(screen.size == 20_000, "each flight of an old payload is listed")
   check(
@@ -82,6 +105,20 @@ fn too_many_to_expand() {
     ],
     "corrections count, whether they raise a price or lower it",
   )
+}
+
+fn too_many_to_rename() {
+  payload = old_payload(20_000, [0])
+  screen = listed_within(100ms, "a default", () => Catalog(payload, "Standard").first_screen())
+  check(screen == from_prices(20_000, "Standard"), "each flight is listed under the default")
+
+  twins = twin_payload(20_000)
+  joined = listed_within(100ms, "a default that's taken", () => Catalog(twins, "S").first_screen())
+  check(joined == from_prices(20_000, "S"), "each flight of the two fares is listed once")
+}
+
+fn from_prices(size: Size, fare: Str) -> List<Offer> {
+  List.filled_by(size, n => Offer { outbound: n.zero_pad(5), inbound: "00000", cents: n, fare })
 }
 
 fn a_fare_for_each_offer() {

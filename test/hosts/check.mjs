@@ -194,7 +194,8 @@ const ownFares = Array.from({ length: 10_000 }, (_, n) => offer(`o ${n}`, "X", 1
 assert.ok(checkedPayload(ownFares).length < 300_000);
 
 // An old payload whose flight A has no offers.
-const unused = new Catalog(Uint8Array.from([1, 2, 1, 0x41, 1, 0x42, 1, 1, 0x58, 0, 0, 1, 0, 100]));
+const oldPayload = Uint8Array.from([1, 2, 1, 0x41, 1, 0x42, 1, 1, 0x58, 0, 0, 1, 0, 100]);
+const unused = new Catalog(oldPayload);
 assert.deepEqual([unused.firstScreen(), unused.fareNames()], [[offer("B", "X", 100)], [""]]);
 unused.free();
 
@@ -206,10 +207,9 @@ empty.free();
 const numbers = Array.from({ length: 20_000 }, (_, n) => n);
 const list = [varint(20_000), numbers.map((n) => described(`${n}`.padStart(5, "0")))];
 const side = [varint(20_000), 0, numbers.map((n) => [0, varint(n)])];
-const corrections = [2, 0, 100, varint(7 * 20_000 + 8), 29];
-const huge = new Catalog(
-  Uint8Array.from([1, list, list, side, side, corrections, 0, numbers.map(() => 0)].flat(Infinity)),
-);
+const hugePayload = (corrections) =>
+  Uint8Array.from([1, list, list, side, side, corrections, 0, numbers.map(() => 0)].flat(Infinity));
+const huge = new Catalog(hugePayload([2, 0, 100, varint(7 * 20_000 + 8), 29]));
 const screen = huge.firstScreen();
 assert.equal(screen.length, 20_000);
 assert.deepEqual(screen.slice(0, 4), [
@@ -219,3 +219,67 @@ assert.deepEqual(screen.slice(0, 4), [
   offer("00002", "00000", 2),
 ]);
 huge.free();
+
+// The rest is about default fare names.
+const standard = new Catalog(oldPayload, "Standard");
+assert.deepEqual(standard.firstScreen(), [offer("B", "X", 100, "Standard")]);
+assert.deepEqual(standard.fareNames(), ["Standard"]);
+assert.deepEqual(decode(oldPayload, undefined, "Standard"), standard.firstScreen());
+assert.deepEqual(decode(oldPayload, 66, "Standard"), standard.firstScreen());
+assert.throws(() => decode(oldPayload, 65, "Standard"), TooLarge);
+standard.free();
+
+const partlyNamed = [
+  offer("A", "Y", 90),
+  offer("A", "X", 100),
+  offer("A", "X", 100, "Basic"),
+  offer("A", "X", 100, "Flex"),
+  offer("B", "X", 90, "Flex"),
+];
+const patched = (name, ...positions) =>
+  positions.map((at) => ({ ...partlyNamed[at], fare: partlyNamed[at].fare || name }));
+const partly = encode(partlyNamed);
+
+const economy = new Catalog(partly, "Economy");
+for (const plain of [new Catalog(partly), new Catalog(partly, "")]) {
+  assert.deepEqual([plain.fareNames(), plain.offers()], [["", "Basic", "Flex"], partlyNamed]);
+  plain.free();
+}
+
+assert.deepEqual(economy.fareNames(), ["Basic", "Economy", "Flex"]);
+assert.deepEqual(economy.offers(), patched("Economy", 0, 2, 1, 3, 4));
+assert.deepEqual(economy.firstScreen(), patched("Economy", 0, 4, 2, 3));
+assert.deepEqual(economy.returnsFor("A", undefined, "Economy"), [
+  { flight: "Y", cents: 90, fare: "Economy" },
+  { flight: "X", cents: 100, fare: "Economy" },
+]);
+assert.deepEqual(economy.returnsFor("A", undefined, ""), []);
+assert.deepEqual(economy.firstScreen(65, "Economy"), patched("Economy", 0));
+assert.throws(() => economy.firstScreen(64, "Economy"), TooLarge);
+economy.free();
+
+// A default that's already a fare's name joins that fare.
+const joined = new Catalog(partly, "Flex");
+assert.deepEqual(joined.fareNames(), ["Basic", "Flex"]);
+assert.deepEqual(joined.offers(), patched("Flex", 0, 2, 3, 4));
+assert.deepEqual(joined.firstScreen(), patched("Flex", 0, 4, 2));
+joined.free();
+
+for (const [search, names] of [[[offer("A", "X", 100, "Flex")], ["Flex"]], [[], []]]) {
+  const unchanged = new Catalog(encode(search), "Standard");
+  assert.deepEqual(unchanged.fareNames(), names);
+  assert.deepEqual(unchanged.firstScreen(undefined, "Standard"), []);
+  unchanged.free();
+}
+
+// Half of a surrogate pair is U+FFFD, in a default as in a filter.
+const halved = new Catalog(oldPayload, "S\ud83d");
+assert.deepEqual(halved.firstScreen(undefined, "S\ud83d"), [offer("B", "X", 100, "S\ufffd")]);
+halved.free();
+
+const hugeStandard = new Catalog(hugePayload([0]), "Standard");
+assert.deepEqual(
+  hugeStandard.firstScreen(),
+  numbers.map((n) => offer(`${n}`.padStart(5, "0"), "00000", n, "Standard")),
+);
+hugeStandard.free();
