@@ -102,3 +102,45 @@ pub fn is_listed_as_fare(offers: [Offer], name: Text) -> Bool fails Garbled | Da
   opened = Catalog(encode(offers))
   opened.fare_names().any(listed => listed == name)
 }
+
+// Decodes any bytes at all, both without a default fare name and with one.
+pub fn decoded_both_ways(payload: [u8], max_bytes: Size, name: Text) -> (List<Offer>, List<Offer>)
+    fails Damaged | TooLarge {
+  // No offer is lost, and none has another flight, price or name, unless its name was empty.
+  claim if succeeds {
+    every stored in result.0 { result.1.has(with_default(stored, name)) }
+  }
+
+  // No other offer appears.
+  claim if succeeds {
+    every offer in result.1 {
+      any stored in result.0 { offer == with_default(stored, name) }
+    }
+  }
+
+  (decode(payload, max_bytes), decode(payload, max_bytes, name))
+}
+
+pub fn round_trip_with_default(offers: [Offer], max_bytes: Size, name: Text) -> List<Offer>
+    fails Garbled | Damaged | TooLarge {
+  spec named = offers.map(offer => with_default(offer, name))
+
+  // No default is refused, so long as the limit allows for it.
+  claim if are_intact(offers) and named.sum(size_in_memory) <= max_bytes { succeeds }
+  claim if succeeds {
+    every offer: Offer { result.has(offer) == named.has(offer) }
+  }
+
+  prove 56 * offers.size <= named.sum(size_in_memory)
+  prove every offer: Offer {
+    named.has(offer)
+      == ((offer.fare != "" and offers.has(offer))
+        or (offer.fare == name and offers.has(Offer { ..offer, fare: "" })))
+  }
+
+  decode(encode(offers), max_bytes, name)
+}
+
+spec fn with_default(offer: Offer, name: Text) -> Offer {
+  if offer.fare == "" { Offer { ..offer, fare: name } } else { offer }
+}

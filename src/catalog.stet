@@ -49,7 +49,9 @@ spec fn Catalog.has_flight_covered_by(self, outbound: Str, fare: Str?, offers: [
 // become part of it.
 export fn Catalog.new(payload: [u8], default_fare: Str = "") -> Catalog fails Damaged {
   claim if reader.read_plan(payload) returns stored {
-    succeeds and if default_fare == "" { result.plan == stored }
+    succeeds
+      and naming.is_renaming_of(result.plan, stored, default_fare)
+      and if default_fare == "" { result.plan == stored }
   }
 
   claim Group.expand_row never called
