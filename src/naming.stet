@@ -93,8 +93,6 @@ fn add_offers(edit whole: Section, section: Section) {
   }
 
   for row, fares in section.leftovers {
-    invariant listed_count(whole.leftovers)
-      == listed_count((old whole).leftovers) + listed_count(section.leftovers[..row])
     invariant every entry: Entry {
       is_listed(whole.leftovers, entry.outbound, fare_of(entry))
         == (is_listed((old whole).leftovers, entry.outbound, fare_of(entry))

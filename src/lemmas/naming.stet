@@ -45,10 +45,6 @@ proof fn renumbering_keeps_offers(moved: Group, group: Group, section: Section, 
 
   claim moved.has(entry.outbound, fare_of(entry)) == is_in_group(section, group, entry)
 
-  prove every row in 0..group.outbound.size {
-    every column in 0..group.inbound.size { moved.price(row, column) == group.price(row, column) }
-  }
-
   prove every row, outbound in group.outbound {
     every column, inbound in group.inbound {
       if moved.outbound[row].flight == entry.outbound
